@@ -1,0 +1,42 @@
+// The places of the countryside, and the roads between them.
+
+// `within` is how to say that somebody is there.
+pub table Place | label: Str     | within: Str {
+  green         | "The Green"    | "on the Green"
+  market        | "Market Cross" | "at Market Cross"
+  chapel        | "The Chapel"   | "at the Chapel"
+  fold          | "High Fold"    | "at High Fold"
+  orchard       | "The Orchard"  | "in the Orchard"
+  mill          | "The Mill"     | "at the Mill"
+  ferry         | "The Ferry"    | "at the Ferry"
+  inn           | "The Inn"      | "at the Inn"
+  forge         | "The Forge"    | "at the Forge"
+  larkrise      | "Larkrise"     | "at Larkrise"
+}
+
+pub const roads: List<(Place, Place)> = [
+  (:green, :market),
+  (:green, :chapel),
+  (:green, :orchard),
+  (:green, :ferry),
+  (:green, :inn),
+  (:market, :chapel),
+  (:market, :forge),
+  (:market, :larkrise),
+  (:chapel, :larkrise),
+  (:chapel, :fold),
+  (:fold, :orchard),
+  (:orchard, :mill),
+  (:mill, :ferry),
+  (:ferry, :inn),
+  (:inn, :forge),
+]
+
+pub fn Place.has_road_to(self, other: Place) -> Bool {
+  roads.has((self, other)) or roads.has((other, self))
+}
+
+// In one turn, a person can take one road or stay where they are.
+pub fn Place.can_reach(self, other: Place) -> Bool { self == other or @has_road_to(other) }
+
+pub fn Place.neighbours(self) -> List<Place> { Place.all.filter(other => @has_road_to(other)) }
