@@ -1,0 +1,128 @@
+// The whole countryside at one moment, and the two ways that it changes: a walk and a swap.
+import ./bargain { Verdict, judge, serves_better }
+import ./hands { Hand, Hands, hand_count, hands_of, holder, other_hand, your_hand }
+import ./people { Person, villagers }
+import ./places { Place }
+import ./things { Quality, Thing }
+import ./troubles { Trouble, next_trouble, sequel }
+
+// How many turns a villager has in peace after a swap that brought no mischief.
+const turns_of_peace = 2
+
+pub data Figure {
+  place: Place,
+  // How far they've come along their round.
+  stops: Size = 0,
+  trouble: Trouble? = none,
+  last_swap_turn: Size = 0,
+}
+
+pub type Scene { pub readonly turn: Size, pub readonly hands: Hands, figures: List<Figure> }
+  claim @figures.size == Person.all.size
+
+pub fn Scene.new(take hands: Hands, figure_of: fn(Person) -> Figure) -> Scene {
+  Scene { turn: 0, hands, figures: Person.all.map(person => figure_of(person)) }
+}
+
+pub fn Scene.place_of(self, person: Person) -> Place { @figures[Int(person)].place }
+pub fn Scene.trouble_of(self, person: Person) -> Trouble? { @figures[Int(person)].trouble }
+pub fn Scene.need_of(self, person: Person) -> Quality? { @trouble_of(person)?.need }
+pub fn Scene.owner_of(self, thing: Thing) -> Person { holder(@hands.holding(thing)) }
+pub fn Scene.your_thing(self) -> Thing { @hands.at(your_hand) }
+
+pub fn Scene.things_of(self, person: Person) -> List<Thing> {
+  hands_of(person).map(hand => @hands.at(hand))
+}
+
+pub fn Scene.are_together(self, one: Person, other: Person) -> Bool {
+  @place_of(one) == @place_of(other)
+}
+
+// The villagers who are where you are.
+pub fn Scene.company(self) -> List<Person> {
+  Person.all.filter(person => person != :you and @are_together(person, :you))
+}
+
+// What the holder of `asked` would say to a swap. You're free to make any swap that you like.
+pub fn Scene.verdict(self, offered: Hand, asked: Hand) -> Verdict {
+  if asked == your_hand { return :accepts }
+  judge(@need_of(holder(asked)), @hands.at(offered), @hands.at(asked), @hands.at(other_hand(asked)))
+}
+
+// Two people can swap if they're in the same place, and both accept.
+pub fn Scene.can_swap(self, one: Hand, other: Hand) -> Bool {
+  holder(one) != holder(other)
+    and @are_together(holder(one), holder(other))
+    and @verdict(one, other) == :accepts
+    and @verdict(other, one) == :accepts
+}
+
+// Whatever changed hands between two scenes came from somebody in the same place. If it went to a
+// villager, it served the need that they had better than the thing that they gave up.
+pub spec fn is_fair(before: Scene, after: Scene) -> Bool {
+  every hand in 0..hand_count {
+    given = before.hands.at(hand)
+    got = after.hands.at(hand)
+    got == given
+      or (before.are_together(holder(hand), before.owner_of(got))
+        and (hand == your_hand or serves_better(got, given, before.need_of(holder(hand)))))
+  }
+}
+
+// Makes the swap and returns true, or else leaves everything as it was.
+pub fn Scene.swap(edit self, one: Hand, other: Hand) -> Bool {
+  claim result == (old self).can_swap(one, other)
+  claim if not result { identical(self, old self) }
+  claim if result {
+    @hands.at(one) == (old @hands).at(other) and @hands.at(other) == (old @hands).at(one)
+  }
+
+  claim every hand in 0..hand_count {
+    hand == one or hand == other or @hands.at(hand) == (old @hands).at(hand)
+  }
+
+  claim is_fair(old self, self)
+
+  if not @can_swap(one, other) { return false }
+  @hands.exchange(one, other)
+  @settle(one)
+  @settle(other)
+  true
+}
+
+// The thing that has just come into this hand ends its holder's trouble, and may start another.
+fn Scene.settle(edit self, hand: Hand) {
+  if hand == your_hand { return }
+  person = holder(hand)
+  @figures[Int(person)].trouble = sequel(person, @hands.at(hand), @things_of(person))
+  @figures[Int(person)].last_swap_turn = @turn
+}
+
+// A turn passes, in which you go to `destination` and the villagers go on with their rounds. Those
+// who see you coming wait for you.
+pub fn Scene.walk(edit self, destination: Place) {
+  claim identical(@hands, old @hands)
+
+  is_travelling = destination != @place_of(:you)
+  @turn += 1
+  @figures[Int(Person.you)].place = destination
+  for person in villagers {
+    invariant identical(@hands, old @hands)
+
+    if not (is_travelling and @place_of(person) == destination) { @move_on(person) }
+    if @is_due_trouble(person) {
+      @figures[Int(person)].trouble = next_trouble(person, @things_of(person), @turn)
+    }
+  }
+}
+
+fn Scene.move_on(edit self, person: Person) {
+  edit figure = @figures[Int(person)]
+  figure.stops += 1
+  figure.place = person.place_at(figure.stops)
+}
+
+fn Scene.is_due_trouble(self, person: Person) -> Bool {
+  figure = @figures[Int(person)]
+  figure.trouble is none and @turn >= figure.last_swap_turn + turns_of_peace
+}
