@@ -1,0 +1,46 @@
+import ./staging { Part, stage }
+
+// The miller is about to reach the Green, where the teacher has something for his trouble.
+fn two_who_suit_each_other(you_are: Place) -> Tale {
+  Tale(stage(you_are, [
+    Part { person: :miller, owns: [:quilt, :goose], trouble: :lost_cog, stops: 2 },
+    Part { person: :teacher, owns: [:turnip, :sock], trouble: :unruly_class },
+  ]))
+}
+
+test "villagers go on trading after you leave" {
+  var tale = two_who_suit_each_other(:green)
+  expect tale.play(:go(:inn))
+  expect tale.now().things_of(:miller) == [:quilt, :turnip]
+  expect tale.now().things_of(:teacher) == [:goose, :sock]
+}
+
+test "villagers leave their trading until you've gone" {
+  var tale = two_who_suit_each_other(:green)
+  expect tale.play(:go(:green))
+  expect tale.now().company().has(:miller)
+  expect tale.now().things_of(:miller) == [:quilt, :goose]
+}
+
+test "you can only go where a road leads" {
+  var tale = Tale(stage(:green, []))
+  expect not tale.play(:go(:larkrise))
+  expect tale.play(:go(:market)) and tale.play(:go(:larkrise))
+  expect tale.now().turn == 2
+}
+
+test "the widow's house goes for the hoop, and that ends the tale" {
+  var tale =
+    Tale(stage(:larkrise, [Part { person: :widow, owns: [:pony, :house], trouble: :homesick }]))
+  expect tale.ending() is none
+  expect tale.play(:swap_for(:house))
+  expect tale.ending() == :housed
+  expect not tale.play(:go(:market))
+}
+
+test "the snow falls after fourteen days" {
+  var tale = Tale(stage(:green, []))
+  tale.play_prologue()
+  for _ in 0..42 { expect tale.play(:go(:green)) }
+  expect tale.ending() == :snowed_in
+}
