@@ -40,8 +40,10 @@ pub fn Hands.dealt(take things: List<Thing>) -> Hands? {
 pub fn Hands.at(self, hand: Hand) -> Thing { @things[hand] }
 
 pub fn Hands.holding(self, thing: Thing) -> Hand {
+  claim never panics
   claim every hand in 0..hand_count { (@at(hand) == thing) == (hand == result) }
 
+  prove @things.count(it => it == thing) == 1
   @things.find(thing) else panic("every thing is in a hand")
 }
 

@@ -27,7 +27,13 @@ pub fn Scene.new(take hands: Hands, figure_of: fn(Person) -> Figure) -> Scene {
 pub fn Scene.place_of(self, person: Person) -> Place { @figures[Int(person)].place }
 pub fn Scene.trouble_of(self, person: Person) -> Trouble? { @figures[Int(person)].trouble }
 pub fn Scene.need_of(self, person: Person) -> Quality? { @trouble_of(person)?.need }
-pub fn Scene.owner_of(self, thing: Thing) -> Person { holder(@hands.holding(thing)) }
+
+pub fn Scene.owner_of(self, thing: Thing) -> Person {
+  claim never panics
+
+  holder(@hands.holding(thing))
+}
+
 pub fn Scene.your_thing(self) -> Thing { @hands.at(your_hand) }
 
 pub fn Scene.things_of(self, person: Person) -> List<Thing> {
