@@ -15,17 +15,24 @@ pub type Verdict =
   | packed
 
 // A villager owns two things. This is their answer when they're `offered` something for the one
-// that's `asked` for, while the other is `kept`.
-pub fn judge(need: Quality?, offered: Thing, asked: Thing, kept: Thing) -> Verdict {
+// that's `asked` for, while the other is `kept`. They count their coins with a stranger like you,
+// but not with a neighbour.
+pub fn judge(
+  need: Quality?,
+  offered: Thing,
+  asked: Thing,
+  kept: Thing,
+  is_neighbour: Bool = false,
+) -> Verdict {
   // A swap is accepted only if it serves their present need better than what they give up.
   claim if result == :accepts { serves_better(offered, asked, need) }
 
   // Nobody pays for help that they already have.
   claim if result == :accepts { serves_better(offered, kept, need) }
 
-  // Nobody is fleeced. The house goes only for the hoop, and any other swap loses two coins at
-  // most.
-  claim if result == :accepts {
+  // No stranger can fleece them. The house goes only for the hoop, and any other swap loses two
+  // coins at most.
+  claim if result == :accepts and not is_neighbour {
     if asked == :house { offered == :hoop } else { asked.price <= offered.price + 2 }
   }
 
@@ -34,7 +41,7 @@ pub fn judge(need: Quality?, offered: Thing, asked: Thing, kept: Thing) -> Verdi
     (result == :accepts)
       == (serves_better(offered, asked, need)
         and serves_better(offered, kept, need)
-        and asked.price <= offered.price + offered.fit(quality).coins)
+        and (is_neighbour or asked.price <= offered.price + offered.fit(quality).coins))
   }
 
   claim if need == some(:keepsake) and kept != :hoop {
@@ -47,7 +54,7 @@ pub fn judge(need: Quality?, offered: Thing, asked: Thing, kept: Thing) -> Verdi
   if asked.fit(quality).coins >= help { return :no_better(asked) }
   if kept.fit(quality).coins >= help { return :no_better(kept) }
   if quality == :keepsake and asked != :house { return :packed }
-  if asked.price > offered.worth_to(quality) { :too_dear } else { :accepts }
+  if is_neighbour or asked.price <= offered.worth_to(quality) { :accepts } else { :too_dear }
 }
 
 // Nothing serves somebody who needs nothing.

@@ -8,6 +8,11 @@ test "a makeshift is worth one coin more" {
   expect judge(:amusing, :hoop, :goose, :anvil) == :too_dear
 }
 
+test "neighbours don't count coins, but still go by their needs" {
+  expect judge(:round, :hoop, :pony, :anvil, is_neighbour: true) == :accepts
+  expect judge(:loud, :pony, :hoop, :sock, is_neighbour: true) == :no_use
+}
+
 test "a fortune is refused by somebody who has no use for it" {
   expect judge(:tasty, :watch, :sock, :anvil) == :no_use
   expect judge(none, :watch, :sock, :anvil) == :content

@@ -39,6 +39,10 @@ pub fn Hands.dealt(take things: List<Thing>) -> Hands? {
 
 pub fn Hands.at(self, hand: Hand) -> Thing { @things[hand] }
 
+pub fn Hands.owned_by(self, person: Person) -> List<Thing> {
+  hands_of(person).map(hand => @at(hand))
+}
+
 pub fn Hands.holding(self, thing: Thing) -> Hand {
   claim never panics
   claim every hand in 0..hand_count { (@at(hand) == thing) == (hand == result) }

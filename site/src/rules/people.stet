@@ -20,6 +20,9 @@ pub table Person | called: Str    | calling: Str {
 
 pub const villagers: List<Person> = Person.all.filter(person => person != :you)
 
+// The widow stays at home, and trades only with you.
+pub const rovers: List<Person> = villagers.filter(person => person != :widow)
+
 // A villager moves one stop along their round each turn, and then begins it again. You have no
 // round, but only a place to start from.
 pub table round_of(person: Person) -> [Place] {

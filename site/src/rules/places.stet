@@ -40,3 +40,17 @@ pub fn Place.has_road_to(self, other: Place) -> Bool {
 pub fn Place.can_reach(self, other: Place) -> Bool { self == other or @has_road_to(other) }
 
 pub fn Place.neighbours(self) -> List<Place> { Place.all.filter(other => @has_road_to(other)) }
+
+// The first step on a shortest way to the goal, which is the goal itself if that's in reach.
+pub fn Place.step_toward(self, goal: Place) -> Place {
+  var near_goal: List<Place> = [goal]
+  loop {
+    if near_goal.first_where(place => @can_reach(place)) is some(step) { return step }
+    near_goal = Place.all.filter(place => near_goal.any(near => near.can_reach(place)))
+  }
+}
+
+expect Place.mill.step_toward(:mill) == :mill
+expect Place.mill.step_toward(:ferry) == :ferry
+expect Place.mill.step_toward(:forge) == :ferry
+expect Place.inn.step_toward(:larkrise) == :green

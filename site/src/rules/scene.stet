@@ -1,20 +1,16 @@
 // The whole countryside at one moment, and the two ways that it changes: a walk and a swap.
 import ./bargain { Verdict, judge, serves_better }
 import ./hands { Hand, Hands, hand_count, hands_of, holder, other_hand, your_hand }
-import ./people { Person, villagers }
+import ./people { Person, rovers }
 import ./places { Place }
 import ./things { Quality, Thing }
 import ./troubles { Trouble, next_trouble, sequel }
-
-// How many turns a villager has in peace after a swap that brought no mischief.
-const turns_of_peace = 2
 
 pub data Figure {
   place: Place,
   // How far they've come along their round.
   stops: Size = 0,
   trouble: Trouble? = none,
-  last_swap_turn: Size = 0,
 }
 
 pub type Scene { pub readonly turn: Size, pub readonly hands: Hands, figures: List<Figure> }
@@ -36,9 +32,7 @@ pub fn Scene.owner_of(self, thing: Thing) -> Person {
 
 pub fn Scene.your_thing(self) -> Thing { @hands.at(your_hand) }
 
-pub fn Scene.things_of(self, person: Person) -> List<Thing> {
-  hands_of(person).map(hand => @hands.at(hand))
-}
+pub fn Scene.things_of(self, person: Person) -> List<Thing> { @hands.owned_by(person) }
 
 pub fn Scene.are_together(self, one: Person, other: Person) -> Bool {
   @place_of(one) == @place_of(other)
@@ -52,15 +46,24 @@ pub fn Scene.company(self) -> List<Person> {
 // What the holder of `asked` would say to a swap. You're free to make any swap that you like.
 pub fn Scene.verdict(self, offered: Hand, asked: Hand) -> Verdict {
   if asked == your_hand { return :accepts }
-  judge(@need_of(holder(asked)), @hands.at(offered), @hands.at(asked), @hands.at(other_hand(asked)))
+  judge(
+    @need_of(holder(asked)),
+    @hands.at(offered),
+    @hands.at(asked),
+    @hands.at(other_hand(asked)),
+    is_neighbour: offered != your_hand,
+  )
+}
+
+fn Scene.would_swap(self, one: Hand, other: Hand) -> Bool {
+  holder(one) != holder(other)
+    and @verdict(one, other) == :accepts
+    and @verdict(other, one) == :accepts
 }
 
 // Two people can swap if they're in the same place, and both accept.
 pub fn Scene.can_swap(self, one: Hand, other: Hand) -> Bool {
-  holder(one) != holder(other)
-    and @are_together(holder(one), holder(other))
-    and @verdict(one, other) == :accepts
-    and @verdict(other, one) == :accepts
+  @are_together(holder(one), holder(other)) and @would_swap(one, other)
 }
 
 // Whatever changed hands between two scenes came from somebody in the same place. If it went to a
@@ -101,34 +104,38 @@ fn Scene.settle(edit self, hand: Hand) {
   if hand == your_hand { return }
   person = holder(hand)
   @figures[Int(person)].trouble = sequel(person, @hands.at(hand), @things_of(person))
-  @figures[Int(person)].last_swap_turn = @turn
 }
 
-// A turn passes, in which you go to `destination` and the villagers go on with their rounds. Those
-// who see you coming wait for you.
+// A turn passes, in which you go to `destination`, and whoever was content finds a new trouble.
+// Those who see you coming wait for you, and the others move on.
 pub fn Scene.walk(edit self, destination: Place) {
   claim identical(@hands, old @hands)
 
   is_travelling = destination != @place_of(:you)
   @turn += 1
   @figures[Int(Person.you)].place = destination
-  for person in villagers {
-    invariant identical(@hands, old @hands)
-
-    if not (is_travelling and @place_of(person) == destination) { @move_on(person) }
-    if @is_due_trouble(person) {
+  for person in rovers {
+    if @trouble_of(person) is none {
       @figures[Int(person)].trouble = next_trouble(person, @things_of(person), @turn)
     }
   }
+
+  // Whoever has the hoop goes first, so that others can follow it.
+  bearer = @owner_of(:hoop)
+  for person in rovers.sorted_by(person => person != bearer) {
+    if not (is_travelling and @place_of(person) == destination) { @move_on(person) }
+  }
 }
 
+// The hoop is the talk of the parish, so a villager who could swap for it leaves their round.
 fn Scene.move_on(edit self, person: Person) {
-  edit figure = @figures[Int(person)]
-  figure.stops += 1
-  figure.place = person.place_at(figure.stops)
+  stops = @figures[Int(person)].stops + 1
+  goal = if @could_get_hoop(person) { @place_of(@owner_of(:hoop)) } else { person.place_at(stops) }
+  @figures[Int(person)].stops = stops
+  @figures[Int(person)].place = @place_of(person).step_toward(goal)
 }
 
-fn Scene.is_due_trouble(self, person: Person) -> Bool {
-  figure = @figures[Int(person)]
-  figure.trouble is none and @turn >= figure.last_swap_turn + turns_of_peace
+fn Scene.could_get_hoop(self, person: Person) -> Bool {
+  hoop_hand = @hands.holding(:hoop)
+  hoop_hand != your_hand and hands_of(person).any(hand => @would_swap(hand, hoop_hand))
 }

@@ -36,11 +36,10 @@ test "two villagers swap only if it helps them both" {
   expect is_swapped == (trouble == :unruly_class)
 }
 
-test "a new trouble comes two turns after the last was solved" {
+test "a new trouble comes on the turn after the last was solved" {
   var scene = miller_without_a_cog(:mill)
   scene.walk(:mill)
   expect scene.swap(your_hand, scene.hands.holding(:goose))
-  scene.walk(:mill)
   expect scene.trouble_of(:miller) is none
   scene.walk(:mill)
   expect scene.trouble_of(:miller) is not none
@@ -52,4 +51,15 @@ test "people wait for you when you come, but not while you stand about" {
   expect scene.company() == [:miller, :pedlar]
   scene.walk(:mill)
   expect scene.place_of(:miller) == :ferry and scene.place_of(:pedlar) == :ferry
+}
+
+test "a villager who could swap for the hoop leaves their round to follow it" {
+  trouble: Trouble = each(:wheel_to_draw, :rusted_trough)
+  var scene = stage(:fold, [
+    Part { person: :miller, owns: [:hoop, :quilt], trouble: :rats, stops: 1 },
+    Part { person: :smith, owns: [:goose, :kite], trouble },
+  ])
+  scene.walk(:fold)
+  expect scene.place_of(:miller) == :ferry
+  expect scene.place_of(:smith) == if trouble == :wheel_to_draw { :inn } else { :forge }
 }

@@ -1,7 +1,7 @@
 // A tale is every scene so far. Each comes from the one before it by a walk or by one swap.
 import ./calendar { first_turn, snow_turn }
 import ./hands { Hand, hands_of, your_hand }
-import ./people { Person, villagers }
+import ./people { Person, rovers }
 import ./places { Place }
 import ./scene { Scene, is_fair }
 import ./things { Thing }
@@ -62,9 +62,9 @@ fn Tale.swap(edit self, one: Hand, other: Hand) -> Bool {
 
 // Each pair of villagers who have met out of your sight make a swap, if one suits them both.
 fn Tale.trade_behind_your_back(edit self) {
-  for i, one in villagers {
+  for i, one in rovers {
     if @now().are_together(one, :you) { continue }
-    for other in villagers[i + 1..] {
+    for other in rovers[i + 1..] {
       if find_swap(@now(), one, other) is some((given, got)) { _ = @swap(given, got) }
     }
   }

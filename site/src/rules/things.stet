@@ -42,7 +42,7 @@ pub table Thing | label: Str    | price: u8 | best: Quality | second: Quality | 
   pony          | "pony"        | 7         | :swift        | :warm           | :amusing
   clock         | "tall clock"  | 7         | :loud         | :long           | :heavy
   watch         | "gold watch"  | 7         | :bright       | :round          | :amusing
-  house         | "house"       | 12        | :warm         | :hollow         | :heavy
+  house         | "house"       | 12        | :hollow       | :heavy          | :long
 }
 
 // How well a thing serves a need. The better it serves, the more coins it adds to the thing's price
