@@ -1,0 +1,43 @@
+// Sets out the countryside from a seed, which always gives the same tale.
+import random { Rng }
+import ./hands { Hands }
+import ./people { Person, round_of }
+import ./scene { Figure, Scene }
+import ./tale { Tale }
+import ./things { Thing }
+import ./troubles { Trouble, next_trouble, troubles_of }
+
+// The widow's other possession is at the top of the market, so you have to trade up to reach it.
+const widows_treasures: List<Thing> = [:pony, :clock, :watch]
+
+pub fn deal(seed: Int) -> Tale {
+  var rng = random.new(seed)
+  errand = rng.choice(troubles_of(:widow)) else panic("the widow has troubles")
+  hands = deal_hands(edit rng, errand)
+  var tale = Tale(Scene(hands, person => match person {
+    :you => Figure { place: :green }
+    :widow => Figure { place: :larkrise, trouble: errand }
+    else => {
+      stops = rng.below(round_of(person).size)
+      Figure {
+        place: person.place_at(stops),
+        stops,
+        trouble: next_trouble(person, hands.owned_by(person), rng.below(3)),
+      }
+    }
+  }))
+
+  tale.play_prologue()
+  tale
+}
+
+// You get the hoop, and the widow gets the house and a treasure that's no help with her errand.
+fn deal_hands(edit rng: Rng, errand: Trouble) -> Hands {
+  no_help = widows_treasures.filter(thing => thing.fit(errand.need) == :useless)
+  treasure = rng.choice(no_help) else panic("the clock is no help with any errand")
+  var others = Thing.all.filter(thing => thing != :hoop and thing != :house and thing != treasure)
+  rng.shuffle(edit others)
+  others.insert(0, :hoop)
+  others.extend([treasure, :house])
+  Hands.dealt(others) else panic("each thing is dealt once")
+}

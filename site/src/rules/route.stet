@@ -1,0 +1,49 @@
+// Looks for a way to the house. The countryside has no luck in it, so a way that's found will work.
+import ./places { Place }
+import ./scene { Scene }
+import ./tale { Move, Tale }
+import ./things { Thing }
+import ./troubles { Trouble }
+
+data Trail { scene: Scene, moves: List<Move> }
+
+// Of the trails that agree in all of these, only the first is followed. That keeps the search
+// quick, though it can miss a way.
+data Standing { turn: Size, place: Place, thing: Thing, widows_trouble: Trouble? }
+
+// The moves of a quick way from this scene to the house, or none if it finds none before the snow.
+pub fn find_route(from: Scene) -> List<Move>? {
+  var reached = Set<Standing>(), this_turn = Deque<Trail>(), next_turn = Deque<Trail>()
+  this_turn.push_back(Trail { scene: from, moves: [] })
+  loop {
+    if this_turn.is_empty() { this_turn = replace(edit next_turn, Deque()) }
+    trail = try this_turn.pop_front()
+    if trail.scene.your_thing() == :house { return trail.moves }
+    for move in moves_from(trail.scene) {
+      var tale = Tale(trail.scene)
+      if not tale.play(move) or reached.has(standing(tale.now())) { continue }
+      reached.add(standing(tale.now()))
+
+      // A swap takes no time.
+      edit queue = if move is :swap_for(_) { this_turn } else { next_turn }
+      queue.push_back(Trail { scene: tale.now(), moves: trail.moves + [move] })
+    }
+  }
+}
+
+// Every move that's worth trying, though some of the swaps will be refused.
+pub fn moves_from(scene: Scene) -> List<Move> {
+  here = scene.place_of(:you)
+  wares = scene.company().flat_map(person => scene.things_of(person))
+  places = Place.all.filter(place => here.can_reach(place))
+  wares.map(thing => Move.swap_for(thing)) + places.map(place => Move.go(place))
+}
+
+fn standing(scene: Scene) -> Standing {
+  Standing {
+    turn: scene.turn,
+    place: scene.place_of(:you),
+    thing: scene.your_thing(),
+    widows_trouble: scene.trouble_of(:widow),
+  }
+}

@@ -1,0 +1,22 @@
+import ./staging { Part, stage }
+
+test "a route fetches the hoop, and takes the short way to the house" {
+  scene = stage(:green, [
+    Part { person: :you, owns: [:pony] },
+    Part { person: :baker, owns: [:hoop, :sock], trouble: :late_cake },
+    Part { person: :widow, owns: [:watch, :house], trouble: :homesick },
+  ])
+  route = find_route(scene) else panic("there's no route")
+  expect route == [:go(:market), :swap_for(:hoop), :go(:larkrise), :swap_for(:house)]
+}
+
+test "there's no route once it's too late" {
+  var tale =
+    Tale(stage(:mill, [Part { person: :widow, owns: [:watch, :house], trouble: :homesick }]))
+
+  // You have the hoop, and Larkrise is four roads from the Mill. The snow falls on turn 48.
+  for _ in 0..43 { expect tale.play(:go(:mill)) }
+  expect find_route(tale.now()) is not none
+  expect tale.play(:go(:mill))
+  expect find_route(tale.now()) is none
+}
