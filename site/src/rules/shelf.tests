@@ -1,6 +1,5 @@
 import ./deal { deal }
 import ./route { find_route, moves_from }
-import ./tale { Move }
 import ./things { Thing }
 import ./people { Person }
 
