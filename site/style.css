@@ -1,5 +1,6 @@
 @import "stet/look";
 @import "./styles/map.css";
+@import "./styles/labels.css";
 
 @palette { color: #b5402c; gray: warm }
 
@@ -39,3 +40,9 @@ h1, h2, h3, p, ul, ol { margin: 0 }
 .spread { display: grid; grid-template-columns: minmax(0, 1fr) 440px; gap: 16px }
 
 .roads { display: flex; flex-wrap: wrap; align-items: center; gap: 6px }
+
+.satchel { display: flex; align-items: center; gap: 12px }
+.satchel h2 { font-size: 1.2rem }
+.held { flex: none; padding: 8px; border: 2px solid var(--red); border-radius: 50%; background: var(--leaf) }
+.held .picture { display: block; width: 52px; height: 52px }
+.uses { display: flex; flex-wrap: wrap; align-items: center; gap: 4px 5px; margin-top: 4px; color: var(--faded-ink); font-size: 0.9rem }

@@ -2,6 +2,7 @@ import ./game
 import ./views/almanac { Almanac }
 import ./views/map { CountryMap }
 import ./views/roads { Roads }
+import ./views/satchel { Satchel }
 
 view Page() {
   <div class="book light">
@@ -10,7 +11,10 @@ view Page() {
       <Almanac/>
     </header>
     <main class="spread">
-      <div class="map-frame"><CountryMap/></div>
+      <div class="country">
+        <CountryMap/>
+        <Satchel/>
+      </div>
       <section class="side">
         <h2>{game.here.label}</h2>
         <Roads/>

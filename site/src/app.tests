@@ -22,3 +22,9 @@ test "a click on the map takes one road towards that place" {
   expect tab.texts(css(".destination.here")) == ["Market Cross"]
   expect tab.is_visible("Day 1, noon")
 }
+
+test "you set out with the hoop" {
+  tab = open_tab("/")
+  expect tab.texts(css(".satchel h2")) == ["You have the hoop 1 coin"]
+  expect tab.texts(css(".satchel .need")) == ["round", "amusing", "long"]
+}

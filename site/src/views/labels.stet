@@ -1,0 +1,37 @@
+// The small labels that say what a thing costs and what it's good for.
+import icons { Icon }
+import ../rules/things { Quality, Thing }
+
+pub table icon_of(quality: Quality) -> icons.Drawing {
+  :round    => icons.circle
+  :loud     => icons.bell
+  :warm     => icons.flame
+  :bright   => icons.sun
+  :hollow   => icons.amphora
+  :tasty    => icons.apple
+  :long     => icons.ruler
+  :heavy    => icons.weight
+  :amusing  => icons.smile
+  :swift    => icons.wind
+  :keepsake => icons.heart
+}
+
+pub view Price(coins: Int) {
+  <span class="price">
+    "{coins}"
+    <span class="sr-only">
+      if coins == 1 { " coin" } else { " coins" }
+    </span>
+  </span>
+}
+
+// The first is what the thing is best at.
+pub view Qualities(thing: Thing) {
+  <span class="qualities">
+    <b>{thing.best.name}</b> ", {thing.second.name}, {thing.third.name}"
+  </span>
+}
+
+pub view Need(quality: Quality, is_met: Bool) {
+  <span class="need" class.met={is_met}><Icon name={icon_of(quality)}/> {quality.name}</span>
+}
