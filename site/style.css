@@ -1,6 +1,7 @@
 @import "stet/look";
 @import "./styles/map.css";
 @import "./styles/labels.css";
+@import "./styles/meeting.css";
 
 @palette { color: #b5402c; gray: warm }
 
@@ -46,3 +47,5 @@ h1, h2, h3, p, ul, ol { margin: 0 }
 .held { flex: none; padding: 8px; border: 2px solid var(--red); border-radius: 50%; background: var(--leaf) }
 .held .picture { display: block; width: 52px; height: 52px }
 .uses { display: flex; flex-wrap: wrap; align-items: center; gap: 4px 5px; margin-top: 4px; color: var(--faded-ink); font-size: 0.9rem }
+
+.side { display: flex; flex-direction: column; gap: 10px }

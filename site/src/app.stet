@@ -1,6 +1,7 @@
 import ./game
 import ./views/almanac { Almanac }
 import ./views/map { CountryMap }
+import ./views/meeting { Company }
 import ./views/roads { Roads }
 import ./views/satchel { Satchel }
 
@@ -17,6 +18,7 @@ view Page() {
       </div>
       <section class="side">
         <h2>{game.here.label}</h2>
+        <Company/>
         <Roads/>
       </section>
     </main>

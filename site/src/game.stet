@@ -1,13 +1,24 @@
 // The game in progress. Only the moves are kept, and the tale is played again from them.
 import ./rules/deal { deal }
+import ./rules/hands { your_hand }
+import ./rules/people { Person }
 import ./rules/shelf { Volume }
 import ./rules/tale { Move, Tale }
+import ./rules/things { Thing }
+import ./rules/travels
+import ./words/sentences { reply }
+
+pub data Refusal { person: Person, words: Text }
 
 var moves: List<Move> = []
+
+// The answer to your last offer, if that was turned down and you haven't moved since.
+pub var refusal: Refusal? = none
 
 pub live tale = replay(:coast_road, @moves)
 pub live now = @tale.now()
 pub live here = @now.place_of(:you)
+pub live handovers = travels.handovers(@tale.scenes)
 
 fn replay(volume: Volume, played: [Move]) -> Tale {
   var replayed = deal(volume.seed)
@@ -18,5 +29,16 @@ fn replay(volume: Volume, played: [Move]) -> Tale {
 // Does nothing if the move can't be made.
 pub fn play(move: Move) {
   var trial = Tale(@now)
-  if trial.play(move) { @moves.push(move) }
+  if not trial.play(move) { return }
+  @moves.push(move)
+  @refusal = none
+}
+
+pub fn offer_for(thing: Thing) {
+  verdict = @now.verdict(your_hand, @now.hands.holding(thing))
+  if verdict == :accepts { return play(:swap_for(thing)) }
+  @refusal = Refusal {
+    person: @now.owner_of(thing),
+    words: reply(verdict, @now.your_thing(), thing),
+  }
 }

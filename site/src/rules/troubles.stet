@@ -39,7 +39,7 @@ pub table Trouble   | need: Quality {
   dog_on_strike     | :tasty
   baby_coming       | :swift
   dark_throat       | :bright
-  saved_tooth       | :round
+  squashed_model    | :round
 
   // These come along with a thing.
   woken_baby        | :amusing
@@ -77,7 +77,7 @@ pub table troubles_of(person: Person) -> [Trouble] {
   :teacher  => [:wet_playtime, :unruly_class, :cat_on_roof]
   :pedlar   => [:flapping_stall, :no_customers, :split_pack]
   :juggler  => [:stale_act, :tightrope, :dog_on_strike]
-  :doctor   => [:baby_coming, :dark_throat, :saved_tooth]
+  :doctor   => [:baby_coming, :dark_throat, :squashed_model]
   :widow    => [:road_to_coast, :sea_wind, :grandchildren, :farewell_supper]
 }
 

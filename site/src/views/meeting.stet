@@ -1,0 +1,103 @@
+// The people who are here, with their troubles and their things.
+import ../art/pictures { Picture }
+import ../art/portraits { Face }
+import ../game
+import ../rules/hands { Hand, hands_of, your_hand }
+import ../rules/people { Person }
+import ../rules/things { Quality }
+import ../words/pleas { plea }
+import ../words/sentences { name_of, outcome, the }
+import ./labels { Need, Price, Qualities }
+
+pub view Company() {
+  if game.now.company().is_empty() {
+    <p class="nobody">
+      "There's nobody here but the crows. Take a road, or wait for somebody to come by."
+    </p>
+  }
+  for person in game.now.company() { <Villager person={person}/> }
+}
+
+view Villager(person: Person) {
+  live trouble = game.now.trouble_of(person)
+
+  <article class="villager" id="villager-{person.name}" aria-label={person.called}>
+    <header>
+      <Face person={person}/>
+      <div>
+        <h3>{person.called} " " <small>{person.calling}</small></h3>
+        <LatestSwap person={person}/>
+        <p class="plea" key={@trouble}>
+          if @trouble is some(known) { "“{plea(known)}”" } else { "“That's a weight off my mind.”" }
+        </p>
+      </div>
+    </header>
+    if @trouble is some(known) { <Appraisal person={person} need={known.need}/> }
+    <div class="wares">
+      for hand in hands_of(person) { <Ware hand={hand}/> }
+    </div>
+    <div role="status">
+      if game.refusal is some(refusal) and refusal.person == person {
+        <p class="refusal">"“{refusal.words}”"</p>
+      }
+    </div>
+  </article>
+}
+
+// The swap that they've just made with you, or else the last that they made with anybody.
+view LatestSwap(person: Person) {
+  <div role="status">
+    if game.handovers.last_where(it => it.to == person) is some(latest) {
+      if latest.from == :you and latest.turn == game.now.turn {
+        <p class="outcome" key={latest.moment}>
+          {outcome(latest) else ""}
+          if game.now.trouble_of(person) is not none { " But now…" }
+        </p>
+      } else {
+        <p class="gossip">
+          "Lately gave {name_of(latest.from)} {the(latest.price)} for {the(latest.thing)}."
+        </p>
+      }
+    }
+  </div>
+}
+
+// What they need, and what that makes your thing worth to them.
+view Appraisal(person: Person, need: Quality) {
+  live yours = game.now.your_thing()
+  live fit = @yours.fit(need)
+  live rival = game.now.things_of(person).first_where(own => own.fit(need).coins >= @fit.coins)
+
+  <p class="appraisal">
+    "Needs " <Need quality={need} is_met={@fit != :useless and @rival is none}/> " "
+    <span>
+      if @fit == :useless {
+        "Your {@yours.label} is no help."
+      } else if @rival is some(own) {
+        "Is making do with {the(own)}."
+      } else {
+        "Would give up to " <Price coins={@yours.worth_to(need)}/> " for your {@yours.label}."
+      }
+    </span>
+  </p>
+}
+
+view Ware(hand: Hand) {
+  live thing = game.now.hands.at(hand)
+
+  <button
+    id="ware-{@thing.name}"
+    class="plain ware"
+    class.within-reach={game.now.can_swap(your_hand, hand)}
+    on.click={game.offer_for(@thing)}
+  >
+    <Picture thing={@thing}/>
+    <span>
+      <span class="ware-name">
+        <span class="sr-only">"Swap for the "</span> "{@thing.label} " <Price coins={@thing.price}/>
+      </span>
+      " "
+      <Qualities thing={@thing}/>
+    </span>
+  </button>
+}
