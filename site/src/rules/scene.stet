@@ -11,6 +11,8 @@ pub data Figure {
   // How far they've come along their round.
   stops: Size = 0,
   trouble: Trouble? = none,
+  solved: List<Trouble> = [],
+  given_away: List<Thing> = [],
 }
 
 pub type Scene { pub readonly turn: Size, pub readonly hands: Hands, figures: List<Figure> }
@@ -59,6 +61,15 @@ fn Scene.would_swap(self, one: Hand, other: Hand) -> Bool {
   holder(one) != holder(other)
     and @verdict(one, other) == :accepts
     and @verdict(other, one) == :accepts
+    and (one == your_hand
+      or other == your_hand
+      or (@is_new_to(one, other) and @is_new_to(other, one)))
+}
+
+// Villagers are too proud to ask a neighbour for a thing back. That keeps things travelling onward,
+// where they would otherwise go to and fro between the same two people.
+fn Scene.is_new_to(self, receiving: Hand, giving: Hand) -> Bool {
+  not @figures[Int(holder(receiving))].given_away.has(@hands.at(giving))
 }
 
 // Two people can swap if they're in the same place, and both accept.
@@ -94,16 +105,19 @@ pub fn Scene.swap(edit self, one: Hand, other: Hand) -> Bool {
 
   if not @can_swap(one, other) { return false }
   @hands.exchange(one, other)
-  @settle(one)
-  @settle(other)
+  @settle(one, @hands.at(other))
+  @settle(other, @hands.at(one))
   true
 }
 
 // The thing that has just come into this hand ends its holder's trouble, and may start another.
-fn Scene.settle(edit self, hand: Hand) {
+fn Scene.settle(edit self, hand: Hand, given: Thing) {
   if hand == your_hand { return }
   person = holder(hand)
-  @figures[Int(person)].trouble = sequel(person, @hands.at(hand), @things_of(person))
+  next = sequel(person, @hands.at(hand), @things_of(person))
+  edit figure = @figures[Int(person)]
+  if replace(edit figure.trouble, next) is some(ended) { figure.solved.push(ended) }
+  figure.given_away.push(given)
 }
 
 // A turn passes, in which you go to `destination`, and whoever was content finds a new trouble.
@@ -115,9 +129,7 @@ pub fn Scene.walk(edit self, destination: Place) {
   @turn += 1
   @figures[Int(Person.you)].place = destination
   for person in rovers {
-    if @trouble_of(person) is none {
-      @figures[Int(person)].trouble = next_trouble(person, @things_of(person), @turn)
-    }
+    if @trouble_of(person) is none { @bring_trouble(person) }
   }
 
   // Whoever has the hoop goes first, so that others can follow it.
@@ -125,6 +137,11 @@ pub fn Scene.walk(edit self, destination: Place) {
   for person in rovers.sorted_by(person => person != bearer) {
     if not (is_travelling and @place_of(person) == destination) { @move_on(person) }
   }
+}
+
+fn Scene.bring_trouble(edit self, person: Person) {
+  solved = @figures[Int(person)].solved
+  @figures[Int(person)].trouble = next_trouble(person, @things_of(person), @turn, solved: solved)
 }
 
 // The hoop is the talk of the parish, so a villager who could swap for it leaves their round.

@@ -3,11 +3,11 @@
 
 pub table Volume    | title: Str                | seed: Int {
   coast_road        | "The Road to the Coast"   | 251
-  six_grandchildren | "Six Grandchildren"       | 36
-  farewell_supper   | "The Farewell Supper"     | 24
-  sea_wind          | "A Wind off the Sea"      | 964
-  last_coach        | "The Last Coach Has Gone" | 796
-  empty_handed      | "Never Go Empty-Handed"   | 284
-  bare_larder       | "The Bare Larder"         | 486
-  first_frost       | "First Frost"             | 511
+  six_grandchildren | "Six Grandchildren"       | 49
+  farewell_supper   | "The Farewell Supper"     | 202
+  sea_wind          | "A Wind off the Sea"      | 521
+  last_coach        | "The Last Coach Has Gone" | 877
+  empty_handed      | "Never Go Empty-Handed"   | 621
+  bare_larder       | "The Bare Larder"         | 903
+  first_frost       | "First Frost"             | 186
 }

@@ -2,6 +2,7 @@ import ./deal { deal }
 import ./route { find_route, moves_from }
 import ./things { Thing }
 import ./people { Person }
+import ./travels { handovers }
 
 test "there's a swap up to make on the first morning" {
   scene = deal(each(Volume.all).seed).now()
@@ -12,15 +13,10 @@ test "there's a swap up to make on the first morning" {
 test "each tale can be won, and the hoop travels on the way" {
   var tale = deal(each(Volume.all).seed)
   route = find_route(tale.now()) else panic("there's no route")
-  var hoop_swaps = 0
   for move in route { expect tale.play(move) }
-  for i in 1..tale.scenes.size {
-    if tale.scenes[i].owner_of(:hoop) != tale.scenes[i - 1].owner_of(:hoop) { hoop_swaps += 1 }
-  }
-
   expect tale.ending() == :housed
   expect tale.now().owner_of(:hoop) == :widow
-  expect hoop_swaps >= 5
+  expect Set.of(tale.scenes.map(scene => scene.owner_of(:hoop))).size >= 5
 }
 
 test "whatever you do, people keep to the roads and no villager gets the house" (
@@ -37,4 +33,12 @@ test "whatever you do, people keep to the roads and no villager gets the house" 
     expect Person.all.all(person => before.place_of(person).can_reach(after.place_of(person)))
     expect after.owner_of(:house) is :widow | :you
   }
+}
+
+test "no villager gets the same thing from a neighbour twice" {
+  var tale = deal(each(Volume.all).seed)
+  while tale.play(:go(:green)) {}
+  received = handovers(tale.scenes).map(it => (it.to, it.thing))
+  expect received.size >= 10
+  expect Set.of(received).size == received.size
 }

@@ -113,10 +113,18 @@ pub fn sequel(person: Person, got: Thing, owned: [Thing]) -> Trouble? {
   if owned.any(thing => thing.best == mischief.need) { none } else { mischief }
 }
 
-// Of a villager's own troubles, the one that they're worst prepared for. `turn` breaks a tie.
-pub fn next_trouble(person: Person, owned: [Thing], turn: Size) -> Trouble? {
+// One of a villager's own troubles, though never one that they own just the thing for. It's the one
+// that they've had least often, and then the one that they're worst prepared for. `turn` breaks a
+// tie.
+pub fn next_trouble(
+  person: Person,
+  owned: [Thing],
+  turn: Size,
+  solved: [Trouble] = [],
+) -> Trouble? {
   troubles = troubles_of(person)
   List
     .filled_by(troubles.size, i => troubles[(turn + i) % troubles.size])
-    .min_by(trouble => trouble.own_help(owned))
+    .filter(trouble => not owned.any(thing => thing.best == trouble.need))
+    .min_by(trouble => (solved.count(it => it == trouble), trouble.own_help(owned)))
 }

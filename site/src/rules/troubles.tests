@@ -20,3 +20,8 @@ test "once she's ready to leave, the widow wants the hoop" {
   expect sequel(:widow, :pony, [:pony, :house]) == :homesick
   expect sequel(:widow, :hoop, [:pony, :hoop]) is none
 }
+
+test "a trouble that's been solved waits until the others have had their turn" {
+  solved: List<Trouble> = [:rats, :jammed_sluice]
+  expect next_trouble(:miller, [:turnip, :sock], each(0..3), solved: solved) == :lost_cog
+}
