@@ -38,9 +38,15 @@ h1, h2, h3, p, ul, ol { margin: 0 }
 .days .today { background: var(--gold); scale: 1.3 }
 .days svg { width: 16px; height: 16px }
 
-.spread { display: grid; grid-template-columns: minmax(0, 1fr) 440px; gap: 16px }
+/* On a wide screen the map is as large as the window's height allows, and only the people scroll. */
+.spread {
+  display: grid;
+  grid-template-columns: minmax(0, max(600px, (100dvh - 175px) * 10 / 7)) minmax(430px, 1fr);
+  gap: 16px;
+}
 
-.roads { display: flex; flex-wrap: wrap; align-items: center; gap: 6px }
+.roads { display: flex; flex-wrap: wrap; align-items: center; gap: 5px }
+.roads button { min-height: 30px; padding: 2px 9px; font-size: 0.9rem }
 
 .satchel { display: flex; align-items: center; gap: 12px }
 .satchel h2 { font-size: 1.2rem }
@@ -48,4 +54,15 @@ h1, h2, h3, p, ul, ol { margin: 0 }
 .held .picture { display: block; width: 52px; height: 52px }
 .uses { display: flex; flex-wrap: wrap; align-items: center; gap: 4px 5px; margin-top: 4px; color: var(--faded-ink); font-size: 0.9rem }
 
-.side { display: flex; flex-direction: column; gap: 10px }
+.side { display: flex; flex-direction: column; gap: 10px; height: calc(100dvh - 75px); min-height: 460px }
+.company { display: grid; flex: 1; align-content: start; gap: 10px; min-height: 0; overflow-y: auto; scrollbar-width: thin }
+
+:where(button:not(.plain, .primary, .ghost)) { border: 1px solid var(--rule); background: var(--leaf); color: var(--ink) }
+:where(button:not(.plain, .primary, :disabled)):hover { background: var(--pale-gold) }
+
+.standing { display: grid; grid-template-columns: auto minmax(0, 1fr); align-items: center; gap: 10px 20px; margin-top: 10px }
+
+.errand { display: flex; align-items: center; gap: 10px; padding: 7px 10px; border-radius: 10px; background: #e9dfe9; font-size: 0.95rem }
+.errand.homesick { background: #f8ddd2; box-shadow: inset 0 0 0 2px var(--red) }
+.errand .face { width: 52px; height: 52px }
+.wanted { display: flex; flex-wrap: wrap; align-items: center; gap: 4px 5px; margin-top: 3px }

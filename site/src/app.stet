@@ -1,5 +1,7 @@
 import ./game
 import ./views/almanac { Almanac }
+import ./views/directions { Enquiry }
+import ./views/errand { Errand }
 import ./views/map { CountryMap }
 import ./views/meeting { Company }
 import ./views/roads { Roads }
@@ -14,11 +16,12 @@ view Page() {
     <main class="spread">
       <div class="country">
         <CountryMap/>
-        <Satchel/>
+        <div class="standing"><Satchel/> <Errand/></div>
       </div>
       <section class="side">
         <h2>{game.here.label}</h2>
-        <Company/>
+        <Enquiry/>
+        <div class="company" key={game.now.turn}><Company/></div>
         <Roads/>
       </section>
     </main>

@@ -3,6 +3,7 @@ import ./rules/deal { deal }
 import ./rules/hands { your_hand }
 import ./rules/people { Person }
 import ./rules/shelf { Volume }
+import ./rules/sightings { freshest_word }
 import ./rules/tale { Move, Tale }
 import ./rules/things { Thing }
 import ./rules/travels
@@ -15,10 +16,19 @@ var moves: List<Move> = []
 // The answer to your last offer, if that was turned down and you haven't moved since.
 pub var refusal: Refusal? = none
 
+// The thing that you're asking after.
+pub var sought: Thing? = none
+
 pub live tale = replay(:coast_road, @moves)
 pub live now = @tale.now()
 pub live here = @now.place_of(:you)
 pub live handovers = travels.handovers(@tale.scenes)
+
+pub live word_of_sought = if @sought is some(thing) {
+  freshest_word(@tale.scenes, thing)
+} else {
+  none
+}
 
 fn replay(volume: Volume, played: [Move]) -> Tale {
   var replayed = deal(volume.seed)
@@ -30,6 +40,10 @@ fn replay(volume: Volume, played: [Move]) -> Tale {
 pub fn play(move: Move) {
   var trial = Tale(@now)
   if not trial.play(move) { return }
+  if trial.now().need_of(:widow) == :keepsake and @now.need_of(:widow) != :keepsake {
+    @sought = :hoop
+  }
+
   @moves.push(move)
   @refusal = none
 }
@@ -42,3 +56,5 @@ pub fn offer_for(thing: Thing) {
     words: reply(verdict, @now.your_thing(), thing),
   }
 }
+
+pub fn seek(thing: Thing?) { @sought = thing }

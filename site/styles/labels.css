@@ -36,3 +36,6 @@
 
 .need svg { width: 14px; height: 14px }
 .need.met { border-color: #c9971a; background: var(--pale-gold) }
+
+.chip { gap: 4px; min-height: 0; padding: 1px 9px 1px 5px; border-radius: 99px; font-size: 0.9rem }
+.chip[aria-pressed="true"] { border-color: #2f6787; background: #dcecf4; box-shadow: 0 0 0 1px #2f6787 }

@@ -43,3 +43,17 @@
 
 @keyframes turn { to { rotate: -360deg } }
 @keyframes march { to { stroke-dashoffset: -11 } }
+
+.pin { pointer-events: none }
+.pin > path { fill: #fff; stroke: #2f6787; stroke-width: 3; stroke-linejoin: round }
+
+.pin text {
+  fill: #1f4d68;
+  stroke: #fff;
+  stroke-width: 5;
+  stroke-linejoin: round;
+  paint-order: stroke;
+  font-size: 16px;
+  font-weight: 700;
+  text-anchor: middle;
+}

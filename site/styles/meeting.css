@@ -20,6 +20,12 @@
 .appraisal { margin-top: 6px; color: var(--faded-ink); font-size: 0.9rem }
 .refusal { margin-top: 8px; padding: 5px 9px; border-radius: 6px; background: #f8ddd2; font-style: italic }
 
+.enquiry label { display: flex; align-items: center; gap: 8px; white-space: nowrap }
+.enquiry select { flex: 1; min-width: 0; background-color: var(--leaf) }
+.hearsay, .directions { margin-top: 6px; color: #1f4d68; font-size: 0.9rem; line-height: 1.3 }
+.directions { display: flex; gap: 4px; font-style: italic }
+.directions svg { flex: none; width: 16px; height: 16px }
+
 .wares { display: grid; grid-template-columns: 1fr 1fr; gap: 8px; margin-top: 8px }
 
 .ware {

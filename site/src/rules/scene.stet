@@ -57,6 +57,15 @@ pub fn Scene.verdict(self, offered: Hand, asked: Hand) -> Verdict {
   )
 }
 
+// Every thing for which this villager would give you one of theirs.
+pub fn Scene.gifts_for(self, person: Person) -> List<Thing> {
+  [one, other] = @things_of(person) else return []
+  need = @need_of(person)
+  Thing.all.filter(
+    gift => judge(need, gift, one, other) == :accepts or judge(need, gift, other, one) == :accepts
+  )
+}
+
 fn Scene.would_swap(self, one: Hand, other: Hand) -> Bool {
   holder(one) != holder(other)
     and @verdict(one, other) == :accepts

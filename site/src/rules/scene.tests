@@ -63,3 +63,10 @@ test "a villager who could swap for the hoop leaves their round to follow it" {
   expect scene.place_of(:miller) == :ferry
   expect scene.place_of(:smith) == if trouble == :wheel_to_draw { :inn } else { :forge }
 }
+
+test "the gifts that would do are those that help, and are worth enough" {
+  scene = stage(:green, [Part { person: :widow, owns: [:watch, :house], trouble: :road_to_coast }])
+
+  // The scooter and the wheelbarrow are swift too, but aren't worth a gold watch.
+  expect scene.gifts_for(:widow) == [:bicycle, :boat, :pony]
+}

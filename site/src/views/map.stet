@@ -7,6 +7,7 @@ import ../rules/calendar { watch_of }
 import ../rules/people { Person }
 import ../rules/places { Place }
 import ../rules/scene { Scene }
+import ./directions { Pin }
 
 pub view CountryMap() {
   <svg
@@ -23,10 +24,12 @@ pub view CountryMap() {
     <rect class="daylight" width={map_width} height={map_height}/>
     for place in Place.all { <Destination place={place}/> }
     for person in Person.all.reversed() { <Walker person={person}/> }
+    <Pin/>
   </svg>
 }
 
-// A click on a place that's far off takes the first road towards it.
+// A click on a place that's far off takes the first road towards it. For the keyboard, the same
+// roads are buttons beside the map.
 fn head_for(place: Place) {
   if place != game.here { game.play(:go(game.here.step_toward(place))) }
 }
@@ -35,6 +38,7 @@ view Destination(place: Place) {
   <g
     id="place-{place.name}"
     class="destination"
+    role="presentation"
     class.here={place == game.here}
     class.near={game.here.has_road_to(place)}
     transform={point_of(place).as_transform()}
@@ -66,6 +70,7 @@ view Walker(person: Person) {
   <g
     id="walker-{person.name}"
     class="walker"
+    role="presentation"
     class.you={person == :you}
     style.translate="{@point.x}px {@point.y}px"
     on.click={head_for(game.now.place_of(person))}

@@ -7,6 +7,7 @@ import ../rules/people { Person }
 import ../rules/things { Quality }
 import ../words/pleas { plea }
 import ../words/sentences { name_of, outcome, the }
+import ./directions { Directions }
 import ./labels { Need, Price, Qualities }
 
 pub view Company() {
@@ -36,6 +37,7 @@ view Villager(person: Person) {
     <div class="wares">
       for hand in hands_of(person) { <Ware hand={hand}/> }
     </div>
+    <Directions speaker={person}/>
     <div role="status">
       if game.refusal is some(refusal) and refusal.person == person {
         <p class="refusal">"“{refusal.words}”"</p>

@@ -1,6 +1,8 @@
 // Puts the facts of a tale into words.
 import ../rules/bargain { Verdict }
+import ../rules/calendar { day_of, watch_of }
 import ../rules/people { Person }
+import ../rules/sightings { Sighting }
 import ../rules/things { Thing }
 import ../rules/travels { Handover }
 import ./pleas { cure }
@@ -27,4 +29,39 @@ pub fn reply(verdict: Verdict, offered: Thing, asked: Thing) -> Text {
     :too_dear => "It would help, but my {asked.label} is worth more than that."
     :packed => "I need {the(asked)} where I'm going. It's the house that I can spare."
   }
+}
+
+pub fn time_since(turn: Size, now: Size) -> Text {
+  if turn == now { return "just now" }
+  watch = watch_of(turn)
+  match day_of(now) - day_of(turn) {
+    0 => if watch == :noon { "at noon" } else { "this {watch.name}" }
+    1 => "yesterday {watch.name}"
+    days => "{days} days ago"
+  }
+}
+
+// What somebody says when they're asked after a thing. It has nothing to go on but their sighting.
+pub fn directions(sighting: Sighting?, thing: Thing, now: Size) -> Text {
+  seen = sighting else return "The {thing.label}? I've not set eyes on it."
+  if seen.turn < now { return "{account(seen, thing, now)}." }
+  if seen.owner == :you { return "Why, you have {the(thing)} yourself." }
+  if seen.owner == seen.witness { return "The {thing.label}? I have it here." }
+  "{seen.owner.called} has {the(thing)}, right here."
+}
+
+// The best that you've heard of a thing, and from whom.
+pub fn hearsay(sighting: Sighting?, thing: Thing, now: Size) -> Text {
+  seen = sighting else return "Nobody you've met has seen {the(thing)}."
+  source = if seen.witness == :you {
+    "as you saw for yourself"
+  } else {
+    "says {seen.witness.called}"
+  }
+
+  "{account(seen, thing, now)}, {source}."
+}
+
+fn account(seen: Sighting, thing: Thing, now: Size) -> Text {
+  "{seen.owner.called} had {the(thing)} {seen.place.within} {time_since(seen.turn, now)}"
 }

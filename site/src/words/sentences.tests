@@ -3,3 +3,13 @@ import ../rules/troubles { Trouble }
 test "every cure has one place for the thing" {
   expect cure(each(Trouble.all)).bytes.count(byte => byte == '*') == 1
 }
+
+test "times are told by the calendar, and not by how many turns have passed" {
+  // Turn 9 is the morning of day 2.
+  expect time_since(9, 9) == "just now"
+  expect time_since(9, 11) == "this morning"
+  expect time_since(10, 11) == "at noon"
+  expect time_since(8, 9) == "yesterday evening"
+  expect time_since(6, 11) == "yesterday morning"
+  expect time_since(5, 9) == "2 days ago"
+}

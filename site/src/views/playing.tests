@@ -1,0 +1,35 @@
+// Plays the first tale through the page, for the tests of its later stages.
+import test_tabs { BrowserTab, css }
+import ../rules/places { Place }
+import ../rules/things { Thing }
+
+pub fn swap_for(tab: BrowserTab, thing: Thing) { tab.click(css("#ware-{thing.name}")) }
+pub fn walk_to(tab: BrowserTab, place: Place) { tab.click("Walk to {place.label}") }
+
+// Ends at Market Cross, on the evening of day 1.
+pub fn trade_up_to_the_boat(tab: BrowserTab) {
+  swap_for(tab, :scooter)
+  walk_to(tab, :market)
+  swap_for(tab, :lantern)
+  swap_for(tab, :cheese)
+  tab.click("Wait here")
+  swap_for(tab, :boat)
+}
+
+// Ends at Larkrise, on the morning of day 2.
+pub fn please_the_widow(tab: BrowserTab) {
+  trade_up_to_the_boat(tab)
+  walk_to(tab, :larkrise)
+  swap_for(tab, :watch)
+}
+
+// Ends at Larkrise, on the morning of day 4.
+pub fn bring_back_the_hoop(tab: BrowserTab) {
+  please_the_widow(tab)
+  walk_to(tab, :market)
+  for thing in [Thing.clock, Thing.bicycle, Thing.rope] { swap_for(tab, thing) }
+  walk_to(tab, :green)
+  walk_to(tab, :ferry)
+  swap_for(tab, :hoop)
+  for place in [Place.green, Place.market, Place.larkrise] { walk_to(tab, place) }
+}
