@@ -2,6 +2,7 @@
 @import "./styles/map.css";
 @import "./styles/labels.css";
 @import "./styles/meeting.css";
+@import "./styles/notebook.css";
 
 @palette { color: #b5402c; gray: warm }
 
@@ -20,7 +21,7 @@
   --radius: 8px;
 }
 
-body, .book { background: var(--paper); color: var(--ink) }
+html, body, .book { background: var(--paper); color: var(--ink) }
 h1, h2, h3, p, ul, ol { margin: 0 }
 
 .book { max-width: 1560px; margin: 0 auto; padding: 0 20px 16px }
@@ -41,11 +42,11 @@ h1, h2, h3, p, ul, ol { margin: 0 }
 /* On a wide screen the map is as large as the window's height allows, and only the people scroll. */
 .spread {
   display: grid;
-  grid-template-columns: minmax(0, max(600px, (100dvh - 175px) * 10 / 7)) minmax(430px, 1fr);
+  grid-template-columns: minmax(0, max(600px, (100dvh - 205px) * 1000 / 720)) minmax(430px, 1fr);
   gap: 16px;
 }
 
-.roads { display: flex; flex-wrap: wrap; align-items: center; gap: 5px }
+.roads { display: flex; flex-wrap: wrap; align-items: center; gap: 5px; margin-top: 8px }
 .roads button { min-height: 30px; padding: 2px 9px; font-size: 0.9rem }
 
 .satchel { display: flex; align-items: center; gap: 12px }
@@ -55,12 +56,14 @@ h1, h2, h3, p, ul, ol { margin: 0 }
 .uses { display: flex; flex-wrap: wrap; align-items: center; gap: 4px 5px; margin-top: 4px; color: var(--faded-ink); font-size: 0.9rem }
 
 .side { display: flex; flex-direction: column; gap: 10px; height: calc(100dvh - 75px); min-height: 460px }
-.company { display: grid; flex: 1; align-content: start; gap: 10px; min-height: 0; overflow-y: auto; scrollbar-width: thin }
+.side [role="tablist"] { flex: none; border-color: var(--rule); font-size: 1.1rem }
+.side [role="tab"][aria-selected="true"] { color: var(--red); font-weight: 700 }
+.leaf { display: grid; flex: 1; grid-auto-rows: max-content; gap: 10px; padding: 0; min-height: 0; overflow-y: auto; scrollbar-width: thin }
 
-:where(button:not(.plain, .primary, .ghost)) { border: 1px solid var(--rule); background: var(--leaf); color: var(--ink) }
-:where(button:not(.plain, .primary, :disabled)):hover { background: var(--pale-gold) }
+:where(button:not(.plain, .primary, .ghost, [role="tab"], th *)) { border: 1px solid var(--rule); background: var(--leaf); color: var(--ink) }
+:where(button:not(.plain, .primary, :disabled, [role="tab"])):hover { background: var(--pale-gold) }
 
-.standing { display: grid; grid-template-columns: auto minmax(0, 1fr); align-items: center; gap: 10px 20px; margin-top: 10px }
+.standing { display: grid; grid-template-columns: minmax(0, 4fr) minmax(0, 5fr); align-items: center; gap: 10px; margin-top: 8px }
 
 .errand { display: flex; align-items: center; gap: 10px; padding: 7px 10px; border-radius: 10px; background: #e9dfe9; font-size: 0.95rem }
 .errand.homesick { background: #f8ddd2; box-shadow: inset 0 0 0 2px var(--red) }

@@ -1,11 +1,10 @@
-import ./game
+import widgets/tooltips
 import ./views/almanac { Almanac }
-import ./views/directions { Enquiry }
 import ./views/errand { Errand }
 import ./views/map { CountryMap }
-import ./views/meeting { Company }
 import ./views/roads { Roads }
 import ./views/satchel { Satchel }
+import ./views/side { Side }
 
 view Page() {
   <div class="book light">
@@ -13,17 +12,18 @@ view Page() {
       <h1>"A Hoop for a House"</h1>
       <Almanac/>
     </header>
-    <main class="spread">
-      <div class="country">
-        <CountryMap/>
-        <div class="standing"><Satchel/> <Errand/></div>
-      </div>
-      <section class="side">
-        <h2>{game.here.label}</h2>
-        <Enquiry/>
-        <div class="company" key={game.now.turn}><Company/></div>
-        <Roads/>
-      </section>
-    </main>
+    <Journey/>
+    <tooltips.Tooltips/>
   </div>
+}
+
+view Journey() {
+  <main class="spread">
+    <div class="country">
+      <CountryMap/>
+      <Roads/>
+      <div class="standing"><Satchel/> <Errand/></div>
+    </div>
+    <Side/>
+  </main>
 }

@@ -2,6 +2,7 @@
 import ./rules/deal { deal }
 import ./rules/hands { your_hand }
 import ./rules/people { Person }
+import ./rules/places { Place }
 import ./rules/shelf { Volume }
 import ./rules/sightings { freshest_word }
 import ./rules/tale { Move, Tale }
@@ -46,6 +47,11 @@ pub fn play(move: Move) {
 
   @moves.push(move)
   @refusal = none
+}
+
+// Takes the first road towards a place, which may be far off.
+pub fn head_for(place: Place) {
+  if place != @here { play(:go(@here.step_toward(place))) }
 }
 
 pub fn offer_for(thing: Thing) {

@@ -26,7 +26,7 @@
 
 .nameplate rect { fill: var(--leaf); stroke: var(--ink); stroke-width: 1.5; transition: fill 0.15s }
 .nameplate text { fill: var(--ink); font-size: 18px; text-anchor: middle }
-.destination:not(.here), .walker:not(.you) { cursor: pointer }
+.destination:not(.here), .walker { cursor: pointer }
 .destination.near rect[rx] { stroke: var(--red); stroke-width: 2.5 }
 .destination.near text { font-weight: 700 }
 .destination:not(.here):hover rect[rx] { fill: var(--pale-gold) }
@@ -34,14 +34,23 @@
 .destination.here text { fill: #fff; font-weight: 700 }
 
 .halo { fill: var(--red); stroke: #fff; stroke-width: 2 }
+.bargaining { fill: #fff7d6; stroke: #d99a0b; stroke-width: 5; stroke-dasharray: 4 5.1 }
+
+.bubble { color: var(--ink) }
+.bubble > circle { fill: #fff; stroke: var(--ink); stroke-width: 1.3 }
+.bubble svg { width: 24px; height: 24px; stroke-width: 2.6 }
+.bubble.met > circle { fill: var(--gold); stroke: var(--red); stroke-width: 2.5 }
+.bubble.carried > circle { stroke: var(--red); stroke-width: 2.5 }
 
 @media (prefers-reduced-motion: no-preference) {
   .walker { transition: translate 0.8s ease-in-out }
+  .bargaining { animation: turn 12s linear infinite, gleam 1.2s }
   .mill-wheel { animation: turn 14s linear infinite }
   .open-road { animation: march 1.2s linear infinite }
 }
 
 @keyframes turn { to { rotate: -360deg } }
+@keyframes gleam { from, 60% { opacity: 0; scale: 0.7 } 80% { scale: 1.35 } }
 @keyframes march { to { stroke-dashoffset: -11 } }
 
 .pin { pointer-events: none }

@@ -2,7 +2,8 @@
 import ../rules/places { Place }
 
 pub const map_width = 1000
-pub const map_height = 700
+pub const map_height = 720
+const crowd_width = 220
 
 pub data Point { x: Int, y: Int }
 
@@ -33,14 +34,25 @@ pub fn road_curve(from: Point, to: Point) -> Text {
   "C{leaving.x} {leaving.y} {arriving.x} {arriving.y} {to.x} {to.y}"
 }
 
-// Where the nth of a crowd stands, in rows that are centred under the place's name.
-pub fn crowd_point(place: Place, nth: Int, count: Int, in_a_row: Int, spacing: Int) -> Point {
+// Where the nth of a crowd stands, in one or two rows that are centred under the place's name. They
+// stand `size` apart if there's room, and closer if there isn't.
+pub fn crowd_point(place: Place, nth: Int, count: Int, size: Int) -> Point {
+  in_a_row = max(crowd_width / size, count.ceil_div(2))
+  spacing = min(size, crowd_width / in_a_row)
   row = nth / in_a_row
   row_size = min(in_a_row, count - row * in_a_row)
   across = (2 * (nth % in_a_row) + 1 - row_size) * spacing / 2
-  point_of(place).moved(across, 20 + spacing / 2 + row * spacing * 9 / 10)
+  point_of(place).moved(across, 20 + size / 2 + row * size)
 }
 
-expect crowd_point(:green, 0, 1, 4, 40) == Point { x: 490, y: 395 }
-expect crowd_point(:green, 0, 5, 4, 40) == Point { x: 430, y: 395 }
-expect crowd_point(:green, 4, 5, 4, 40) == Point { x: 490, y: 431 }
+expect crowd_point(:green, 0, 1, 50) == Point { x: 490, y: 400 }
+expect crowd_point(:green, 0, 5, 50) == Point { x: 415, y: 400 }
+expect crowd_point(:green, 4, 5, 50) == Point { x: 490, y: 450 }
+
+test "a crowd stays on the map" {
+  (place, count) = (each(Place.all), each(1..=14))
+  for nth in 0..count {
+    point = crowd_point(place, nth, count, 54)
+    expect 24 <= point.x <= map_width - 24 and point.y <= map_height - 24
+  }
+}

@@ -3,7 +3,7 @@ import ../rules/places { Place, roads }
 import ./atlas { map_height, map_width, point_of, road_curve }
 import ./buildings { Landmark, Sheep }
 
-const river = "M335-10C300 60 345 110 322 170S352 280 338 345S310 450 345 520S370 620 300 710"
+const river = "M335-10C300 60 345 110 322 170S352 280 338 345S310 450 345 520S370 620 296 730"
 const millstream = "M-10 505C30 500 50 545 95 545S215 470 262 476S320 488 334 494"
 
 const trees: List<(Int, Int)> = [

@@ -11,9 +11,12 @@ pub view Satchel() {
     <div>
       <h2>"You have the {@thing.label} " <Price coins={@thing.price}/></h2>
       <p class="uses">
-        "Best as" <Need quality={@thing.best} is_met={true}/>
-        "or at a pinch"
-        <Need quality={@thing.second} is_met={true}/> <Need quality={@thing.third} is_met={true}/>
+        <span>"Best as " <Need quality={@thing.best} is_met={true}/></span>
+        " "
+        <span>
+          "or at a pinch " <Need quality={@thing.second} is_met={true}/> " "
+          <Need quality={@thing.third} is_met={true}/>
+        </span>
       </p>
     </div>
   </section>

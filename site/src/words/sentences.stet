@@ -1,9 +1,10 @@
 // Puts the facts of a tale into words.
 import ../rules/bargain { Verdict }
 import ../rules/calendar { day_of, watch_of }
+import ../rules/notes { Note }
 import ../rules/people { Person }
 import ../rules/sightings { Sighting }
-import ../rules/things { Thing }
+import ../rules/things { Quality, Thing }
 import ../rules/travels { Handover }
 import ./pleas { cure }
 
@@ -64,4 +65,18 @@ pub fn hearsay(sighting: Sighting?, thing: Thing, now: Size) -> Text {
 
 fn account(seen: Sighting, thing: Thing, now: Size) -> Text {
   "{seen.owner.called} had {the(thing)} {seen.place.within} {time_since(seen.turn, now)}"
+}
+
+// What comes to mind when you see somebody in the distance.
+pub fn recollection(person: Person, last_met: Note?, now: Size) -> Text {
+  if person == :you { return "You" }
+  who = "{person.called}, the {person.calling}."
+  note = last_met else return "{who} You haven't met."
+  had = "Had {note.things.map(the).join(" and ")} {time_since(note.turn, now)}"
+  if note.need is some(need) { return "{who} {had}, and needs {something(need)}." }
+  if note.has_swapped_since { "{who} {had}, but has swapped since." } else { "{who} {had}." }
+}
+
+fn something(need: Quality) -> Text {
+  if need == :keepsake { "the hoop" } else { "something {need.name}" }
 }

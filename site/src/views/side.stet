@@ -1,0 +1,40 @@
+// The panel beside the map, which shows either the people who are here or your notebook.
+import widgets/tabs
+import ../game
+import ./directions { Enquiry }
+import ./meeting { Company }
+import ./notebook { Notebook }
+
+type Leaf = here | notebook
+
+pub view Side() {
+  var leaf = Leaf.here
+
+  // Wherever you arrive, the people there come first.
+  task turn_to_the_company {
+    restart on game.now.turn
+
+    @leaf = :here
+  }
+
+  <section class="side">
+    <tabs.Tabs
+      id="leaves"
+      aria-label="Panel"
+      items={Leaf.all}
+      selected={@leaf}
+      on.select={@leaf = value}
+    >
+      view label(item) {
+        if item == :here { {game.here.label} } else { "Notebook" }
+      }
+    </tabs.Tabs>
+    <Enquiry/>
+    <tabs.Panel id="leaves" class="leaf" key={game.now.turn}>
+      match @leaf {
+        :here => <Company/>
+        :notebook => <Notebook/>
+      }
+    </tabs.Panel>
+  </section>
+}

@@ -1,0 +1,60 @@
+// The people on the map, each with what you know of their trouble.
+import icons { Icon }
+import ../art/atlas { Point, crowd_point }
+import ../art/pictures { Emblem }
+import ../art/portraits { Portrait }
+import ../game
+import ../rules/notes { Note, note_on }
+import ../rules/people { Person }
+import ../rules/scene { Scene }
+import ../words/sentences { recollection }
+import ./labels { icon_of }
+
+fn standing_point(scene: Scene, person: Person) -> Point {
+  crowd = Person.all.filter(other => scene.are_together(person, other))
+  nth = crowd.find(person) else panic("everybody is together with themselves")
+  crowd_point(scene.place_of(person), nth, crowd.size, 54)
+}
+
+pub view Walker(person: Person) {
+  live point = standing_point(game.now, person)
+  live note = note_on(game.tale.scenes, person)
+  live swap = game.handovers.last_where(it => it.to == person and it.turn == game.now.turn)
+
+  <g
+    id="walker-{person.name}"
+    class="walker"
+    role="presentation"
+    data-tip={recollection(person, @note, game.now.turn)}
+    style.translate="{@point.x}px {@point.y}px"
+    on.click={game.head_for(game.now.place_of(person))}
+  >
+    if person == :you {
+      <circle class="halo" r="28"/>
+    } else if @swap is some(made) and made.from != :you {
+      <circle class="bargaining" key={made.turn} r="29"/>
+    }
+    <Portrait person={person}/>
+    if person == :you {
+      <g class="bubble carried" transform="translate(-21 19)">
+        <circle r="16"/>
+        <Emblem thing={game.now.your_thing()} size={25.0}/>
+      </g>
+    } else if @note is some(known) {
+      <NeedBubble note={known}/>
+    }
+  </g>
+}
+
+view NeedBubble(note: Note) {
+  if note.need is some(need) {
+    <g
+      class="bubble needs-{need.name}"
+      class.met={note.would_take(game.now.your_thing())}
+      transform="translate(15 20)"
+    >
+      <circle r="13"/>
+      <g transform="scale(0.7) translate(-12 -12)"><Icon name={icon_of(need)}/></g>
+    </g>
+  }
+}

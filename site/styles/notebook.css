@@ -1,0 +1,11 @@
+/* The table of people that you've met. */
+
+.notebook { border: 1px solid var(--rule); border-radius: 10px; background: var(--leaf) }
+.notebook :is(td, th) { padding: 6px 8px; border-color: var(--rule); background: none; vertical-align: middle }
+.notebook small { display: block; color: var(--faded-ink); font-size: 0.8rem; line-height: 1.15; white-space: normal }
+
+.who { display: flex; align-items: center; gap: 8px; line-height: 1.2 }
+.who .face { width: 40px; height: 40px }
+.had { font-size: 0.9rem; white-space: nowrap }
+.had.stale { opacity: 0.6 }
+.strangers { color: var(--faded-ink); font-style: italic; text-align: center }
