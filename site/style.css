@@ -3,6 +3,7 @@
 @import "./styles/labels.css";
 @import "./styles/meeting.css";
 @import "./styles/notebook.css";
+@import "./styles/closing.css";
 
 @palette { color: #b5402c; gray: warm }
 

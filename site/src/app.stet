@@ -1,4 +1,6 @@
 import widgets/tooltips
+import ./ending/ending { ClosingPage }
+import ./game
 import ./views/almanac { Almanac }
 import ./views/errand { Errand }
 import ./views/map { CountryMap }
@@ -10,9 +12,9 @@ view Page() {
   <div class="book light">
     <header class="masthead">
       <h1>"A Hoop for a House"</h1>
-      <Almanac/>
+      if game.tale.ending() is none { <Almanac/> }
     </header>
-    <Journey/>
+    if game.tale.ending() is some(ending) { <ClosingPage ending={ending}/> } else { <Journey/> }
     <tooltips.Tooltips/>
   </div>
 }

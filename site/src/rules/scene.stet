@@ -32,6 +32,7 @@ pub fn Scene.owner_of(self, thing: Thing) -> Person {
   holder(@hands.holding(thing))
 }
 
+pub fn Scene.whereabouts(self, thing: Thing) -> Place { @place_of(@owner_of(thing)) }
 pub fn Scene.your_thing(self) -> Thing { @hands.at(your_hand) }
 
 pub fn Scene.things_of(self, person: Person) -> List<Thing> { @hands.owned_by(person) }

@@ -42,3 +42,13 @@ pub fn handovers(scenes: [Scene]) -> List<Handover> {
 
   found
 }
+
+// The places that a thing was carried through, in order.
+pub fn places_visited(scenes: [Scene], thing: Thing) -> List<Place> {
+  var places = List<Place>()
+  for scene in scenes {
+    if places.last() != scene.whereabouts(thing) { places.push(scene.whereabouts(thing)) }
+  }
+
+  places
+}

@@ -28,3 +28,11 @@ test "each swap is two handovers, and a walk is none" {
     ..,
   }
 }
+
+test "a thing goes where you carry it, and then where its new owner does" {
+  miller = Part { person: :miller, owns: [:goose, :anvil], trouble: :lost_cog, stops: 1 }
+  var tale = Tale(stage(:orchard, [miller]))
+  expect tale.play(:go(:mill)) and tale.play(:swap_for(:goose)) and tale.play(:go(:orchard))
+  expect places_visited(tale.scenes, :hoop) == [:orchard, :mill, :ferry]
+  expect places_visited(tale.scenes, :goose) == [:mill, :orchard]
+}
