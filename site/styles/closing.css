@@ -32,8 +32,8 @@
 .token { cursor: pointer }
 .token > circle { fill: var(--leaf); stroke: var(--rule); stroke-width: 1.5 }
 .token.followed > circle { fill: var(--pale-gold); stroke: var(--red); stroke-width: 4 }
-.swap-mark circle { fill: var(--ink); stroke: #fff; stroke-width: 2 }
-.swap-mark text { fill: #fff; font: 700 16px system-ui, sans-serif; text-anchor: middle }
+:is(.swap-mark, .knot) circle { fill: var(--ink); stroke: #fff; stroke-width: 2 }
+:is(.swap-mark, .knot) text { fill: #fff; font: 700 16px system-ui, sans-serif; text-anchor: middle }
 
 /* The map sets the row's height, and a long itinerary scrolls beside it. */
 .following { display: flex; flex-direction: column; gap: 10px; contain: size }
@@ -45,7 +45,7 @@
 .picker small { position: absolute; right: 3px; bottom: 1px; color: var(--ink); font: 700 11px system-ui, sans-serif }
 
 .itinerary { flex: 1; min-height: 0; padding: 12px 14px; border: 1px solid var(--rule); border-radius: 10px; background: var(--leaf); overflow-y: auto }
-.itinerary h3 { color: var(--red); font-size: 1.2rem }
+.itinerary h3, .tapestry h3 { color: var(--red); font-size: 1.2rem }
 .itinerary ol { padding: 0; list-style: none }
 .itinerary li { position: relative; margin: 9px 0 0; padding-left: 34px; line-height: 1.3 }
 .itinerary small { display: block; color: var(--faded-ink) }
@@ -62,6 +62,19 @@
   font: 700 13px/24px system-ui, sans-serif;
   text-align: center;
 }
+
+.tapestry { grid-column: 1 / -1; padding: 12px 14px; border: 1px solid var(--rule); border-radius: 10px; background: var(--leaf) }
+.tapestry > p { margin-bottom: 6px; color: var(--faded-ink); font-style: italic }
+.tapestry svg[role="img"] { display: block; width: 100%; background: var(--leaf); user-select: none }
+.lanes rect { fill: var(--paper) }
+.lanes.yours rect { fill: #f8ddd2 }
+.lanes text, .day-line text { fill: var(--ink); font-size: 16px }
+.day-line path { stroke: var(--rule); stroke-dasharray: 3 4 }
+.strand { cursor: pointer }
+.strand .reach { fill: none; stroke: transparent; stroke-width: 14 }
+.strand .thread { stroke-width: 3; opacity: 0.55 }
+.strand:hover .thread { stroke-width: 5; opacity: 1 }
+.followed-strand { pointer-events: none }
 
 @media (prefers-reduced-motion: no-preference) {
   .token { transition: translate 0.8s ease-in-out }

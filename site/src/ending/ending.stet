@@ -5,6 +5,7 @@ import ../rules/calendar { day_of, watch_of }
 import ../rules/tale { Ending }
 import ../rules/things { Thing }
 import ../words/sentences { name_of, outcome, the }
+import ./tapestry { Tapestry }
 import ./threads { ThreadMap }
 
 pub view ClosingPage(ending: Ending) {
@@ -17,6 +18,7 @@ pub view ClosingPage(ending: Ending) {
       <ThingPicker followed={edit @followed}/>
       <Itinerary thing={@followed}/>
     </section>
+    <Tapestry followed={edit @followed}/>
   </main>
 }
 

@@ -1,5 +1,6 @@
 import test_tabs { BrowserTab, css, open_tab, wait }
 import ../views/playing { bring_back_the_hoop, swap_for }
+import ./loom { lane_y }
 
 with test_tabs
 
@@ -82,4 +83,20 @@ test "the snow ends a tale that's taken too long" {
   tab.click("Wait here")
   expect tab.texts(css(".summary h2")) == ["The snow has come, and you have only the hoop."]
   expect tab.texts(css(".itinerary p")) == ["It stayed with you from first to last."]
+}
+
+test "the tapestry puts each of the hoop's swaps in its new owner's lane" {
+  tab = win()
+  expect tab.count(css(".strand")) == 27
+  expect tab.texts(css(".day-line")) == ["Day 1", "2", "3", "4"]
+
+  // These are hands of the parson, Odo, Hetty, Zuzu, you and the widow.
+  lanes = [10, 6, 3, 21, 0, 26].map(hand => " {lane_y(hand)})")
+  for i, lane in lanes {
+    expect tab.attribute(css(".knot:nth-of-type({i + 1})"), "transform")?.ends_with(lane) == true
+  }
+
+  tab.click(css("#strand-watch > g:last-child"))
+  expect tab.texts(css(".itinerary h3")) == ["The travels of the gold watch"]
+  expect tab.texts(css(".knot")) == ["1", "2"]
 }
