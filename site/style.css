@@ -4,6 +4,7 @@
 @import "./styles/meeting.css";
 @import "./styles/notebook.css";
 @import "./styles/closing.css";
+@import "./styles/dialogs.css";
 
 @palette { color: #b5402c; gray: warm }
 
@@ -29,6 +30,9 @@ h1, h2, h3, p, ul, ol { margin: 0 }
 
 .masthead { display: flex; flex-wrap: wrap; align-items: center; gap: 6px 28px; padding: 10px 0 }
 .masthead h1 { font-size: 1.65rem; font-style: italic; color: var(--red); letter-spacing: 0 }
+
+.tools { display: flex; gap: 2px; margin-left: auto }
+.tools button { padding-inline: 8px; color: var(--ink) }
 
 .almanac { display: flex; align-items: center; gap: 12px }
 .date { font-weight: 700; min-width: 7.5em }

@@ -1,20 +1,23 @@
+import widgets/dialog
 import widgets/tooltips
 import ./ending/ending { ClosingPage }
 import ./game
-import ./views/almanac { Almanac }
 import ./views/errand { Errand }
 import ./views/map { CountryMap }
+import ./views/masthead { Masthead }
 import ./views/roads { Roads }
 import ./views/satchel { Satchel }
 import ./views/side { Side }
 
 view Page() {
   <div class="book light">
-    <header class="masthead">
-      <h1>"A Hoop for a House"</h1>
-      if game.tale.ending() is none { <Almanac/> }
-    </header>
-    if game.tale.ending() is some(ending) { <ClosingPage ending={ending}/> } else { <Journey/> }
+    <Masthead/>
+    if game.tale.ending() is some(ending) {
+      <ClosingPage key={game.bookmarks.open} ending={ending}/>
+    } else {
+      <Journey/>
+    }
+    <dialog.ConfirmDialog/>
     <tooltips.Tooltips/>
   </div>
 }

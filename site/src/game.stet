@@ -1,18 +1,19 @@
-// The game in progress. Only the moves are kept, and the tale is played again from them.
-import ./rules/deal { deal }
+// The game in progress, and everything that the player can do to it.
+import storage
+import ./rules/bookmarks { Bookmarks }
 import ./rules/hands { your_hand }
 import ./rules/people { Person }
 import ./rules/places { Place }
 import ./rules/shelf { Volume }
 import ./rules/sightings { freshest_word }
-import ./rules/tale { Move, Tale }
+import ./rules/tale { Move }
 import ./rules/things { Thing }
 import ./rules/travels
 import ./words/sentences { reply }
 
 pub data Refusal { person: Person, words: Text }
 
-var moves: List<Move> = []
+live saved = storage.slot("bookmarks", Bookmarks {}, on.outside_change: hush())
 
 // The answer to your last offer, if that was turned down and you haven't moved since.
 pub var refusal: Refusal? = none
@@ -20,33 +21,22 @@ pub var refusal: Refusal? = none
 // The thing that you're asking after.
 pub var sought: Thing? = none
 
-pub live tale = replay(:coast_road, @moves)
+pub live bookmarks = @saved.value
+pub live tale = @bookmarks.tale_in(@bookmarks.open)
+pub live has_begun = not @bookmarks.moves_in(@bookmarks.open).is_empty()
 pub live now = @tale.now()
 pub live here = @now.place_of(:you)
 pub live handovers = travels.handovers(@tale.scenes)
+pub live word_of_sought = @sought.map(thing => freshest_word(@tale.scenes, thing)) else none
 
-pub live word_of_sought = if @sought is some(thing) {
-  freshest_word(@tale.scenes, thing)
-} else {
-  none
-}
+// Clears whatever was said about a scene that's no longer the present one.
+fn hush() { @refusal = none }
 
-fn replay(volume: Volume, played: [Move]) -> Tale {
-  var replayed = deal(volume.seed)
-  for move in played { _ = replayed.play(move) }
-  replayed
-}
-
-// Does nothing if the move can't be made.
 pub fn play(move: Move) {
-  var trial = Tale(@now)
-  if not trial.play(move) { return }
-  if trial.now().need_of(:widow) == :keepsake and @now.need_of(:widow) != :keepsake {
-    @sought = :hoop
-  }
-
-  @moves.push(move)
-  @refusal = none
+  was_homesick = @now.trouble_of(:widow) == :homesick
+  @saved.change(it => it.play(move))
+  hush()
+  if @now.trouble_of(:widow) == :homesick and not was_homesick { @sought = :hoop }
 }
 
 // Takes the first road towards a place, which may be far off.
@@ -57,10 +47,25 @@ pub fn head_for(place: Place) {
 pub fn offer_for(thing: Thing) {
   verdict = @now.verdict(your_hand, @now.hands.holding(thing))
   if verdict == :accepts { return play(:swap_for(thing)) }
-  @refusal = Refusal {
-    person: @now.owner_of(thing),
-    words: reply(verdict, @now.your_thing(), thing),
-  }
+  words = reply(verdict, @now.your_thing(), thing)
+  @refusal = Refusal { person: @now.owner_of(thing), words }
 }
 
 pub fn seek(thing: Thing?) { @sought = thing }
+
+pub fn step_back() {
+  @saved.change(it => it.step_back())
+  hush()
+}
+
+pub fn begin_again() {
+  @saved.change(it => it.begin_again())
+  hush()
+  @sought = none
+}
+
+pub fn open(volume: Volume) {
+  @saved.change(it => it.open = volume)
+  hush()
+  @sought = none
+}

@@ -36,6 +36,14 @@ view Summary(ending: Ending) {
     <p class="tally">
       "You made {@yours.size.with_noun("swap", "swaps")}, and the villagers made {@others} behind your back."
     </p>
+    match ending {
+      :housed => <button class="primary" on.click={game.open(game.bookmarks.open.next())}>
+        "Next tale"
+      </button>
+      :snowed_in => <button class="primary" on.click={game.begin_again()}>
+        "Try this tale again"
+      </button>
+    }
     <ol class="ladder" aria-label="What you've had">
       <Rung thing={:hoop}/>
       for handover in @yours key handover.moment { <Rung thing={handover.thing}/> }

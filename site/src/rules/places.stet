@@ -1,4 +1,5 @@
 // The places of the countryside, and the roads between them.
+import json { Json }
 
 // `within` is how to say that somebody is there.
 pub table Place | label: Str     | within: Str {
@@ -13,6 +14,8 @@ pub table Place | label: Str     | within: Str {
   forge         | "The Forge"    | "at the Forge"
   larkrise      | "Larkrise"     | "at Larkrise"
 }
+
+pub Place is Json
 
 pub const roads: List<(Place, Place)> = [
   (:green, :market),

@@ -1,5 +1,8 @@
 // The tales that can be played. Each seed was picked because there's a swap to make on the first
-// morning, the house can be won, and the hoop travels well. shelf.tests checks all three.
+// morning, the house can be won, and the hoop travels well. shelf.tests checks all three. Saved
+// moves are played again from these seeds, so they only make sense while the seeds and the rules
+// stay as they are.
+import json { Json }
 
 pub table Volume    | title: Str                | seed: Int {
   coast_road        | "The Road to the Coast"   | 251
@@ -11,3 +14,7 @@ pub table Volume    | title: Str                | seed: Int {
   bare_larder       | "The Bare Larder"         | 903
   first_frost       | "First Frost"             | 186
 }
+
+pub Volume is Json
+
+pub fn Volume.next(self) -> Volume { Volume.all[(Int(self) + 1) % Volume.all.size] }

@@ -1,4 +1,5 @@
 // A tale is every scene so far. Each comes from the one before it by a walk or by one swap.
+import json { Json }
 import ./calendar { first_turn, snow_turn }
 import ./hands { Hand, hands_of, your_hand }
 import ./people { Person, rovers }
@@ -8,6 +9,7 @@ import ./things { Thing }
 
 // To wait, go to where you already are. A swap names what you ask for, since you own one thing.
 pub type Move = go(Place) | swap_for(Thing)
+pub Move is Json
 
 pub type Ending = housed | snowed_in
 

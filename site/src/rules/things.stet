@@ -1,4 +1,5 @@
 // Everything that can be owned, what it would fetch at market, and what it's good for.
+import json { Json }
 
 // What somebody can need a thing to be. Only one thing is anybody's keepsake.
 pub type Quality =
@@ -44,6 +45,8 @@ pub table Thing | label: Str    | price: u8 | best: Quality | second: Quality | 
   watch         | "gold watch"  | 7         | :bright       | :round          | :amusing
   house         | "house"       | 12        | :hollow       | :heavy          | :long
 }
+
+pub Thing is Json
 
 // How well a thing serves a need. The better it serves, the more coins it adds to the thing's price
 // in the eyes of whoever has that need.

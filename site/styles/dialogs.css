@@ -1,0 +1,12 @@
+/* The shelf of tales, and the rules of the game. */
+
+dialog { background: var(--paper); color: var(--ink) }
+dialog h2 { color: var(--red); font-size: 1.5rem; font-style: italic }
+dialog footer { display: flex; flex-wrap: wrap; justify-content: end; gap: 8px; margin-top: 16px }
+
+.library { width: 640px }
+.volumes { display: grid; grid-template-columns: repeat(auto-fit, minmax(250px, 1fr)); gap: 8px; margin-top: 12px }
+.volume { justify-content: start; gap: 10px; padding: 8px 10px; line-height: 1.25; text-align: start }
+.volume[aria-current="true"] { border-color: var(--red); background: var(--pale-gold) }
+.volume .picture { width: 38px; height: 38px }
+.volume small { display: block; color: var(--faded-ink) }
