@@ -3,6 +3,7 @@ import widgets/tooltips
 import ./ending/ending { ClosingPage }
 import ./game
 import ./views/errand { Errand }
+import ./views/magpie { Magpie }
 import ./views/map { CountryMap }
 import ./views/masthead { Masthead }
 import ./views/roads { Roads }
@@ -25,6 +26,7 @@ view Page() {
 view Journey() {
   <main class="spread">
     <div class="country">
+      <Magpie/>
       <CountryMap/>
       <Roads/>
       <div class="standing"><Satchel/> <Errand/></div>

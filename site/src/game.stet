@@ -4,6 +4,7 @@ import ./rules/bookmarks { Bookmarks }
 import ./rules/hands { your_hand }
 import ./rules/people { Person }
 import ./rules/places { Place }
+import ./rules/route { find_route }
 import ./rules/shelf { Volume }
 import ./rules/sightings { freshest_word }
 import ./rules/tale { Move }
@@ -21,6 +22,11 @@ pub var refusal: Refusal? = none
 // The thing that you're asking after.
 pub var sought: Thing? = none
 
+// What's left of the way that the magpie found. It's kept for as long as you follow it, since a
+// fresh search from further along might miss it.
+pub var route: List<Move> = []
+pub var is_magpie_speaking = false
+
 pub live bookmarks = @saved.value
 pub live tale = @bookmarks.tale_in(@bookmarks.open)
 pub live has_begun = not @bookmarks.moves_in(@bookmarks.open).is_empty()
@@ -30,12 +36,18 @@ pub live handovers = travels.handovers(@tale.scenes)
 pub live word_of_sought = @sought.map(thing => freshest_word(@tale.scenes, thing)) else none
 
 // Clears whatever was said about a scene that's no longer the present one.
-fn hush() { @refusal = none }
+fn hush() {
+  @refusal = none
+  @route = []
+  @is_magpie_speaking = false
+}
 
 pub fn play(move: Move) {
   was_homesick = @now.trouble_of(:widow) == :homesick
+  rest_of_route: List<Move> = if @route.first() == move { @route[1..] } else { [] }
   @saved.change(it => it.play(move))
   hush()
+  @route = rest_of_route
   if @now.trouble_of(:widow) == :homesick and not was_homesick { @sought = :hoop }
 }
 
@@ -52,6 +64,11 @@ pub fn offer_for(thing: Thing) {
 }
 
 pub fn seek(thing: Thing?) { @sought = thing }
+
+pub fn ask_the_magpie() {
+  if @route.is_empty() { @route = find_route(@now) else [] }
+  @is_magpie_speaking = true
+}
 
 pub fn step_back() {
   @saved.change(it => it.step_back())

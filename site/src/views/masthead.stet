@@ -2,6 +2,7 @@ import icons { Icon }
 import ../game
 import ./almanac { Almanac }
 import ./library { Library }
+import ./magpie { MagpieButton }
 
 pub view Masthead() {
   var is_choosing = false
@@ -14,6 +15,7 @@ pub view Masthead() {
       <p class="forecast">{game.bookmarks.open.title}</p>
     }
     <div class="tools">
+      if game.tale.ending() is none { <MagpieButton/> }
       <button class="ghost" disabled={not game.has_begun} on.click={game.step_back()}>
         <Icon name={icons.undo_2}/> "Step back"
       </button>

@@ -3,7 +3,9 @@ import ../rules/bargain { Verdict }
 import ../rules/calendar { day_of, watch_of }
 import ../rules/notes { Note }
 import ../rules/people { Person }
+import ../rules/scene { Scene }
 import ../rules/sightings { Sighting }
+import ../rules/tale { Move }
 import ../rules/things { Quality, Thing }
 import ../rules/travels { Handover }
 import ./pleas { cure }
@@ -79,4 +81,13 @@ pub fn recollection(person: Person, last_met: Note?, now: Size) -> Text {
 
 fn something(need: Quality) -> Text {
   if need == :keepsake { "the hoop" } else { "something {need.name}" }
+}
+
+pub fn advice(next_move: Move?, scene: Scene) -> Text {
+  match next_move {
+    none => "I can't see a way to the house from here. You might step back a little."
+    some(:swap_for(thing)) => "Swap with {scene.owner_of(thing).called} for {the(thing)}."
+    some(:go(place)) if place == scene.place_of(:you) => "Wait here a while."
+    some(:go(place)) => "Walk to {place.label}."
+  }
 }
