@@ -28,7 +28,7 @@ h1, h2, h3, p, ul, ol { margin: 0 }
 
 .book { max-width: 1560px; margin: 0 auto; padding: 0 20px 16px }
 
-.masthead { display: flex; flex-wrap: wrap; align-items: center; gap: 6px 28px; padding: 10px 0 }
+.masthead { display: flex; flex-wrap: wrap; align-items: center; gap: 6px 20px; padding: 10px 0 }
 .masthead h1 { font-size: 1.65rem; font-style: italic; color: var(--red); letter-spacing: 0 }
 
 .tools { display: flex; gap: 2px; margin-left: auto }

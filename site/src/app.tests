@@ -28,3 +28,20 @@ test "you set out with the hoop" {
   expect tab.texts(css(".satchel h2")) == ["You have the hoop 1 coin"]
   expect tab.texts(css(".satchel .need")) == ["round", "amusing", "long"]
 }
+
+test "the prologue shows until the first move, and the rules are always at hand" {
+  tab = open_tab("/")
+  expect tab.texts(css(".prologue h2")) == ["The Road to the Coast"]
+  tab.click("Wait here")
+  expect tab.count(css(".prologue")) == 0
+  tab.click("Rules")
+  expect tab.is_visible("Directions go stale")
+  tab.press("escape")
+  expect not tab.is_visible("Directions go stale")
+}
+
+test "nothing that's clicked at random breaks the page" {
+  set_time_limit(120s)
+  tab = open_tab("/")
+  tab.run_random_steps(150)
+}

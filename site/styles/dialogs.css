@@ -10,3 +10,8 @@ dialog footer { display: flex; flex-wrap: wrap; justify-content: end; gap: 8px; 
 .volume[aria-current="true"] { border-color: var(--red); background: var(--pale-gold) }
 .volume .picture { width: 38px; height: 38px }
 .volume small { display: block; color: var(--faded-ink) }
+
+.how-to-play { width: 580px }
+.how-to-play dl { display: block; margin: 0 }
+.how-to-play dt { margin-top: 12px; color: var(--ink); font-size: 1.05rem; font-weight: 700 }
+.how-to-play dd { margin: 0 }

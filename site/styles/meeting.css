@@ -1,5 +1,8 @@
 /* The people who are here. */
 
+.prologue { padding: 2px 4px; line-height: 1.35 }
+.prologue h2 { font-size: 1.15rem; font-style: italic }
+
 .nobody { padding: 32px 24px; color: var(--faded-ink); font-style: italic; text-align: center }
 
 .villager {

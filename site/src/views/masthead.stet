@@ -3,9 +3,11 @@ import ../game
 import ./almanac { Almanac }
 import ./library { Library }
 import ./magpie { MagpieButton }
+import ./welcome { HowToPlay }
 
 pub view Masthead() {
   var is_choosing = false
+  var is_reading_rules = false
 
   <header class="masthead">
     <h1>"A Hoop for a House"</h1>
@@ -22,7 +24,11 @@ pub view Masthead() {
       <button class="ghost" on.click={@is_choosing = true}>
         <Icon name={icons.book_open}/> "Tales"
       </button>
+      <button class="ghost" on.click={@is_reading_rules = true}>
+        <Icon name={icons.scroll_text}/> "Rules"
+      </button>
     </div>
   </header>
+  if @is_reading_rules { <HowToPlay on.close={@is_reading_rules = false}/> }
   if @is_choosing { <Library on.close={@is_choosing = false}/> }
 }

@@ -4,6 +4,7 @@ import ../game
 import ./directions { Enquiry }
 import ./meeting { Company }
 import ./notebook { Notebook }
+import ./welcome { Prologue }
 
 type Leaf = here | notebook
 
@@ -32,7 +33,10 @@ pub view Side() {
     <Enquiry/>
     <tabs.Panel id="leaves" class="leaf" key={game.now.turn}>
       match @leaf {
-        :here => <Company/>
+        :here => {
+          if not game.has_begun { <Prologue/> }
+          <Company/>
+        }
         :notebook => <Notebook/>
       }
     </tabs.Panel>

@@ -1,0 +1,53 @@
+// How the tale begins, and how to play it.
+import widgets/dialog
+import ../game
+import ../rules/calendar { days_to_snow }
+import ./labels { Need, Price }
+
+pub view Prologue() {
+  <section class="prologue">
+    <h2>{game.bookmarks.open.title}</h2>
+    <p>
+      "You own one hoop, found in a hedge, and the snow is {days_to_snow} days off. "
+      "They say that Widow Thorne might part with her house. "
+      "Swap your hoop with somebody who needs it, then pick a road, and keep trading up."
+    </p>
+  </section>
+}
+
+pub view HowToPlay(on.close) {
+  <dialog.Dialog aria-label="How to play" class="how-to-play" on.close={on.close()}>
+    <h2>"How to play"</h2>
+    <dl>
+      <dt>"Troubles make things precious"</dt>
+      <dd>
+        "People swap only for what helps with their trouble more than anything that they own. "
+        "The hoop's price is "
+        <Price coins={1}/>
+        ", but it's best as something "
+        <Need quality={:round} is_met={true}/>
+        ", so somebody who needs that will give up to " <Price coins={3}/> ". "
+        "What does only at a pinch gains one coin, and not two."
+      </dd>
+      <dt>"Roads take time"</dt>
+      <dd>
+        "Each road, or a wait, takes a third of a day. Swapping and asking are free. "
+        "Whoever is at the end of your road will wait for you."
+      </dd>
+      <dt>"Everybody else trades too"</dt>
+      <dd>
+        "On the map, a gold ring marks people who have just swapped behind your back. "
+        "A badge shows a need that you know of, and is gold if they'd take what you have."
+      </dd>
+      <dt>"Directions go stale"</dt>
+      <dd>
+        "Ask after a thing, and each person tells you where they last saw it. It may have moved on since."
+      </dd>
+      <dt>"If you're stuck"</dt>
+      <dd>
+        "A swap down can open a way up. You can also step back as far as you like, or ask for a hint."
+      </dd>
+    </dl>
+    <footer><button class="primary" on.click={on.close()}>"Close"</button></footer>
+  </dialog.Dialog>
+}
