@@ -1,10 +1,12 @@
 @import "stet/look";
+@import "./styles/page.css";
 @import "./styles/map.css";
 @import "./styles/labels.css";
 @import "./styles/meeting.css";
 @import "./styles/notebook.css";
 @import "./styles/closing.css";
 @import "./styles/dialogs.css";
+@import "./styles/narrow.css";
 
 @palette { color: #b5402c; gray: warm }
 
@@ -22,76 +24,3 @@
   --font-size: 16px;
   --radius: 8px;
 }
-
-html, body, .book { background: var(--paper); color: var(--ink) }
-h1, h2, h3, p, ul, ol { margin: 0 }
-
-.book { max-width: 1560px; margin: 0 auto; padding: 0 20px 16px }
-
-.masthead { display: flex; flex-wrap: wrap; align-items: center; gap: 6px 20px; padding: 10px 0 }
-.masthead h1 { font-size: 1.65rem; font-style: italic; color: var(--red); letter-spacing: 0 }
-
-.tools { display: flex; gap: 2px; margin-left: auto }
-.tools button { padding-inline: 8px; color: var(--ink) }
-
-.almanac { display: flex; align-items: center; gap: 12px }
-.date { font-weight: 700; min-width: 7.5em }
-.forecast { color: var(--faded-ink); font-style: italic }
-.forecast.soon { color: var(--red); font-weight: 700 }
-.days { display: flex; align-items: center; gap: 3px; color: #5b8fb0 }
-.days span { width: 9px; height: 9px; border: 1px solid var(--faded-ink); border-radius: 50% }
-.days .past { background: var(--rule); border-color: var(--rule) }
-.days .today { background: var(--gold); scale: 1.3 }
-.days svg { width: 16px; height: 16px }
-
-/* On a wide screen the map is as large as the window's height allows, and only the people scroll. */
-.spread {
-  display: grid;
-  grid-template-columns: minmax(0, max(600px, (100dvh - 205px) * 1000 / 720)) minmax(430px, 1fr);
-  gap: 16px;
-}
-
-.roads { display: flex; flex-wrap: wrap; align-items: center; gap: 5px; margin-top: 8px }
-.roads button { min-height: 30px; padding: 2px 9px; font-size: 0.9rem }
-
-.satchel { display: flex; align-items: center; gap: 12px }
-.satchel h2 { font-size: 1.2rem }
-.held { flex: none; padding: 8px; border: 2px solid var(--red); border-radius: 50%; background: var(--leaf) }
-.held .picture { display: block; width: 52px; height: 52px }
-.uses { display: flex; flex-wrap: wrap; align-items: center; gap: 4px 5px; margin-top: 4px; color: var(--faded-ink); font-size: 0.9rem }
-
-.side { display: flex; flex-direction: column; gap: 10px; height: calc(100dvh - 75px); min-height: 460px }
-.side [role="tablist"] { flex: none; border-color: var(--rule); font-size: 1.1rem }
-.side [role="tab"][aria-selected="true"] { color: var(--red); font-weight: 700 }
-.leaf { display: grid; flex: 1; grid-auto-rows: max-content; gap: 10px; padding: 0; min-height: 0; overflow-y: auto; scrollbar-width: thin }
-
-:where(button:not(.plain, .primary, .ghost, [role="tab"], th *)) { border: 1px solid var(--rule); background: var(--leaf); color: var(--ink) }
-:where(button:not(.plain, .primary, :disabled, [role="tab"])):hover { background: var(--pale-gold) }
-
-.standing { display: grid; grid-template-columns: minmax(0, 4fr) minmax(0, 5fr); align-items: center; gap: 10px; margin-top: 8px }
-
-.errand { display: flex; align-items: center; gap: 10px; padding: 7px 10px; border-radius: 10px; background: #e9dfe9; font-size: 0.95rem }
-.errand.homesick { background: #f8ddd2; box-shadow: inset 0 0 0 2px var(--red) }
-.errand .face { width: 52px; height: 52px }
-.wanted { display: flex; flex-wrap: wrap; align-items: center; gap: 4px 5px; margin-top: 3px }
-
-.perch { position: relative }
-
-.magpie {
-  position: absolute;
-  top: 10px;
-  left: 10px;
-  z-index: 1;
-  display: flex;
-  align-items: center;
-  gap: 8px;
-  max-width: calc(100% - 20px);
-  padding: 3px 14px 3px 8px;
-  border: 2px solid var(--ink);
-  border-radius: 10px;
-  background: #fff;
-  box-shadow: 0 3px 10px #0004;
-  pointer-events: none;
-}
-
-.magpie .picture { width: 38px; height: 38px }

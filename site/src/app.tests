@@ -1,4 +1,5 @@
-import test_tabs { css, open_tab }
+import test_tabs { css, open_tab, role }
+import ./views/playing { bring_back_the_hoop, swap_for }
 
 with test_tabs
 
@@ -44,4 +45,16 @@ test "nothing that's clicked at random breaks the page" {
   set_time_limit(120s)
   tab = open_tab("/")
   tab.run_random_steps(150)
+}
+
+test "the journey and the closing page both fit a phone" {
+  tab = open_tab("/")
+  tab.resize(360, 740)
+  expect not tab.overflows_horizontally(css("html"))
+  tab.click("Notebook")
+  expect not tab.overflows_horizontally(css("html"))
+  tab.click(role(:tab, "The Green"))
+  bring_back_the_hoop(tab)
+  swap_for(tab, :house)
+  expect tab.is_visible("Next tale") and not tab.overflows_horizontally(css("html"))
 }

@@ -1,0 +1,44 @@
+/* In a narrow window there's one column, and the roads stay in reach at the bottom. */
+
+@media (width < 1240px) {
+  .almanac .days { display: none }
+}
+
+@media (width < 1000px) {
+  .spread, .closing { display: flex; flex-direction: column; gap: 10px }
+  .country { display: contents }
+  .perch { position: sticky; top: 0; z-index: 2; margin-bottom: -10px }
+  .standing { margin-top: 0 }
+  .side { height: auto; min-height: 0 }
+  .leaf { overflow: visible }
+  .following { contain: none }
+
+  .roads {
+    position: sticky;
+    bottom: 0;
+    z-index: 1;
+    order: 1;
+    margin: 0;
+    padding: 8px 0;
+    border-top: 1px solid var(--rule);
+    background: var(--paper);
+  }
+
+  .roads button { flex: 1 0 auto; min-height: 40px }
+  .roads > svg { display: none }
+}
+
+@media (width < 600px) {
+  .book { padding: 0 10px }
+  .masthead { gap: 0 12px; padding-bottom: 4px }
+  .almanac { width: 100% }
+  .tools { justify-content: space-between; width: 100% }
+  .standing { grid-template-columns: minmax(0, 1fr) }
+  .nameplate { scale: 1.45; translate: 0 -5px }
+  .errand .face, .villager .face { width: 44px; height: 44px }
+  .ware .picture { width: 32px; height: 32px }
+  .who .face { display: none }
+  .summary h2 { font-size: 1.5rem }
+  .summary button { order: 1; margin: 6px 0 0 }
+  .picker { grid-template-columns: repeat(7, minmax(0, 1fr)) }
+}
