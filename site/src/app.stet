@@ -7,7 +7,6 @@ import ./views/magpie { Magpie }
 import ./views/map { CountryMap }
 import ./views/masthead { Masthead }
 import ./views/roads { Roads }
-import ./views/satchel { Satchel }
 import ./views/side { Side }
 
 view Page() {
@@ -29,7 +28,7 @@ view Journey() {
       <Magpie/>
       <CountryMap/>
       <Roads/>
-      <div class="standing"><Satchel/> <Errand/></div>
+      <Errand/>
     </div>
     <Side/>
   </main>

@@ -32,6 +32,7 @@
   font-size: 0.9rem;
   font-weight: 700;
   white-space: nowrap;
+  vertical-align: -0.14em;
 }
 
 .need svg { width: 14px; height: 14px }

@@ -21,7 +21,7 @@
 .window { fill: #bcd8e0; transition: fill 1s }
 .daylight { fill: #fff0; pointer-events: none; transition: fill 1s }
 .map-morning .daylight { fill: #ffe9c422 }
-.map-evening .daylight { fill: #5a3a7a30 }
+.map-evening .daylight { fill: #d8602a28 }
 .map-evening .window { fill: #ffd84d }
 
 .nameplate rect { fill: var(--leaf); stroke: var(--ink); stroke-width: 1.5; transition: fill 0.15s }

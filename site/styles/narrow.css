@@ -6,11 +6,11 @@
 
 @media (width < 1000px) {
   .spread, .closing { display: flex; flex-direction: column; gap: 10px }
-  .country { display: contents }
+  .country, .side { display: contents }
+  .prologue { order: -1 }
   .perch { position: sticky; top: 0; z-index: 2; margin-bottom: -10px }
-  .standing { margin-top: 0 }
-  .side { height: auto; min-height: 0 }
-  .leaf { overflow: visible }
+  .errand { margin-top: 0 }
+  .leaf { flex: none; overflow: visible }
   .following { contain: none }
 
   .roads {
@@ -33,12 +33,12 @@
   .masthead { gap: 0 12px; padding-bottom: 4px }
   .almanac { width: 100% }
   .tools { justify-content: space-between; width: 100% }
-  .standing { grid-template-columns: minmax(0, 1fr) }
   .nameplate { scale: 1.45; translate: 0 -5px }
   .errand .face, .villager .face { width: 44px; height: 44px }
   .ware .picture { width: 32px; height: 32px }
   .who .face { display: none }
   .summary h2 { font-size: 1.5rem }
   .summary button { order: 1; margin: 6px 0 0 }
+  .tapestry svg[role="img"] { padding-bottom: 36px }
   .picker { grid-template-columns: repeat(7, minmax(0, 1fr)) }
 }

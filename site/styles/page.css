@@ -24,20 +24,21 @@ h1, h2, h3, p, ul, ol { margin: 0 }
 /* On a wide screen the map is as large as the window's height allows, and only the people scroll. */
 .spread {
   display: grid;
-  grid-template-columns: minmax(0, max(600px, (100dvh - 205px) * 1000 / 720)) minmax(430px, 1fr);
+  grid-template-columns: minmax(0, max(600px, (100dvh - 185px) * 1000 / 720)) minmax(430px, 1fr);
   gap: 16px;
 }
 
 .roads { display: flex; flex-wrap: wrap; align-items: center; gap: 5px; margin-top: 8px }
+.roads button svg { width: 15px; height: 15px }
 .roads button { min-height: 30px; padding: 2px 9px; font-size: 0.9rem }
 
-.satchel { display: flex; align-items: center; gap: 12px }
+.satchel { display: flex; align-items: center; gap: 10px }
 .satchel h2 { font-size: 1.2rem }
-.held { flex: none; padding: 8px; border: 2px solid var(--red); border-radius: 50%; background: var(--leaf) }
-.held .picture { display: block; width: 52px; height: 52px }
+.held { flex: none; padding: 6px; border: 2px solid var(--red); border-radius: 50%; background: var(--leaf) }
+.held .picture { display: block; width: 44px; height: 44px }
 .uses { display: flex; flex-wrap: wrap; align-items: center; gap: 4px 5px; margin-top: 4px; color: var(--faded-ink); font-size: 0.9rem }
 
-.side { display: flex; flex-direction: column; gap: 10px; height: calc(100dvh - 75px); min-height: 460px }
+.side { display: flex; flex-direction: column; gap: 8px; height: calc(100dvh - 75px); min-height: 460px }
 .side [role="tablist"] { flex: none; border-color: var(--rule); font-size: 1.1rem }
 .side [role="tab"][aria-selected="true"] { color: var(--red); font-weight: 700 }
 .leaf { display: grid; flex: 1; grid-auto-rows: max-content; gap: 10px; padding: 0; min-height: 0; overflow-y: auto; scrollbar-width: thin }
@@ -45,9 +46,7 @@ h1, h2, h3, p, ul, ol { margin: 0 }
 :where(button:not(.plain, .primary, .ghost, [role="tab"], th *)) { border: 1px solid var(--rule); background: var(--leaf); color: var(--ink) }
 :where(button:not(.plain, .primary, :disabled, [role="tab"])):hover { background: var(--pale-gold) }
 
-.standing { display: grid; grid-template-columns: minmax(0, 4fr) minmax(0, 5fr); align-items: center; gap: 10px; margin-top: 8px }
-
-.errand { display: flex; align-items: center; gap: 10px; padding: 7px 10px; border-radius: 10px; background: #e9dfe9; font-size: 0.95rem }
+.errand { display: flex; align-items: center; gap: 10px; margin-top: 8px; padding: 6px 10px; border-radius: 10px; background: #e9dfe9; font-size: 0.95rem }
 .errand.homesick { background: #f8ddd2; box-shadow: inset 0 0 0 2px var(--red) }
 .errand .face { width: 52px; height: 52px }
 .wanted { display: flex; flex-wrap: wrap; align-items: center; gap: 4px 5px; margin-top: 3px }

@@ -147,7 +147,7 @@ view Forge() {
   <path class="window" d="M14-22h14v11h-14z"/>
 }
 
-pub view Larkrise() {
+view Larkrise() {
   <path d="M-40-70v-20h11v20zM29-70v-20h11v20z" fill="#b9755a"/>
   <path d="M-54 0v-56h108v56z" fill="#f6dcc4"/>
   <path d="M-60-56l14-24h92l14 24z" fill={slate}/>

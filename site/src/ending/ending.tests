@@ -4,7 +4,7 @@ import ./loom { lane_y }
 
 with test_tabs
 
-pub fn win() -> BrowserTab {
+fn win() -> BrowserTab {
   tab = open_tab("/")
   bring_back_the_hoop(tab)
   swap_for(tab, :house)

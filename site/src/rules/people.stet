@@ -7,7 +7,7 @@ pub table Person | called: Str    | calling: Str {
   smith          | "Hetty"        | "smith"
   presser        | "Odo"          | "cider maker"
   rower          | "Marl"         | "ferrywoman"
-  parson         | "Parson Quill" | "parson"
+  parson         | "Parson Quill" | "preacher"
   landlady       | "Dolly"        | "innkeeper"
   shepherd       | "Wren"         | "shepherd"
   baker          | "Tibbs"        | "baker"

@@ -45,7 +45,7 @@ pub view Pin() {
     >
       <path d="M12 0L-14-18a25 25 0 1 1 26-4z"/>
       <g transform="translate(-3 -41)"><Emblem thing={thing} size={34.0}/></g>
-      <text x="-3" y="-73">{time_since(seen.turn, game.now.turn)}</text>
+      <text x="14" y="-73">{time_since(seen.turn, game.now.turn)}</text>
     </g>
   }
 }

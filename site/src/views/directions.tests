@@ -12,8 +12,8 @@ test "each person says where they themselves last saw a thing" {
   expect tab.texts(css(".villager h3 small")) == ["innkeeper", "baker", "pedlar", "doctor"]
   expect tab.texts(css(".directions")) == [
     "“You had the hoop on the Green 2 days ago.”",
-    "“The hoop? I've not set eyes on it.”",
-    "“The hoop? I've not set eyes on it.”",
+    "“The hoop? I've not seen it about.”",
+    "“The hoop? I've not seen it about.”",
     "“Hetty had the hoop on the Green yesterday evening.”",
   ]
   expect tab.texts(css(".hearsay"))

@@ -33,5 +33,7 @@ pub view Qualities(thing: Thing) {
 }
 
 pub view Need(quality: Quality, is_met: Bool) {
-  <span class="need" class.met={is_met}><Icon name={icon_of(quality)}/> {quality.name}</span>
+  <span class="need" class.met={is_met}>
+    <Icon name={icon_of(quality)}/> if quality == :keepsake { "her hoop" } else { {quality.name} }
+  </span>
 }

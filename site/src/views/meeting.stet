@@ -6,7 +6,7 @@ import ../rules/hands { Hand, hands_of, your_hand }
 import ../rules/people { Person }
 import ../rules/things { Quality }
 import ../words/pleas { plea }
-import ../words/sentences { name_of, outcome, the }
+import ../words/sentences { name_of, outcome, the, time_since }
 import ./directions { Directions }
 import ./labels { Need, Price, Qualities }
 
@@ -57,7 +57,8 @@ view LatestSwap(person: Person) {
         </p>
       } else {
         <p class="gossip">
-          "Lately gave {name_of(latest.from)} {the(latest.price)} for {the(latest.thing)}."
+          "Gave {name_of(latest.from)} {the(latest.price)} for {the(latest.thing)} "
+          "{time_since(latest.turn, game.now.turn)}."
         </p>
       }
     }
@@ -78,7 +79,7 @@ view Appraisal(person: Person, need: Quality) {
       } else if @rival is some(own) {
         "Is making do with {the(own)}."
       } else {
-        "Would give up to " <Price coins={@yours.worth_to(need)}/> " for your {@yours.label}."
+        "Values your {@yours.label} at " <Price coins={@yours.worth_to(need)}/>
       }
     </span>
   </p>

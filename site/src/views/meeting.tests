@@ -1,16 +1,15 @@
 import test_tabs { css, open_tab }
+import ./playing { please_the_widow, walk_to }
 
 with test_tabs
 
 test "the people here say what they need, and what they'd give" {
   tab = open_tab("/")
-  expect tab.texts(css(".villager h3")) == ["Parson Quill parson", "Miss Pym schoolmistress"]
+  expect tab.texts(css(".villager h3")) == ["Parson Quill preacher", "Miss Pym schoolmistress"]
 
   // The hoop costs one coin. It's best as something round, and only a makeshift as something long.
-  expect tab.texts(css(".appraisal")) == [
-    "Needs round Would give up to 3 coins for your hoop.",
-    "Needs long Would give up to 2 coins for your hoop.",
-  ]
+  expect tab.texts(css(".appraisal"))
+    == ["Needs round Values your hoop at 3 coins", "Needs long Values your hoop at 2 coins"]
   expect tab.texts(css(".within-reach .ware-name")) == [
     "Swap for the scooter 3 coins",
     "Swap for the odd sock 1 coin",
@@ -39,4 +38,15 @@ test "a swap solves a trouble, and a second click doesn't swap back" {
   tab.click(css("#ware-sock"))
   expect tab.texts(css(".refusal")) == ["“And what good would the scooter do me?”"]
   expect tab.texts(css(".satchel h2")) == ["You have the scooter 3 coins"]
+}
+
+test "people tell of their last swap, and of the trouble that came of it" {
+  tab = open_tab("/")
+  please_the_widow(tab)
+  walk_to(tab, :market)
+  expect tab.texts(css("#villager-landlady :is(.gossip, .plea, .appraisal)")) == [
+    "Gave Tibbs the tall clock for the cheese this morning.",
+    "“Word of the cheese has reached the mice. They need scaring off.”",
+    "Needs loud Your gold watch is no help.",
+  ]
 }

@@ -1,9 +1,11 @@
-// The panel beside the map, which shows either the people who are here or your notebook.
+// The panel beside the map, which shows what you have, and either the people who are here or your
+// notebook.
 import widgets/tabs
 import ../game
 import ./directions { Enquiry }
 import ./meeting { Company }
 import ./notebook { Notebook }
+import ./satchel { Satchel }
 import ./welcome { Prologue }
 
 type Leaf = here | notebook
@@ -19,6 +21,8 @@ pub view Side() {
   }
 
   <section class="side">
+    if not game.has_begun { <Prologue/> }
+    <Satchel/>
     <tabs.Tabs
       id="leaves"
       aria-label="Panel"
@@ -33,10 +37,7 @@ pub view Side() {
     <Enquiry/>
     <tabs.Panel id="leaves" class="leaf" key={game.now.turn}>
       match @leaf {
-        :here => {
-          if not game.has_begun { <Prologue/> }
-          <Company/>
-        }
+        :here => <Company/>
         :notebook => <Notebook/>
       }
     </tabs.Panel>

@@ -8,7 +8,7 @@ pub view Prologue() {
   <section class="prologue">
     <h2>{game.bookmarks.open.title}</h2>
     <p>
-      "You own one hoop, found in a hedge, and the snow is {days_to_snow} days off. "
+      "You own one hoop, found in a hedge, and have {days_to_snow} days until the snow. "
       "They say that Widow Thorne might part with her house. "
       "Swap your hoop with somebody who needs it, then pick a road, and keep trading up."
     </p>
@@ -26,8 +26,10 @@ pub view HowToPlay(on.close) {
         <Price coins={1}/>
         ", but it's best as something "
         <Need quality={:round} is_met={true}/>
-        ", so somebody who needs that will give up to " <Price coins={3}/> ". "
-        "What does only at a pinch gains one coin, and not two."
+        ", so somebody who needs that values it at "
+        <Price coins={3}/>
+        ", and will give anything up to that price. "
+        "A thing that would only do at a pinch gains one coin instead of two."
       </dd>
       <dt>"Roads take time"</dt>
       <dd>

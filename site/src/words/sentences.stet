@@ -46,7 +46,7 @@ pub fn time_since(turn: Size, now: Size) -> Text {
 
 // What somebody says when they're asked after a thing. It has nothing to go on but their sighting.
 pub fn directions(sighting: Sighting?, thing: Thing, now: Size) -> Text {
-  seen = sighting else return "The {thing.label}? I've not set eyes on it."
+  seen = sighting else return "The {thing.label}? I've not seen it about."
   if seen.turn < now { return "{account(seen, thing, now)}." }
   if seen.owner == :you { return "Why, you have {the(thing)} yourself." }
   if seen.owner == seen.witness { return "The {thing.label}? I have it here." }
