@@ -58,3 +58,21 @@ test "the journey and the closing page both fit a phone" {
   swap_for(tab, :house)
   expect tab.is_visible("Next tale") and not tab.overflows_horizontally(css("html"))
 }
+
+test "a double click makes one swap, or takes one road" {
+  tab = open_tab("/")
+  tab.double_click(css("#ware-scooter"))
+  expect tab.texts(css(".satchel h2")) == ["You have the scooter 3 coins"]
+  expect tab.count(css(".refusal")) == 0
+  tab.double_click("Walk to Market Cross")
+  expect tab.texts(css(".date, .destination.here")) == ["Day 1, noon", "Market Cross"]
+}
+
+test "the game can be played from the keyboard" {
+  tab = open_tab("/")
+  tab.press_in(css("#ware-scooter"), "enter")
+  expect tab.is_focused(css("#ware-hoop"))
+  tab.press_in("Walk to Market Cross", "enter")
+  expect tab.texts(css(".date, .satchel h2")) == ["Day 1, noon", "You have the scooter 3 coins"]
+  expect tab.is_focused(css(".roads"))
+}

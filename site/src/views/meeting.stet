@@ -85,6 +85,7 @@ view Appraisal(person: Person, need: Quality) {
   </p>
 }
 
+// A double click makes one offer, and doesn't go on to ask for your own thing back.
 view Ware(hand: Hand) {
   live thing = game.now.hands.at(hand)
 
@@ -92,7 +93,7 @@ view Ware(hand: Hand) {
     id="ware-{@thing.name}"
     class="plain ware"
     class.within-reach={game.now.can_swap(your_hand, hand)}
-    on.click={game.offer_for(@thing)}
+    on.click={if event.click_count <= 1 { game.offer_for(@thing) }}
   >
     <Picture thing={@thing}/>
     <span>
