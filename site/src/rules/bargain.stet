@@ -57,6 +57,12 @@ pub fn judge(
   if is_neighbour or asked.price <= offered.worth_to(quality) { :accepts } else { :too_dear }
 }
 
+// Whether a villager would give a stranger either of the two things that they own for this one.
+pub fn would_take(need: Quality?, offered: Thing, owned: [Thing]) -> Bool {
+  [one, other] = owned else return false
+  judge(need, offered, one, other) == :accepts or judge(need, offered, other, one) == :accepts
+}
+
 // Nothing serves somebody who needs nothing.
 pub spec fn serves_better(got: Thing, given: Thing, need: Quality?) -> Bool {
   need is some(quality) and Int(got.fit(quality)) > Int(given.fit(quality))

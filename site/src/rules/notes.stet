@@ -1,5 +1,5 @@
 // What you know of each villager, which is what you saw when you last met.
-import ./bargain { judge }
+import ./bargain
 import ./people { Person }
 import ./scene { Scene }
 import ./sightings { last_meeting }
@@ -20,7 +20,4 @@ pub fn note_on(scenes: [Scene], person: Person) -> Note? {
 }
 
 // Whether, going by the note, they'd give you either of their things for this.
-pub fn Note.would_take(self, offered: Thing) -> Bool {
-  [one, other] = @things else return false
-  judge(@need, offered, one, other) == :accepts or judge(@need, offered, other, one) == :accepts
-}
+pub fn Note.would_take(self, offered: Thing) -> Bool { bargain.would_take(@need, offered, @things) }

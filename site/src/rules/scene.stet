@@ -1,5 +1,5 @@
 // The whole countryside at one moment, and the two ways that it changes: a walk and a swap.
-import ./bargain { Verdict, judge, serves_better }
+import ./bargain { Verdict, judge, serves_better, would_take }
 import ./hands { Hand, Hands, hand_count, hands_of, holder, other_hand, your_hand }
 import ./people { Person, rovers }
 import ./places { Place }
@@ -60,11 +60,7 @@ pub fn Scene.verdict(self, offered: Hand, asked: Hand) -> Verdict {
 
 // Every thing for which this villager would give you one of theirs.
 pub fn Scene.gifts_for(self, person: Person) -> List<Thing> {
-  [one, other] = @things_of(person) else return []
-  need = @need_of(person)
-  Thing.all.filter(
-    gift => judge(need, gift, one, other) == :accepts or judge(need, gift, other, one) == :accepts
-  )
+  Thing.all.filter(gift => would_take(@need_of(person), gift, @things_of(person)))
 }
 
 fn Scene.would_swap(self, one: Hand, other: Hand) -> Bool {

@@ -37,6 +37,18 @@ pub fn Tale.play(edit self, move: Move) -> Bool {
   claim if not result { identical(self, old self) }
   claim if (old self).ending() is not none { not result }
 
+  // You get the thing that you ask for, if the swap can be made. It's never more than two coins
+  // dearer than the thing that you give, except that the hoop can buy the house.
+  claim if move is :swap_for(thing) and (old self).ending() is none {
+    result == (old self).now().can_swap(your_hand, (old self).now().hands.holding(thing))
+  }
+
+  claim if result and move is :swap_for(thing) {
+    given = (old self).now().your_thing()
+    @now().your_thing() == thing
+      and if thing == :house { given == :hoop } else { thing.price <= given.price + 2 }
+  }
+
   if @ending() is not none { return false }
   match move {
     :swap_for(thing) => @swap(your_hand, @now().hands.holding(thing))
