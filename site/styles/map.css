@@ -44,14 +44,12 @@
 
 @media (prefers-reduced-motion: no-preference) {
   .walker { transition: translate 0.8s ease-in-out }
-  .bargaining { animation: turn 12s linear infinite, gleam 1.2s }
+  .bargaining { animation: gleam 1.2s }
   .mill-wheel { animation: turn 14s linear infinite }
-  .open-road { animation: march 1.2s linear infinite }
 }
 
 @keyframes turn { to { rotate: -360deg } }
 @keyframes gleam { from, 60% { opacity: 0; scale: 0.7 } 80% { scale: 1.35 } }
-@keyframes march { to { stroke-dashoffset: -11 } }
 
 .pin { pointer-events: none }
 .pin > path { fill: #fff; stroke: #2f6787; stroke-width: 3; stroke-linejoin: round }
