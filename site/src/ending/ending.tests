@@ -42,6 +42,7 @@ test "the hoop is followed through every hand, and down every road" {
   ]
   expect tab.texts(css("#follow-hoop small")) == ["6"]
   expect tab.texts(css(".mark-green")) == ["1", "3"]
+  expect tab.attribute(css(".mark-orchard"), "transform") == "translate(141 295)"
 
   // These are the Green, the Orchard, the Green, the Inn, the Ferry, the Green, the Cross and
   // Larkrise.
@@ -55,6 +56,8 @@ test "any other thing can be followed, even one that was never swapped" {
   tab.click("Follow the cheese")
   expect tab.texts(css(".itinerary p")) == ["It began with Tibbs."]
   expect tab.texts(css(".swap-mark")) == ["1", "2", "3", "4"]
+  expect tab.attribute(css(".map .thread.followed"), "d")
+    == tab.attribute(css("#thread-cheese"), "d")
   tab.click(css("#token-cow"))
   expect tab.texts(css(".itinerary p, .itinerary li"))
     == ["It stayed with Marl from first to last."]
@@ -64,6 +67,10 @@ test "the replay starts from the first morning, and stops when the slider is mov
   tab = win()
   tab.click("Replay")
   expect hoop_thread(tab) == ["490 355"]
+
+  // The house is the second of two things at Larkrise, and the hoop the first of five on the Green.
+  expect tab.attribute(css("#token-house"), "style") == "translate: 885px 190px;"
+  expect tab.attribute(css("#token-hoop"), "style") == "translate: 410px 395px;"
   wait(1s)
   expect tab.texts(css(".date")) == ["Day 1, noon"]
   expect hoop_thread(tab) == ["490 355", "185 325"]
@@ -95,6 +102,10 @@ test "the tapestry puts each of the hoop's swaps in its new owner's lane" {
   for i, lane in lanes {
     expect tab.attribute(css(".knot:nth-of-type({i + 1})"), "transform")?.ends_with(lane) == true
   }
+
+  // The house began in the last lane, and ends in yours.
+  expect tab.attribute(css("#strand-house > g:first-of-type"), "transform") == "translate(173 694)"
+  expect tab.attribute(css("#strand-house > g:last-child"), "transform") == "translate(1257 44)"
 
   tab.click(css("#strand-watch > g:last-child"))
   expect tab.texts(css(".itinerary h3")) == ["The travels of the gold watch"]

@@ -19,6 +19,9 @@ test "each person says where they themselves last saw a thing" {
   expect tab.texts(css(".hearsay"))
     == ["Hetty had the hoop on the Green yesterday evening, says Dr Finch."]
   expect tab.texts(css("#pin-green")) == ["yesterday evening"]
+
+  // The Green is at 490, 355, and a pin stands to the left of a place's name.
+  expect tab.attribute(css(".pin"), "transform") == "translate(414 345)"
 }
 
 test "a thing that's here is pointed out" {

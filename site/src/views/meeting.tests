@@ -50,3 +50,13 @@ test "people tell of their last swap, and of the trouble that came of it" {
     "Needs loud Your gold watch is no help.",
   ]
 }
+
+test "somebody who's making do won't take another makeshift" {
+  tab = open_tab("/")
+  for _ in 0..4 { tab.click("Wait here") }
+
+  // The kite and the hoop would each do as something long, but only at a pinch.
+  expect tab.texts(css("#villager-miller .appraisal")) == ["Needs long Is making do with the kite."]
+  tab.click(css("#ware-turnip"))
+  expect tab.texts(css(".refusal")) == ["“I'm making do with my kite, and the hoop is no better.”"]
+}

@@ -38,3 +38,13 @@ test "the map marks who would take your thing, and who has just swapped" {
     == "Miss Pym, the schoolmistress. Had the odd sock and the bucket this morning, and needs something long."
   expect tab.attribute(css("#walker-rower"), "data-tip") == "Marl, the ferrywoman. You haven't met."
 }
+
+test "people stand on the map where they are" {
+  tab = open_tab("/")
+  swap_for(tab, :scooter)
+  walk_to(tab, :market)
+
+  // Dolly is alone at the Inn, which is at 640, 585. You're the first of five at Market Cross.
+  expect tab.attribute(css("#walker-landlady"), "style") == "translate: 640px 632px;"
+  expect tab.attribute(css("#walker-you"), "style") == "translate: 644px 362px;"
+}
