@@ -14,7 +14,7 @@ import ./words/sentences { reply }
 
 pub data Refusal { person: Person, words: Text }
 
-live saved = storage.slot("bookmarks", Bookmarks {}, on.outside_change: hush())
+live saved = storage.slot("bookmarks", Bookmarks(), on.outside_change: hush())
 
 // The answer to your last offer, if that was turned down and you haven't moved since.
 pub var refusal: Refusal? = none
@@ -45,7 +45,8 @@ fn hush() {
 pub fn play(move: Move) {
   was_homesick = @now.trouble_of(:widow) == :homesick
   rest_of_route: List<Move> = if @route.first() == move { @route[1..] } else { [] }
-  @saved.change(it => it.play(move))
+  volume = @bookmarks.open
+  @saved.change(it => it.play(volume, move))
   hush()
   @route = rest_of_route
   if @now.trouble_of(:widow) == :homesick and not was_homesick { @sought = :hoop }
@@ -71,18 +72,19 @@ pub fn ask_the_magpie() {
 }
 
 pub fn step_back() {
-  @saved.change(it => it.step_back())
+  volume = @bookmarks.open
+  @saved.change(it => it.step_back(volume))
   hush()
 }
 
-pub fn begin_again() {
-  @saved.change(it => it.begin_again())
+pub fn begin_again(volume: Volume) {
+  @saved.change(it => it.begin_again(volume))
   hush()
   @sought = none
 }
 
 pub fn open(volume: Volume) {
-  @saved.change(it => it.open = volume)
+  @saved.change(it => it.turn_to(volume))
   hush()
   @sought = none
 }

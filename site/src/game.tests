@@ -1,5 +1,5 @@
-import test_tabs { css, open_blank_tab, open_tab }
-import ./views/playing { bring_back_the_hoop, swap_for, trade_up_to_the_boat, walk_to }
+import test_tabs { BrowserTab, css, open_blank_tab, open_tab }
+import ./views/playing { bring_back_the_hoop, open_tale, swap_for, trade_up_to_the_boat, walk_to }
 
 with test_tabs
 
@@ -77,4 +77,56 @@ test "the game can be played when nothing can be saved" {
   tab.set_storage_full(true)
   trade_up_to_the_boat(tab)
   expect tab.texts(what_and_when) == ["Day 1, evening", "You have the rowing boat 6 coins"]
+}
+
+test "beginning again forgets the tale that was asked about, though another tab has moved on" {
+  (one, other) = (open_tab("/"), open_tab("/"))
+  open_tale(one, :first_frost)
+  for _ in 0..3 { one.click("Wait here") }
+  open_tale(one, :coast_road)
+  trade_up_to_the_boat(one)
+  one.click("Tales")
+  one.click("Begin this tale again")
+  expect one.is_visible("Your moves in “The Road to the Coast” will be forgotten.")
+  open_tale(other, :first_frost)
+  one.click("Begin again")
+  expect shelf(other) == "Not begun, ".repeat(7) + "At day 2"
+}
+
+test "a tab that slept through a change of tale moves only in the tale that it shows" {
+  (button, moves) = each(("Step back", `{"go":"green"}`), ("Wait here", waits(3)))
+  tab = open_tab("/")
+  for _ in 0..2 { tab.click("Wait here") }
+  elsewhere = `["first_frost",[` + waits(5) + "]]"
+  tab.store(
+    :local,
+    "bookmarks",
+    `{"open":"first_frost","moves":[["coast_road",[` + waits(2) + "]],{elsewhere}]}",
+    is_heard: false,
+  )
+  tab.click(button)
+  expect tab.stored(:local, "bookmarks")
+    == `{"open":"coast_road","moves":[["coast_road",[` + moves + "]],{elsewhere}]}"
+}
+
+test "trying again after the snow forgets only that tale" {
+  tab = open_tab("/")
+  trade_up_to_the_boat(tab)
+  open_tale(tab, :sea_wind)
+  for _ in 0..42 { tab.click("Wait here") }
+  expect shelf(tab) == "At day 1, Not begun, Not begun, Snowed in" + ", Not begun".repeat(4)
+  tab.click("Try this tale again")
+  tab.reload()
+  expect tab.texts(css(".prologue h2")) == ["A Wind off the Sea"]
+  expect shelf(tab) == "At day 1" + ", Not begun".repeat(7)
+}
+
+fn waits(count: Size) -> Text { List.filled(count, `{"go":"green"}`).join(",") }
+
+// How far each of the eight tales has come.
+fn shelf(tab: BrowserTab) -> Text {
+  tab.click("Tales")
+  places = tab.texts(css(".volume small"))
+  tab.click("Close")
+  places.join(", ")
 }

@@ -7,9 +7,11 @@ import ../rules/shelf { Volume }
 
 pub view Library(on.close) {
   fn begin_again() {
-    detail = "Your moves in “{game.bookmarks.open.title}” will be forgotten."
+    // Another tab may open a different tale while the question is up.
+    volume = game.bookmarks.open
+    detail = "Your moves in “{volume.title}” will be forgotten."
     if await dialog.confirm("Begin again?", detail: detail, accept: "Begin again") {
-      game.begin_again()
+      game.begin_again(volume)
       await on.close()
     }
   }

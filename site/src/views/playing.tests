@@ -1,10 +1,16 @@
 // Plays the first tale through the page, for the tests of its later stages.
 import test_tabs { BrowserTab, css }
 import ../rules/places { Place }
+import ../rules/shelf { Volume }
 import ../rules/things { Thing }
 
 pub fn swap_for(tab: BrowserTab, thing: Thing) { tab.click(css("#ware-{thing.name}")) }
 pub fn walk_to(tab: BrowserTab, place: Place) { tab.click("Walk to {place.label}") }
+
+pub fn open_tale(tab: BrowserTab, volume: Volume) {
+  tab.click("Tales")
+  tab.click(css("#volume-{volume.name}"))
+}
 
 // Ends at Market Cross, on the evening of day 1.
 pub fn trade_up_to_the_boat(tab: BrowserTab) {

@@ -1,0 +1,43 @@
+import ./route { moves_from }
+
+type Step = play(choice: u8) | play_anything(Move) | step_back | begin_again | turn_to | reload
+type Steps = List<(Volume, Step)> where it.size <= 40
+
+test "each tale is just as it would be if it were kept whole, and played alone" (steps: Steps) {
+  var bookmarks = Bookmarks()
+
+  // For each tale, this has the tale as it stood at the start and after every move.
+  var copies = Volume.all.map(volume => List.filled(1, deal(volume.seed)))
+  for (volume, step) in steps {
+    edit kept = copies[Int(volume)]
+    var tale = copy kept[kept.size - 1]
+    moves = moves_from(tale.now())
+    match step {
+      :play(choice) => {
+        bookmarks.play(volume, moves[choice % moves.size])
+        if tale.play(moves[choice % moves.size]) { kept.push(tale) }
+      }
+      :play_anything(move) => {
+        bookmarks.play(volume, move)
+        if tale.play(move) { kept.push(tale) }
+      }
+      :step_back => {
+        bookmarks.step_back(volume)
+        kept.truncate(max(kept.size - 1, 1))
+      }
+      :begin_again => {
+        bookmarks.begin_again(volume)
+        kept.truncate(1)
+      }
+      :turn_to => bookmarks.turn_to(volume)
+      :reload => {
+        bookmarks.turn_to(volume)
+        bookmarks = json.decode<Bookmarks>(json.encode(bookmarks))
+      }
+    }
+
+    expect bookmarks.open == volume
+    expect Volume.all.map(it => bookmarks.moves_in(it).size) == copies.map(it => it.size - 1)
+    expect bookmarks.tale_in(volume) == copies[Int(volume)].last()
+  }
+}
