@@ -1,4 +1,5 @@
 import test_tabs { BrowserTab, css, open_blank_tab, open_tab }
+import ./rules/old_saves { saved_text, won_game }
 import ./views/playing { bring_back_the_hoop, open_tale, swap_for, trade_up_to_the_boat, walk_to }
 
 with test_tabs
@@ -119,6 +120,34 @@ test "trying again after the snow forgets only that tale" {
   tab.reload()
   expect tab.texts(css(".prologue h2")) == ["A Wind off the Sea"]
   expect shelf(tab) == "At day 1" + ", Not begun".repeat(7)
+}
+
+test "games that were saved by the first release are still won, in the same tales" {
+  tab = open_blank_tab()
+  tab.store(:local, "bookmarks", saved_text(:empty_handed, volume => won_game(volume)))
+  tab.visit("/")
+  expect tab.texts(css(".masthead .forecast")) == ["Never Go Empty-Handed"]
+  tab.click("Tales")
+  expect tab.texts(css(".volume")) == [
+    "The Road to the Coast Won on day 4",
+    "Six Grandchildren Won on day 3",
+    "The Farewell Supper Won on day 3",
+    "A Wind off the Sea Won on day 3",
+    "The Last Coach Has Gone Won on day 4",
+    "Never Go Empty-Handed Won on day 4",
+    "The Bare Larder Won on day 3",
+    "First Frost Won on day 5",
+  ]
+}
+
+test "the next tale after the last is the first" {
+  tab = open_blank_tab()
+  tab.store(:local, "bookmarks", saved_text(:first_frost, volume => won_game(volume)))
+  tab.visit("/")
+  for volume in Volume.all {
+    tab.click("Next tale")
+    expect tab.texts(css(".masthead .forecast")) == [volume.title]
+  }
 }
 
 fn waits(count: Size) -> Text { List.filled(count, `{"go":"green"}`).join(",") }

@@ -1,7 +1,7 @@
 // The tales that can be played. Each seed was picked because there's a swap to make on the first
 // morning, the house can be won, and the hoop travels well. shelf.tests checks all three. Saved
 // moves are played again from these seeds, so they only make sense while the seeds and the rules
-// stay as they are.
+// stay as they are, which old_saves.tests checks.
 import json { Json }
 
 pub table Volume    | title: Str                | seed: Int {
