@@ -35,6 +35,15 @@ pub fn reply(verdict: Verdict, offered: Thing, asked: Thing) -> Text {
 }
 
 pub fn time_since(turn: Size, now: Size) -> Text {
+  // However old a sighting is, its age is the number of nights that have passed.
+  spec nights = day_of(now) - day_of(turn)
+  claim if nights >= 2 { result == "{nights} days ago" }
+  claim if nights == 1 { result == "yesterday {watch_of(turn).name}" }
+  claim if turn == now { result == "just now" }
+  claim if turn < now and nights == 0 {
+    result == if watch_of(turn) == :morning { "this morning" } else { "at noon" }
+  }
+
   if turn == now { return "just now" }
   watch = watch_of(turn)
   match day_of(now) - day_of(turn) {

@@ -1,3 +1,4 @@
+import ../rules/calendar { snow_turn }
 import ../rules/troubles { Trouble }
 
 test "every cure has one place for the thing" {
@@ -12,4 +13,16 @@ test "times are told by the calendar, and not by how many turns have passed" {
   expect time_since(8, 9) == "yesterday evening"
   expect time_since(6, 11) == "yesterday morning"
   expect time_since(5, 9) == "2 days ago"
+}
+
+test "an old sighting has its true age, up to the longest that a tale allows" {
+  expect time_since(8, 24) == "6 days ago"
+  expect time_since(0, 47) == "15 days ago"
+  for now in 0..=snow_turn {
+    var nights = 0
+    for turn in reverse 0..now {
+      if watch_of(turn) == :evening { nights += 1 }
+      if nights >= 2 { expect time_since(turn, now) == "{nights} days ago" }
+    }
+  }
 }
