@@ -13,6 +13,17 @@ spec fn sees(scene: Scene, witness: Person, thing: Thing) -> Bool {
   scene.place_of(witness) == scene.place_of(scene.owner_of(thing))
 }
 
+spec fn meets(scene: Scene, person: Person) -> Bool {
+  scene.place_of(:you) == scene.place_of(person)
+}
+
+// The witness saw the thing at this moment, and you were with them then or later.
+spec fn could_tell(scenes: [Scene], witness: Person, thing: Thing, moment: Int) -> Bool {
+  0 <= moment < scenes.size
+    and sees(scenes[moment], witness, thing)
+    and any later in moment..scenes.size { meets(scenes[later], witness) }
+}
+
 // The witness was there, and so was the thing, with that owner, at that time.
 spec fn is_true(seen: Sighting, scenes: [Scene], thing: Thing) -> Bool {
   scenes.get(seen.moment) is some(scene)
@@ -45,6 +56,11 @@ pub fn last_sighting(scenes: [Scene], speaker: Person, thing: Thing) -> Sighting
 
 // The number of the last scene in which you were with this person.
 pub fn last_meeting(scenes: [Scene], person: Person) -> Size? {
+  claim if result is some(moment) { moment < scenes.size and meets(scenes[moment], person) }
+  claim every moment, scene in scenes {
+    if meets(scene, person) { result is some(last) and moment <= last }
+  }
+
   scenes.find_last_where(scene => scene.are_together(:you, person))
 }
 
@@ -52,6 +68,18 @@ pub fn last_meeting(scenes: [Scene], person: Person) -> Size? {
 // knew when you last met. Your own comes first in a tie.
 pub fn freshest_word(scenes: [Scene], thing: Thing) -> Sighting? {
   claim if result is some(seen) { is_true(seen, scenes, thing) }
+
+  // It comes from somebody who has had the chance to tell you.
+  claim if result is some(seen) { could_tell(scenes, seen.witness, thing, seen.moment) }
+
+  // Nobody could have told you anything fresher, and there's no word only if nobody had any.
+  claim every person in Person.all {
+    every moment in 0..scenes.size {
+      if could_tell(scenes, person, thing, moment) {
+        result is some(seen) and moment <= seen.moment
+      }
+    }
+  }
 
   var freshest: Sighting? = none
   for person in Person.all {
