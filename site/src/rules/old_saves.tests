@@ -3,8 +3,9 @@
 // too. The answers were recorded from the first release. Don't just record them again.
 import json
 import ./bookmarks { Bookmarks }
+import ./places { Place }
 import ./shelf { Volume }
-import ./tale { Tale }
+import ./tale { Move, Tale }
 import ./things { Thing }
 
 // A won game of each tale. ">inn" is a walk to the Inn, and "cow" is a swap for the cow.
@@ -43,7 +44,17 @@ pub fn saved_text(open: Volume, game_of: fn(Volume) -> Text) -> Text {
   "\{\"open\":\"{open.name}\",\"moves\":[{games.join(",")}]}"
 }
 
-pub fn replayed(volume: Volume, game: Str) -> Tale {
+pub fn moves_of(game: Str) -> List<Move> {
+  game.words().list().map(word => {
+    if word.strip_prefix(">") is some(place) {
+      Move.go(Place.from_name(place) else panic("there's no such place"))
+    } else {
+      Move.swap_for(Thing.from_name(word) else panic("there's no such thing"))
+    }
+  })
+}
+
+fn replayed(volume: Volume, game: Str) -> Tale {
   json.decode<Bookmarks>(saved_text(volume, _ => game)).tale_in(volume)
 }
 

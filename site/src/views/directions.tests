@@ -1,4 +1,9 @@
-import test_tabs { css, open_tab }
+import test_tabs { BrowserTab, css, open_tab }
+import ../rules/old_saves { lost_game, won_game }
+import ../rules/people { villagers }
+import ../rules/scene { Scene }
+import ../rules/shelf { Volume }
+import ./onlooker { Memory, Minds, ago, minds_after, play_through }
 import ./playing { please_the_widow, swap_for, trade_up_to_the_boat, walk_to }
 
 with test_tabs
@@ -61,4 +66,68 @@ test "solving the widow's trouble makes her want the hoop" {
   expect tab.texts(css(".errand .chip")) == ["hoop"]
   swap_for(tab, :house)
   expect tab.texts(css(".refusal")) == ["“And what good would the gold watch do me?”"]
+}
+
+fn had(memory: Memory, thing: Thing, now: Int) -> Text {
+  "{memory.owner.called} had the {thing.label} {memory.place.within} {ago(memory.turn, now)}"
+}
+
+fn answer(minds: Minds, now: Scene, speaker: Person, thing: Thing) -> Text {
+  memory = minds.seen.get((speaker, thing)) else return "The {thing.label}? I've not seen it about."
+  if now.your_thing() == thing { return "Why, you have the {thing.label} yourself." }
+  if now.things_of(speaker).has(thing) { return "The {thing.label}? I have it here." }
+  if now.company().any(person => now.things_of(person).has(thing)) {
+    return "{memory.owner.called} has the {thing.label}, right here."
+  }
+
+  "{had(memory, thing, now.turn)}."
+}
+
+fn check_asking_after(tab: BrowserTab, minds: Minds, now: Scene, thing: Thing) {
+  tab.type(css(".enquiry select"), "the {thing.label}")
+  for speaker in now.company() {
+    expect tab.texts(css("#villager-{speaker.name} .directions"))
+      == ["“{answer(minds, now, speaker, thing)}”"]
+  }
+
+  word = minds.heard.get(thing) else {
+    expect tab.texts(css(".hearsay, .pin")) == ["Nobody you've met has seen the {thing.label}."]
+    return
+  }
+
+  source = if word.witness == :you {
+    "as you saw for yourself"
+  } else {
+    "says {word.witness.called}"
+  }
+
+  expect tab.texts(css(".hearsay")) == ["{had(word, thing, now.turn)}, {source}."]
+  expect tab.texts(css("#pin-{word.place.name}")) == [ago(word.turn, now.turn)]
+  spot = point_of(word.place)
+  expect tab.attribute(css(".pin"), "transform") == "translate({spot.x - 76} {spot.y - 10})"
+}
+
+test "in every tale, from the first day to the last, everybody speaks from their own memory" {
+  set_time_limit(120s)
+  volume = each(Volume.all)
+  var differing = Set<Person>()
+  for game in [Text(won_game(volume)), lost_game(volume)] {
+    _ = play_through(volume, game, (tab, tale) => {
+      (minds, now) = (minds_after(tale.scenes), tale.now())
+      things = List.filled_by(27, i => Thing.all[(i + tale.scenes.size) % 27])
+      check_asking_after(tab, minds, now, things[0])
+
+      // Each speaker is also asked something that you'd answer otherwise.
+      for speaker in now.company() {
+        thing = things.first_where(
+          it => answer(minds, now, speaker, it) != answer(minds, now, :you, it)
+            and not now.things_of(speaker).has(it)
+        ) else continue
+        check_asking_after(tab, minds, now, thing)
+        differing.add(speaker)
+      }
+    })
+  }
+
+  expect differing.size == villagers.size
 }

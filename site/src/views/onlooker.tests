@@ -1,0 +1,83 @@
+// A slow, plain model of what people know. It watches a tale from start to finish, and each person
+// remembers as they go, where the game looks back. Keep it apart from the code that it checks.
+import test_tabs { BrowserTab, open_tab }
+import ../rules/deal { deal }
+import ../rules/old_saves { moves_of }
+import ../rules/people { Person }
+import ../rules/places { Place }
+import ../rules/scene { Scene }
+import ../rules/shelf { Volume }
+import ../rules/tale { Move, Tale }
+import ../rules/things { Thing }
+import ./playing { open_tale, swap_for, walk_to }
+
+pub data Memory { witness: Person, moment: Int, turn: Int, place: Place, owner: Person }
+
+pub data Minds {
+  // Where each person last saw each thing.
+  seen: Map<(Person, Thing), Memory> = Map(),
+  // The freshest that you've seen or been told of each thing.
+  heard: Map<Thing, Memory> = Map(),
+}
+
+pub fn minds_after(scenes: [Scene]) -> Minds {
+  var minds = Minds {}
+  for moment, scene in scenes {
+    for witness in Person.all {
+      place = scene.place_of(witness)
+      for owner in Person.all.filter(person => scene.place_of(person) == place) {
+        for thing in scene.things_of(owner) {
+          minds.seen[(witness, thing)] = Memory { witness, moment, turn: scene.turn, place, owner }
+        }
+      }
+    }
+
+    for speaker in Person.all.filter(person => scene.place_of(person) == scene.place_of(:you)) {
+      for thing in Thing.all {
+        told = minds.seen.get((speaker, thing)) else continue
+        if minds.heard.get(thing) is some(known) and rank(known) >= rank(told) { continue }
+        minds.heard[thing] = told
+      }
+    }
+  }
+
+  minds
+}
+
+// Of those who saw the same moment, you come first, and then the villagers in their order.
+fn rank(memory: Memory) -> (Int, Int) { (memory.moment, -Int(memory.witness)) }
+
+// Turn 0 is a morning, and a day has three turns.
+pub fn ago(turn: Int, now: Int) -> Text {
+  if turn == now { return "just now" }
+  match (now / 3 - turn / 3, turn % 3) {
+    (0, 0) => "this morning"
+    (0, _) => "at noon"
+    (1, 0) => "yesterday morning"
+    (1, 1) => "yesterday noon"
+    (1, _) => "yesterday evening"
+    (days, _) => "{days} days ago"
+  }
+}
+
+// Plays a game on the page and in the rules, side by side. It looks at both before each move, and
+// returns them once the tale has ended.
+pub fn play_through(volume: Volume, game: Str, look: fn(BrowserTab, Tale)) -> (BrowserTab, Tale) {
+  tab = open_tab("/", browser: "{volume.name} {game.size}")
+  open_tale(tab, volume)
+  var tale = deal(volume.seed)
+  for move in moves_of(game) {
+    if tale.ending() is not none { break }
+    look(tab, tale)
+    match move {
+      :swap_for(thing) => swap_for(tab, thing)
+      :go(place) if place == tale.now().place_of(:you) => tab.click("Wait here")
+      :go(place) => walk_to(tab, place)
+    }
+
+    expect tale.play(move)
+  }
+
+  expect tale.ending() is not none
+  (tab, tale)
+}
