@@ -4,7 +4,7 @@ import ./rules/bookmarks { Bookmarks }
 import ./rules/hands { your_hand }
 import ./rules/people { Person }
 import ./rules/places { Place }
-import ./rules/route { find_route }
+import ./rules/route { find_route, leads_to_house }
 import ./rules/shelf { Volume }
 import ./rules/sightings { freshest_word }
 import ./rules/tale { Move }
@@ -35,6 +35,9 @@ pub live here = @now.place_of(:you)
 pub live handovers = travels.handovers(@tale.scenes)
 pub live word_of_sought = @sought.map(thing => freshest_word(@tale.scenes, thing)) else none
 
+// Whatever has happened since a route was found, what's left of it still works from here.
+tested claim @route.is_empty() or leads_to_house(@tale, @route)
+
 // Clears whatever was said about a scene that's no longer the present one.
 fn hush() {
   @refusal = none
@@ -46,9 +49,12 @@ pub fn play(move: Move) {
   was_homesick = @now.trouble_of(:widow) == :homesick
   rest_of_route: List<Move> = if @route.first() == move { @route[1..] } else { [] }
   volume = @bookmarks.open
+  expected = @bookmarks.moves_in(volume) + [move]
   @saved.change(it => it.play(volume, move))
   hush()
-  @route = rest_of_route
+
+  // The saved game may have moved on in another tab, without this one hearing.
+  if @bookmarks.moves_in(volume) == expected { @route = rest_of_route }
   if @now.trouble_of(:widow) == :homesick and not was_homesick { @sought = :hoop }
 }
 

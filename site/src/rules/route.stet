@@ -11,6 +11,15 @@ data Trail { scene: Scene, moves: List<Move> }
 // quick, though it can miss a way.
 data Standing { turn: Size, place: Place, thing: Thing, widows_trouble: Trouble? }
 
+// Whether every one of these moves can be made, and you then have the house.
+pub fn leads_to_house(take tale: Tale, moves: [Move]) -> Bool {
+  for move in moves {
+    if not tale.play(move) { return false }
+  }
+
+  tale.ending() == :housed
+}
+
 // The moves of a quick way from this scene to the house, or none if it finds none before the snow.
 pub fn find_route(from: Scene) -> List<Move>? {
   var reached = Set<Standing>(), this_turn = Deque<Trail>(), next_turn = Deque<Trail>()

@@ -1,3 +1,5 @@
+import ./deal { deal }
+import ./shelf { Volume }
 import ./staging { Part, stage }
 
 test "a route fetches the hoop, and takes the short way to the house" {
@@ -19,4 +21,19 @@ test "there's no route once it's too late" {
   expect find_route(tale.now()) is not none
   expect tale.play(:go(:mill))
   expect find_route(tale.now()) is none
+}
+
+test "wherever you wander, a route that's found from there wins that same tale" (
+  volume: Volume,
+  choices: List<u8>,
+) {
+  var tale = deal(volume.seed)
+  for choice in choices {
+    moves = moves_from(tale.now())
+    _ = tale.play(moves[choice % moves.size])
+  }
+
+  route = find_route(tale.now()) else return
+  expect leads_to_house(tale, route)
+  if not route.is_empty() { expect not leads_to_house(tale, route[..route.size - 1]) }
 }

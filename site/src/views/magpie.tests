@@ -1,7 +1,8 @@
 import test_tabs { BrowserTab, css, open_tab }
+import ../rules/old_saves { saved_text }
 import ../rules/shelf { Volume }
 import ../rules/things { Thing }
-import ./playing { swap_for }
+import ./playing { open_tale, swap_for }
 
 with test_tabs
 
@@ -10,10 +11,7 @@ fn hint(tab: BrowserTab) -> Text {
   tab.texts(css(".magpie i")).join("").replace("“", "").replace(".”", "")
 }
 
-test "doing what the magpie says wins the house" {
-  tab = open_tab("/")
-  tab.click("Tales")
-  tab.click(css("#volume-{each(Volume.coast_road, Volume.first_frost).name}"))
+fn follow_the_magpie(tab: BrowserTab) {
   for _ in 0..40 {
     if tab.is_visible(css(".closing")) { break }
     words = hint(tab)
@@ -26,7 +24,12 @@ test "doing what the magpie says wins the house" {
       tab.click(words.replace(" a while", ""))
     }
   }
+}
 
+test "doing what the magpie says wins the house" {
+  tab = open_tab("/")
+  open_tale(tab, each(Volume.all))
+  follow_the_magpie(tab)
   expect tab.is_visible("Next tale")
 }
 
@@ -44,4 +47,52 @@ test "the magpie says so when it finds no way" {
   tab = open_tab("/")
   for _ in 0..41 { tab.click("Wait here") }
   expect hint(tab) == "I can't see a way to the house from here. You might step back a little"
+}
+
+test "a move that the magpie didn't suggest gets a fresh route, which wins" {
+  tab = open_tab("/")
+  expect hint(tab) == "Swap with Parson Quill for the scooter"
+  tab.click(each("Walk to The Ferry", "Wait here", css("#ware-bucket")))
+  follow_the_magpie(tab)
+  expect tab.is_visible("Next tale")
+}
+
+test "a hint and a refusal stay behind when you leave a game, however you leave it" {
+  (tab, other) = (open_tab("/"), open_tab("/"))
+  swap_for(tab, :scooter)
+  expect hint(tab) == "Walk to Market Cross"
+  swap_for(tab, :sock)
+  expect tab.count(css(".magpie, .refusal")) == 2
+  fresh_hint = match each("open", "begin again", "step back", "another tab") {
+    "open" => {
+      open_tale(tab, :first_frost)
+      "Walk to The Orchard"
+    }
+    "begin again" => {
+      for button in ["Tales", "Begin this tale again", "Begin again"] { tab.click(button) }
+      "Swap with Parson Quill for the scooter"
+    }
+    "step back" => {
+      tab.click("Step back")
+      "Swap with Parson Quill for the scooter"
+    }
+    else => {
+      other.click("Step back")
+      "Swap with Parson Quill for the scooter"
+    }
+  }
+
+  expect tab.count(css(".magpie, .refusal")) == 0
+  expect hint(tab) == fresh_hint
+}
+
+test "a route is dropped if the game moved on while its tab slept" {
+  tab = open_tab("/")
+  expect hint(tab) == "Swap with Parson Quill for the scooter"
+  elsewhere = saved_text(:coast_road, volume => if volume == :coast_road { ">ferry" } else { "" })
+  tab.store(:local, "bookmarks", elsewhere, is_heard: false)
+  swap_for(tab, :scooter)
+  expect tab.texts(css(".destination.here")) == ["The Ferry"]
+  follow_the_magpie(tab)
+  expect tab.is_visible("Next tale")
 }
