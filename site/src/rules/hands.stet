@@ -40,6 +40,9 @@ pub fn Hands.dealt(take things: List<Thing>) -> Hands? {
 pub fn Hands.at(self, hand: Hand) -> Thing { @things[hand] }
 
 pub fn Hands.owned_by(self, person: Person) -> List<Thing> {
+  claim result.size == if person == :you { 1 } else { 2 }
+  claim every thing: Thing { result.has(thing) == (holder(@holding(thing)) == person) }
+
   hands_of(person).map(hand => @at(hand))
 }
 

@@ -24,10 +24,23 @@ pub fn Scene.new(take hands: Hands, figure_of: fn(Person) -> Figure) -> Scene {
 
 pub fn Scene.place_of(self, person: Person) -> Place { @figures[Int(person)].place }
 pub fn Scene.trouble_of(self, person: Person) -> Trouble? { @figures[Int(person)].trouble }
-pub fn Scene.need_of(self, person: Person) -> Quality? { @trouble_of(person)?.need }
+
+pub fn Scene.need_of(self, person: Person) -> Quality? {
+  // A need comes from their own present trouble, and never from one that's been solved.
+  claim if @figures[Int(person)].trouble is some(trouble) {
+    result == trouble.need
+  } else {
+    result is none
+  }
+
+  @trouble_of(person)?.need
+}
 
 pub fn Scene.owner_of(self, thing: Thing) -> Person {
   claim never panics
+  claim every hand in 0..hand_count {
+    if @hands.at(hand) == thing { result == holder(hand) }
+  }
 
   holder(@hands.holding(thing))
 }
@@ -35,7 +48,12 @@ pub fn Scene.owner_of(self, thing: Thing) -> Person {
 pub fn Scene.whereabouts(self, thing: Thing) -> Place { @place_of(@owner_of(thing)) }
 pub fn Scene.your_thing(self) -> Thing { @hands.at(your_hand) }
 
-pub fn Scene.things_of(self, person: Person) -> List<Thing> { @hands.owned_by(person) }
+pub fn Scene.things_of(self, person: Person) -> List<Thing> {
+  // A thing is listed with its owner, and with nobody else.
+  claim every thing: Thing { result.has(thing) == (@owner_of(thing) == person) }
+
+  @hands.owned_by(person)
+}
 
 pub fn Scene.are_together(self, one: Person, other: Person) -> Bool {
   @place_of(one) == @place_of(other)
@@ -43,6 +61,10 @@ pub fn Scene.are_together(self, one: Person, other: Person) -> Bool {
 
 // The villagers who are where you are.
 pub fn Scene.company(self) -> List<Person> {
+  claim every person: Person {
+    result.has(person) == (person != :you and @place_of(person) == @place_of(:you))
+  }
+
   Person.all.filter(person => person != :you and @are_together(person, :you))
 }
 

@@ -63,6 +63,9 @@ pub fn Thing.fit(self, need: Quality) -> Fit {
     (result == :useless) == (need != @best and need != @second and need != @third)
   }
 
+  claim (result == :perfect) == (need == @best)
+  claim if need == :keepsake and self != :hoop { result == :useless }
+
   if need == :keepsake {
     return if self == :hoop { :priceless } else { :useless }
   }
