@@ -46,6 +46,8 @@ pub fn Place.neighbours(self) -> List<Place> { Place.all.filter(other => @has_ro
 
 // The first step on a shortest way to the goal, which is the goal itself if that's in reach.
 pub fn Place.step_toward(self, goal: Place) -> Place {
+  claim @can_reach(result)
+
   var near_goal: List<Place> = [goal]
   loop {
     if near_goal.first_where(place => @can_reach(place)) is some(step) { return step }

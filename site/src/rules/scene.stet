@@ -131,6 +131,10 @@ pub fn Scene.swap(edit self, one: Hand, other: Hand) -> Bool {
 
   claim is_fair(old self, self)
 
+  // It takes no time, and nobody moves.
+  claim @turn == old @turn
+  claim every person: Person { @place_of(person) == (old self).place_of(person) }
+
   if not @can_swap(one, other) { return false }
   @hands.exchange(one, other)
   @settle(one, @hands.at(other))
@@ -152,17 +156,44 @@ fn Scene.settle(edit self, hand: Hand, given: Thing) {
 // Those who see you coming wait for you, and the others move on.
 pub fn Scene.walk(edit self, destination: Place) {
   claim identical(@hands, old @hands)
+  claim @turn == old @turn + 1 and @place_of(:you) == destination
+  claim @place_of(:widow) == (old self).place_of(:widow)
+  claim every person: Person {
+    person == :you or (old self).place_of(person).can_reach(@place_of(person))
+  }
 
   is_travelling = destination != @place_of(:you)
   @turn += 1
   @figures[Int(Person.you)].place = destination
   for person in rovers {
+    invariant @turn == old @turn + 1 and identical(@hands, old @hands)
+    invariant @place_of(:you) == destination
+    invariant every other: Person {
+      other == :you or @place_of(other) == (old self).place_of(other)
+    }
+
     if @trouble_of(person) is none { @bring_trouble(person) }
   }
 
   // Whoever has the hoop goes first, so that others can follow it.
   bearer = @owner_of(:hoop)
-  for person in rovers.sorted_by(person => person != bearer) {
+  order = rovers.sorted_by(person => person != bearer)
+  proof permutation_distinct(rovers, order, person => person)
+  prove order.all_distinct(person => person)
+  prove not order.has(:you) and not order.has(:widow)
+  for at, person in order {
+    invariant @turn == old @turn + 1 and identical(@hands, old @hands)
+    invariant @place_of(:you) == destination
+    invariant every other: Person {
+      other == :you or (old self).place_of(other).can_reach(@place_of(other))
+    }
+
+    invariant every other: Person {
+      other == :you or order[..at].has(other) or @place_of(other) == (old self).place_of(other)
+    }
+
+    prove not order[..at].has(person)  // Nobody moves twice.
+    prove @place_of(person) == (old self).place_of(person)
     if not (is_travelling and @place_of(person) == destination) { @move_on(person) }
   }
 }
@@ -174,6 +205,12 @@ fn Scene.bring_trouble(edit self, person: Person) {
 
 // The hoop is the talk of the parish, so a villager who could swap for it leaves their round.
 fn Scene.move_on(edit self, person: Person) {
+  claim @turn == old @turn and identical(@hands, old @hands)
+  claim (old self).place_of(person).can_reach(@place_of(person))
+  claim every other: Person {
+    other == person or @place_of(other) == (old self).place_of(other)
+  }
+
   stops = @figures[Int(person)].stops + 1
   goal = if @could_get_hoop(person) { @place_of(@owner_of(:hoop)) } else { person.place_at(stops) }
   @figures[Int(person)].stops = stops

@@ -1,7 +1,7 @@
 // A tale is every scene so far. Each comes from the one before it by a walk or by one swap.
 import json { Json }
 import ./calendar { first_turn, snow_turn }
-import ./hands { Hand, hands_of, your_hand }
+import ./hands { Hand, hand_count, hands_of, holder, your_hand }
 import ./people { Person, rovers }
 import ./places { Place }
 import ./scene { Scene, is_fair }
@@ -17,6 +17,29 @@ pub type Tale { pub readonly scenes: List<Scene> }
   claim @scenes.size >= 1
   // Nothing has ever changed hands unfairly, whether you were there or not.
   claim every i in 1..@scenes.size { is_fair(@scenes[i - 1], @scenes[i]) }
+  claim every i in 1..@scenes.size { is_in_your_bounds(@scenes[i - 1], @scenes[i]) }
+  claim every i in 1..@scenes.size { keeps_to_the_roads(@scenes[i - 1], @scenes[i]) }
+  // The past never changes, so nobody forgets what they've seen.
+  claim every method { (old @scenes).is_prefix_of(@scenes) }
+
+// The widow trades only with you, and so does anybody who's in your sight. What you get is never
+// more than two coins dearer than what you give, except that the hoop can buy the house.
+spec fn is_in_your_bounds(before: Scene, after: Scene) -> Bool {
+  (given, got) = (before.your_thing(), after.your_thing())
+  is_affordable = if got == :house { given == :hoop } else { got.price <= given.price + 2 }
+  (got == given or is_affordable) and every hand in 1..hand_count {
+    is_watched = holder(hand) == :widow or before.are_together(holder(hand), :you)
+    if is_watched and after.hands.at(hand) != before.hands.at(hand) { before.hands.at(hand) == got }
+  }
+}
+
+// It takes a turn to go one road, and the widow stays at home.
+spec fn keeps_to_the_roads(before: Scene, after: Scene) -> Bool {
+  before.turn <= after.turn <= before.turn + 1 and every person: Person {
+    (from, to) = (before.place_of(person), after.place_of(person))
+    from == to or (person != :widow and after.turn > before.turn and from.has_road_to(to))
+  }
+}
 
 pub fn Tale.new(take opening: Scene) -> Tale { Tale { scenes: [opening] } }
 
@@ -49,6 +72,17 @@ pub fn Tale.play(edit self, move: Move) -> Bool {
       and if thing == :house { given == :hoop } else { thing.price <= given.price + 2 }
   }
 
+  // You can take any road from where you are, or wait. That's one turn, and costs you nothing.
+  claim if move is :go(place) and (old self).ending() is none {
+    result == (old self).now().place_of(:you).can_reach(place)
+  }
+
+  claim if result and move is :go(place) {
+    @now().place_of(:you) == place
+      and @now().turn == (old self).now().turn + 1
+      and @now().your_thing() == (old self).now().your_thing()
+  }
+
   if @ending() is not none { return false }
   match move {
     :swap_for(thing) => @swap(your_hand, @now().hands.holding(thing))
@@ -62,29 +96,55 @@ pub fn Tale.play(edit self, move: Move) -> Bool {
 }
 
 fn Tale.walk(edit self, destination: Place) {
+  proved require @now().place_of(:you).can_reach(destination)
+
   var next = copy @now()
   next.walk(destination)
   @scenes.push(next)
 }
 
 fn Tale.swap(edit self, one: Hand, other: Hand) -> Bool {
+  proved require one == your_hand
+    or (is_out_of_sight(@now(), one) and is_out_of_sight(@now(), other))
+
   var next = copy @now()
   if not next.swap(one, other) { return false }
   @scenes.push(next)
   true
 }
 
+spec fn is_out_of_sight(scene: Scene, hand: Hand) -> Bool {
+  holder(hand) != :widow and not scene.are_together(holder(hand), :you)
+}
+
 // Each pair of villagers who have met out of your sight make a swap, if one suits them both.
 fn Tale.trade_behind_your_back(edit self) {
+  claim leaves_you_be((old self).now(), @now())
+
   for i, one in rovers {
+    invariant leaves_you_be((old self).now(), @now())
+
     if @now().are_together(one, :you) { continue }
     for other in rovers[i + 1..] {
+      invariant leaves_you_be((old self).now(), @now())
+      invariant not @now().are_together(one, :you)
+
       if find_swap(@now(), one, other) is some((given, got)) { _ = @swap(given, got) }
     }
   }
 }
 
+spec fn leaves_you_be(before: Scene, after: Scene) -> Bool {
+  after.turn == before.turn
+    and after.place_of(:you) == before.place_of(:you)
+    and after.your_thing() == before.your_thing()
+}
+
 fn find_swap(scene: Scene, one: Person, other: Person) -> (Hand, Hand)? {
+  claim if result is some((given, got)) {
+    holder(given) == one and holder(got) == other and scene.are_together(one, other)
+  }
+
   if not scene.are_together(one, other) { return none }
   for given in hands_of(one) {
     for got in hands_of(other) {
