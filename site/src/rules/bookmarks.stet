@@ -1,5 +1,6 @@
 // What's saved between visits. Only the moves are kept, and each tale is played again from them.
 import json { Json }
+import ./calendar { first_turn, snow_turn }
 import ./deal { deal }
 import ./shelf { Volume }
 import ./tale { Move, Tale }
@@ -29,8 +30,17 @@ pub fn Bookmarks.moves_in(self, volume: Volume) -> List<Move> {
 
 // The moves go through the rules again, so even an edited bookmark can't make an unfair swap.
 pub fn Bookmarks.tale_in(self, volume: Volume) -> Tale {
+  claim result.now().owner_of(:house) is :widow | :you
+  claim first_turn <= result.now().turn <= snow_turn
+
   var tale = deal(volume.seed)
-  for move in @moves_in(volume) { _ = tale.play(move) }
+  for move in @moves_in(volume) {
+    invariant tale.now().owner_of(:house) is :widow | :you
+    invariant first_turn <= tale.now().turn <= snow_turn
+
+    _ = tale.play(move)
+  }
+
   tale
 }
 

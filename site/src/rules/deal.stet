@@ -1,5 +1,6 @@
 // Sets out the countryside from a seed, which always gives the same tale.
 import random { Rng }
+import ./calendar { first_turn }
 import ./hands { Hands }
 import ./people { Person, round_of }
 import ./scene { Figure, Scene }
@@ -11,6 +12,9 @@ import ./troubles { Trouble, next_trouble, troubles_of }
 const widows_treasures: List<Thing> = [:pony, :clock, :watch]
 
 pub fn deal(seed: Int) -> Tale {
+  claim result.now().your_thing() == :hoop and result.now().owner_of(:house) == :widow
+  claim result.now().turn == first_turn
+
   var rng = random.new(seed)
   errand = rng.choice(troubles_of(:widow)) else panic("the widow has troubles")
   hands = deal_hands(edit rng, errand)

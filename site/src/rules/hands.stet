@@ -32,6 +32,10 @@ pub type Hands { things: List<Thing> }
 
 // Returns none unless each thing is dealt exactly once.
 pub fn Hands.dealt(take things: List<Thing>) -> Hands? {
+  claim if result is some(hands) {
+    every hand in 0..hand_count { hands.at(hand) == (old things)[hand] }
+  }
+
   if things.size != hand_count { return none }
   if Thing.all.any(thing => things.count(it => it == thing) != 1) { return none }
   Hands { things }

@@ -52,7 +52,15 @@ pub fn Tale.ending(self) -> Ending? {
 
 // Lets the days pass before you set out. Nobody trades in them.
 pub fn Tale.play_prologue(edit self) {
-  while @now().turn < first_turn { @walk(@now().place_of(:you)) }
+  claim identical(@now().hands, (old self).now().hands)
+  claim @now().turn == max(first_turn, (old self).now().turn)
+
+  while @now().turn < first_turn {
+    invariant identical(@now().hands, (old self).now().hands)
+    invariant (old self).now().turn <= @now().turn <= max(first_turn, (old self).now().turn)
+
+    @walk(@now().place_of(:you))
+  }
 }
 
 // Returns false, and changes nothing, if the move can't be made.
@@ -70,6 +78,13 @@ pub fn Tale.play(edit self, move: Move) -> Bool {
     given = (old self).now().your_thing()
     @now().your_thing() == thing
       and if thing == :house { given == :hoop } else { thing.price <= given.price + 2 }
+  }
+
+  claim if move is :swap_for(_) { @now().turn == (old self).now().turn }
+
+  // No villager can beat you to the house.
+  claim if (old self).now().owner_of(:house) is :widow | :you {
+    @now().owner_of(:house) is :widow | :you
   }
 
   // You can take any road from where you are, or wait. That's one turn, and costs you nothing.
@@ -138,6 +153,7 @@ spec fn leaves_you_be(before: Scene, after: Scene) -> Bool {
   after.turn == before.turn
     and after.place_of(:you) == before.place_of(:you)
     and after.your_thing() == before.your_thing()
+    and (before.owner_of(:house) != :widow or after.owner_of(:house) == :widow)
 }
 
 fn find_swap(scene: Scene, one: Person, other: Person) -> (Hand, Hand)? {
