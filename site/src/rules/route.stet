@@ -22,22 +22,48 @@ pub fn leads_to_house(take tale: Tale, moves: [Move]) -> Bool {
 
 // The moves of a quick way from this scene to the house, or none if it finds none before the snow.
 pub fn find_route(from: Scene) -> List<Move>? {
+  claim if result is some(moves) {
+    scene_at_end(from, moves) is some(end) and end.your_thing() == :house
+  }
+
   var reached = Set<Standing>(), this_turn = Deque<Trail>(), next_turn = Deque<Trail>()
   this_turn.push_back(Trail { scene: from, moves: [] })
   loop {
+    invariant every trail in this_turn { is_true(trail, from) }
+    invariant every trail in next_turn { is_true(trail, from) }
+
     if this_turn.is_empty() { this_turn = replace(edit next_turn, Deque()) }
     trail = try this_turn.pop_front()
     if trail.scene.your_thing() == :house { return trail.moves }
     for move in moves_from(trail.scene) {
-      var tale = Tale(trail.scene)
-      if not tale.play(move) or reached.has(standing(tale.now())) { continue }
-      reached.add(standing(tale.now()))
+      invariant every waiting in this_turn { is_true(waiting, from) }
+      invariant every waiting in next_turn { is_true(waiting, from) }
+
+      scene = scene_after(trail.scene, move) else continue
+      if reached.has(standing(scene)) { continue }
+      reached.add(standing(scene))
 
       // A swap takes no time.
       edit queue = if move is :swap_for(_) { this_turn } else { next_turn }
-      queue.push_back(Trail { scene: tale.now(), moves: trail.moves + [move] })
+      queue.push_back(Trail { scene, moves: trail.moves + [move] })
     }
   }
+}
+
+// Returns none if the move can't be made.
+fn scene_after(scene: Scene, move: Move) -> Scene? {
+  var tale = Tale(scene)
+  if tale.play(move) { tale.now() } else { none }
+}
+
+// Where these moves lead, or none if any of them can't be made.
+spec fn scene_at_end(from: Scene, moves: [Move]) -> Scene? {
+  last = moves.last() else return from
+  scene_after(try scene_at_end(from, moves[..moves.size - 1]), last)
+}
+
+spec fn is_true(trail: Trail, from: Scene) -> Bool {
+  scene_at_end(from, trail.moves) == trail.scene
 }
 
 // Every move that's worth trying, though some of the swaps will be refused.
