@@ -11,6 +11,17 @@ pub data Note { turn: Size, need: Quality?, things: List<Thing>, has_swapped_sin
 
 // Returns none if you've never met.
 pub fn note_on(scenes: [Scene], person: Person) -> Note? {
+  claim (result is none) == (last_meeting(scenes, person) is none)
+
+  // It has what they owned when you last met, and what they needed unless they've swapped since.
+  claim if result is some(note) and last_meeting(scenes, person) is some(met) {
+    note.turn == scenes[met].turn
+      and note.things == scenes[met].things_of(person)
+      and note.has_swapped_since
+        == (any scene in scenes[met..] { scene.things_of(person) != note.things })
+      and note.need == if note.has_swapped_since { none } else { scenes[met].need_of(person) }
+  }
+
   moment = try last_meeting(scenes, person)
   then = scenes[moment]
   things = then.things_of(person)

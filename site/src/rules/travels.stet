@@ -1,5 +1,5 @@
 // How things have passed from hand to hand, read back from the scenes of a tale.
-import ./hands { hand_count, holder }
+import ./hands { Hand, hand_count, holder }
 import ./people { Person }
 import ./places { Place }
 import ./scene { Scene }
@@ -18,8 +18,34 @@ pub data Handover {
   solved: Trouble?,
 }
 
+// The thing did pass between those two people, then and there, and the price was given up for it.
+spec fn happened(handover: Handover, scenes: [Scene]) -> Bool {
+  if not 1 <= handover.moment < scenes.size { return false }
+  (before, after) = (scenes[handover.moment - 1], scenes[handover.moment])
+  handover.thing != handover.price
+    and after.hands.holding(handover.thing) == before.hands.holding(handover.price)
+    and (before.owner_of(handover.thing), after.owner_of(handover.thing))
+      == (handover.from, handover.to)
+    and (after.turn, after.place_of(handover.to)) == (handover.turn, handover.place)
+    and before.trouble_of(handover.to) == handover.solved
+}
+
+// Whatever came into this hand at this moment is among the handovers.
+spec fn is_listed(found: [Handover], scenes: [Scene], moment: Int, hand: Hand) -> Bool {
+  thing = scenes[moment].hands.at(hand)
+  thing == scenes[moment - 1].hands.at(hand)
+    or any it in found { it.moment == moment and it.thing == thing }
+}
+
 // Every handover in the tale, from the first to the last.
 pub fn handovers(scenes: [Scene]) -> List<Handover> {
+  claim every handover in result { happened(handover, scenes) }
+  claim every moment in 1..scenes.size {
+    every hand in 0..hand_count { is_listed(result, scenes, moment, hand) }
+  }
+
+  claim every i in 1..result.size { result[i - 1].moment <= result[i].moment }
+
   var found = List<Handover>()
   for moment in 1..scenes.size {
     (before, after) = (scenes[moment - 1], scenes[moment])
