@@ -1,5 +1,11 @@
-import test_tabs { css, open_tab }
-import ./playing { please_the_widow, walk_to }
+import test_tabs { BrowserTab, css, open_tab }
+import ../rules/old_saves { lost_game, won_game }
+import ../rules/scene { Scene }
+import ../rules/shelf { Volume }
+import ../rules/tale { Tale }
+import ../rules/things { Thing }
+import ./onlooker { ago, play_through }
+import ./playing { please_the_widow, swap_for, walk_to }
 
 with test_tabs
 
@@ -59,4 +65,93 @@ test "somebody who's making do won't take another makeshift" {
   expect tab.texts(css("#villager-miller .appraisal")) == ["Needs long Is making do with the kite."]
   tab.click(css("#ware-turnip"))
   expect tab.texts(css(".refusal")) == ["“I'm making do with my kite, and the hoop is no better.”"]
+}
+
+// README.md's rule, written out again: 2 for the best job, and 1 at a pinch.
+fn help(thing: Thing, need: Quality) -> Int {
+  if need == :keepsake {
+    return if thing == :hoop { 11 } else { 0 }
+  }
+
+  if thing.best == need { 2 } else if thing.second == need or thing.third == need { 1 } else { 0 }
+}
+
+fn would_give(now: Scene, person: Person, asked: Thing) -> Bool {
+  need = now.trouble_of(person)?.need else return false
+  yours = now.your_thing()
+  if need == :keepsake { return yours == :hoop and asked == :house }
+  now.things_of(person).all(own => help(yours, need) > help(own, need))
+    and Int(asked.price) <= yours.price + help(yours, need)
+}
+
+fn priced(thing: Thing) -> Text {
+  "{thing.label} {Int(thing.price).with_noun("coin", "coins")}"
+}
+
+fn appraisal(now: Scene, person: Person, need: Quality) -> Text {
+  yours = now.your_thing()
+  needs = "Needs {if need == :keepsake { "her hoop" } else { need.name }}"
+  if help(yours, need) == 0 { return "{needs} Your {yours.label} is no help." }
+  for own in now.things_of(person) {
+    if help(own, need) >= help(yours, need) { return "{needs} Is making do with the {own.label}." }
+  }
+
+  "{needs} Values your {yours.label} at {yours.price + help(yours, need)} coins"
+}
+
+// What's said of their last swap, unless that was with you on this turn.
+fn gossip(scenes: [Scene], person: Person) -> Text? {
+  now = scenes[scenes.size - 1].turn
+  for i in reverse 1..scenes.size {
+    (had, has) = (scenes[i - 1].things_of(person), scenes[i].things_of(person))
+    got = has.first_where(thing => not had.has(thing)) else continue
+    given = try had.first_where(thing => not has.has(thing))
+    partner = scenes[i].owner_of(given)
+    if partner == :you and scenes[i].turn == now { return none }
+    name = if partner == :you { "you" } else { partner.called }
+    return "Gave {name} the {given.label} for the {got.label} {ago(scenes[i].turn, now)}."
+  }
+
+  none
+}
+
+fn check_villager(tab: BrowserTab, tale: Tale, person: Person) {
+  (now, card) = (tale.now(), "#villager-{person.name}")
+  wares = now.things_of(person)
+  expect tab.texts(css("{card} .ware-name")) == wares.map(it => "Swap for the {priced(it)}")
+  expect tab.texts(css("{card} .within-reach .ware-name"))
+    == wares.filter(it => would_give(now, person, it)).map(it => "Swap for the {priced(it)}")
+  expect tab.texts(css("{card} .gossip")).first() == gossip(tale.scenes, person)
+  if now.trouble_of(person) is some(trouble) {
+    expect tab.texts(css("{card} :is(.plea, .appraisal)"))
+      == ["“{plea(trouble)}”", appraisal(now, person, trouble.need)]
+  } else {
+    expect tab.texts(css("{card} :is(.plea, .appraisal)")) == ["“That's a weight off my mind.”"]
+  }
+}
+
+test "in every tale, from the first day to the last, the page shows the people who are here" {
+  set_time_limit(120s)
+  volume = each(Volume.all)
+  for game in [Text(won_game(volume)), lost_game(volume)] {
+    _ = play_through(volume, game, (tab, tale) => {
+      now = tale.now()
+      here = Person.all[1..].filter(person => now.place_of(person) == now.place_of(:you))
+      expect tab.texts(css(".date, .satchel h2")) == [
+        "Day {now.turn / 3 - 1}, {["morning", "noon", "evening"][now.turn % 3]}",
+        "You have the {priced(now.your_thing())}",
+      ]
+      expect tab.texts(css(".villager h3")) == here.map(it => "{it.called} {it.calling}")
+      for person in here { check_villager(tab, tale, person) }
+
+      // An offer for a thing that isn't gold is refused by its owner, and changes nothing.
+      wares = here.flat_map(person => now.things_of(person))
+      if wares.last_where(it => not would_give(now, now.owner_of(it), it)) is some(thing) {
+        swap_for(tab, thing)
+        expect tab.count(css("#villager-{now.owner_of(thing).name} .refusal")) == 1
+        expect tab.count(css(".refusal")) == 1
+        expect tab.texts(css(".satchel h2")) == ["You have the {priced(now.your_thing())}"]
+      }
+    })
+  }
 }

@@ -1,4 +1,8 @@
-import test_tabs { css, open_tab }
+import test_tabs { css, open_tab, role }
+import ../rules/old_saves { lost_game, won_game }
+import ../rules/shelf { Volume }
+import ../rules/tale { Tale }
+import ./onlooker { ago, play_through }
 import ./playing { swap_for, walk_to }
 
 with test_tabs
@@ -47,4 +51,55 @@ test "people stand on the map where they are" {
   // Dolly is alone at the Inn, which is at 640, 585. You're the first of five at Market Cross.
   expect tab.attribute(css("#walker-landlady"), "style") == "translate: 640px 632px;"
   expect tab.attribute(css("#walker-you"), "style") == "translate: 644px 362px;"
+}
+
+// The moment at which you were last with them.
+fn last_met(scenes: [Scene], person: Person) -> Int? {
+  var met: Int? = none
+  for moment, scene in scenes {
+    if scene.place_of(person) == scene.place_of(:you) { met = moment }
+  }
+
+  met
+}
+
+// Their row in the notebook, and their tooltip on the map.
+fn entry(tale: Tale, person: Person) -> (Text, Text)? {
+  met = try last_met(tale.scenes, person)
+  (then, now) = (tale.scenes[met], tale.now())
+  (things, when) = (then.things_of(person), ago(then.turn, now.turn))
+  has_swapped = tale.scenes[met..].any(scene => things.any(it => scene.owner_of(it) != person))
+  (cell, remark) = match then.trouble_of(person)?.need {
+    _ if has_swapped => ("has swapped since", Text(", but has swapped since"))
+    none => ("was content", "")
+    some(:keepsake) => ("her hoop", ", and needs the hoop")
+    some(need) => (need.name, ", and needs something {need.name}")
+  }
+
+  had = things.map(it => "{it.label} {Int(it.price).with_noun("coin", "coins")}").join(" ")
+  some(
+    (
+      "{person.called} is {now.place_of(person).within} met {when} {cell} {had}",
+      "Had the {things[0].label} and the {things[1].label} {when}{remark}.",
+    )
+  )
+}
+
+test "all through a long tale, the notebook and the map recall your last meeting with each person" {
+  set_time_limit(120s)
+  volume = each(Volume.coast_road, Volume.first_frost)
+  for game in [Text(won_game(volume)), lost_game(volume)] {
+    _ = play_through(volume, game, (tab, tale) => {
+      tab.click("Notebook")
+      expect tab.texts(css("tbody tr")).sorted()
+        == villagers.filter_map(person => entry(tale, person).map(it => it.0)).sorted()
+      for person in villagers {
+        recalled = entry(tale, person).map(it => it.1) else "You haven't met."
+        expect tab.attribute(css("#walker-{person.name}"), "data-tip")
+          == "{person.called}, the {person.calling}. {recalled}"
+      }
+
+      tab.click(role(:tab, tale.now().place_of(:you).label))
+    })
+  }
 }
