@@ -1,4 +1,10 @@
-import test_tabs { BrowserTab, css, open_tab, wait }
+import test_tabs { BrowserTab, css, open_blank_tab, open_tab, wait }
+import ../art/atlas { Point, point_of }
+import ../rules/old_saves { lost_game, replayed, saved_text, won_game }
+import ../rules/people { Person }
+import ../rules/places { Place }
+import ../rules/scene { Scene }
+import ../rules/shelf { Volume }
 import ../views/playing { bring_back_the_hoop, swap_for }
 import ./loom { lane_y }
 
@@ -11,9 +17,11 @@ fn win() -> BrowserTab {
   tab
 }
 
-// Where the hoop's thread starts, and then where each of its curves ends.
-fn hoop_thread(tab: BrowserTab) -> List<Text> {
-  path = tab.attribute(css("#thread-hoop"), "d") else panic("there's no thread")
+fn hoop_thread(tab: BrowserTab) -> List<Text> { thread(tab, :hoop) }
+
+// Where a thing's thread starts, and then where each of its curves ends.
+fn thread(tab: BrowserTab, thing: Thing) -> List<Text> {
+  path = tab.attribute(css("#thread-{thing.name}"), "d") else panic("there's no thread")
   path.replace("M", "").split('C').list().map(curve => {
     [.., x, y] = curve.words().list() else panic("a curve ends at a point")
     "{x} {y}"
@@ -110,4 +118,79 @@ test "the tapestry puts each of the hoop's swaps in its new owner's lane" {
   tab.click(css("#strand-watch > g:last-child"))
   expect tab.texts(css(".itinerary h3")) == ["The travels of the gold watch"]
   expect tab.texts(css(".knot")) == ["1", "2"]
+}
+
+fn called(person: Person) -> Text {
+  if person == :you { "you" } else { person.called }
+}
+
+// How each line of a thing's itinerary begins, worked out from its owner in each scene.
+fn legs(scenes: [Scene], thing: Thing) -> List<Text> {
+  var lines = List<Text>()
+  for i in 1..scenes.size {
+    (before, after) = (scenes[i - 1], scenes[i])
+    (from, to) = (before.owner_of(thing), after.owner_of(thing))
+    if from == to { continue }
+    price =
+      before.things_of(to).first_where(it => after.owner_of(it) == from) else panic("it's a swap")
+    when = "Day {after.turn / 3 - 1}, {["morning", "noon", "evening"][after.turn % 3]}"
+    lines.push(
+      "{when}, {after.place_of(to).within} {from.called} gave it to {called(to)} for the {price.label}."
+    )
+  }
+
+  lines
+}
+
+// A thread keeps up to 13 units from the middle of the road.
+fn place_by(point: Str) -> Place? {
+  [x, y] = point.words().list().filter_map(word => word.to_int()) else return none
+  Place.all.first_where(
+    place => (point_of(place).x - x).abs() <= 13 and (point_of(place).y - y).abs() <= 13
+  )
+}
+
+fn check_travels(tab: BrowserTab, scenes: [Scene], thing: Thing) {
+  tab.click(css("#follow-{thing.name}"))
+  (shown, expected) = (tab.texts(css(".itinerary li")), legs(scenes, thing))
+  expect shown.size == expected.size
+  for i, line in shown { expect line.first_bytes(expected[i].size) == expected[i] }
+  expect tab.count(css(".swap-mark")) == expected.size and tab.count(css(".knot")) == expected.size
+
+  (first, last) = (scenes[0], scenes[scenes.size - 1])
+  owner = called(first.owner_of(thing))
+  expect tab.texts(css(".itinerary p")) == [
+    if expected.is_empty() {
+      "It stayed with {owner} from first to last."
+    } else {
+      "It began with {owner}."
+    },
+  ]
+
+  var places = List<Place?>()
+  for scene in scenes {
+    place = some(scene.place_of(scene.owner_of(thing)))
+    if places.is_empty() or places[places.size - 1] != place { places.push(place) }
+  }
+
+  expect thread(tab, thing).map(point => place_by(point)) == places
+  expect tab.attribute(css("#strand-{thing.name} > g:first-of-type"), "transform")
+    == "translate(173 {lane_y(first.hands.holding(thing))})"
+  expect tab.attribute(css("#strand-{thing.name} > g:last-child"), "transform")
+    == "translate(1257 {lane_y(last.hands.holding(thing))})"
+}
+
+test "the closing page follows all 27 things, whether the tale was won or lost" {
+  set_time_limit(120s)
+  (volume, game) = each(
+    (Volume.first_frost, Text(won_game(:first_frost))),
+    (Volume.farewell_supper, lost_game(:farewell_supper)),
+  )
+  tab = open_blank_tab()
+  tab.store(:local, "bookmarks", saved_text(volume, _ => game))
+  tab.visit("/")
+
+  // You set out on turn 6.
+  scenes = replayed(volume, game).scenes.filter(scene => scene.turn >= 6)
+  for thing in Thing.all { check_travels(tab, scenes, thing) }
 }

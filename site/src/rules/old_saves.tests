@@ -54,7 +54,7 @@ pub fn moves_of(game: Str) -> List<Move> {
   })
 }
 
-fn replayed(volume: Volume, game: Str) -> Tale {
+pub fn replayed(volume: Volume, game: Str) -> Tale {
   json.decode<Bookmarks>(saved_text(volume, _ => game)).tale_in(volume)
 }
 
