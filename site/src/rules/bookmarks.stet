@@ -34,12 +34,7 @@ pub fn Bookmarks.tale_in(self, volume: Volume) -> Tale {
   claim first_turn <= result.now().turn <= snow_turn
 
   var tale = deal(volume.seed)
-  for move in @moves_in(volume) {
-    invariant tale.now().owner_of(:house) is :widow | :you
-    invariant first_turn <= tale.now().turn <= snow_turn
-
-    _ = tale.play(move)
-  }
+  for move in @moves_in(volume) { _ = tale.play(move) }
 
   tale
 }

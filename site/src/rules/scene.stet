@@ -168,9 +168,6 @@ pub fn Scene.walk(edit self, destination: Place) {
   for person in rovers {
     invariant @turn == old @turn + 1 and identical(@hands, old @hands)
     invariant @place_of(:you) == destination
-    invariant every other: Person {
-      other == :you or @place_of(other) == (old self).place_of(other)
-    }
 
     if @trouble_of(person) is none { @bring_trouble(person) }
   }
@@ -182,18 +179,13 @@ pub fn Scene.walk(edit self, destination: Place) {
   prove order.all_distinct(person => person)
   prove not order.has(:you) and not order.has(:widow)
   for at, person in order {
-    invariant @turn == old @turn + 1 and identical(@hands, old @hands)
     invariant @place_of(:you) == destination
-    invariant every other: Person {
-      other == :you or (old self).place_of(other).can_reach(@place_of(other))
-    }
 
     invariant every other: Person {
       other == :you or order[..at].has(other) or @place_of(other) == (old self).place_of(other)
     }
 
     prove not order[..at].has(person)  // Nobody moves twice.
-    prove @place_of(person) == (old self).place_of(person)
     if not (is_travelling and @place_of(person) == destination) { @move_on(person) }
   }
 }

@@ -137,8 +137,6 @@ fn Tale.trade_behind_your_back(edit self) {
   claim leaves_you_be((old self).now(), @now())
 
   for i, one in rovers {
-    invariant leaves_you_be((old self).now(), @now())
-
     if @now().are_together(one, :you) { continue }
     for other in rovers[i + 1..] {
       invariant leaves_you_be((old self).now(), @now())
