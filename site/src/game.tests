@@ -43,6 +43,7 @@ test "each tale keeps its own place" {
 
 test "beginning again asks first" {
   tab = open_tab("/")
+  tab.click("Ask after the pony")
   trade_up_to_the_boat(tab)
   tab.click("Tales")
   tab.click("Begin this tale again")
@@ -52,6 +53,7 @@ test "beginning again asks first" {
   tab.click("Begin again")
   expect tab.texts(what_and_when) == ["Day 1, morning", "You have the hoop 1 coin"]
   expect tab.count(css("dialog")) == 0
+  expect tab.value(css(".enquiry select")) == ""
 }
 
 test "two tabs play one tale" {
