@@ -19,20 +19,36 @@ It's a page of HTML and SVG, written in Stet. Stet's pages are experimental, and
 
 ## The rules that it keeps
 
-These three are proved, for any sequence of moves.
+### Proved
 
-1. **Every thing has exactly one owner, and trading never makes or destroys one.** A swap exchanges two things and leaves the rest alone, and a walk moves none. The opening deal is checked each time that it's made. (`hands.stet`, `scene.stet`)
-2. **A villager accepts a swap only if it serves their present need better than what they give up.** That covers every swap in a tale, whether you were there or not, and the two people are always in the same place. It's also proved that you never gain more than two coins by a swap, except that the hoop can buy the house, and that nothing else can. (`bargain.stet`, `tale.stet`)
-3. **Directions say where the speaker last saw the thing.** They were there, it was there with the owner that they name, and they haven't seen it since. They have nothing to say only if they've never seen it. What's pinned on the map was true when it was seen. (`sightings.stet`)
+The brief's three rules hold for any sequence of moves.
 
-The rest is only tested:
+1. **Every thing has exactly one owner, and trading never makes or destroys one.** A swap exchanges two things and leaves the rest alone, and walking moves none. The opening deal is checked each time that it's made. (`hands.stet`, `scene.stet`)
+2. **A villager accepts a swap only if it serves their present need better than what they give up.** That covers every swap in a tale, whether you were there or not, and the two people are always in the same place. The tables of what each trouble needs and each thing is good for are taken as given. (`bargain.stet`, `things.stet`, `tale.stet`)
+3. **Directions say where the speaker last saw the thing.** They were there, it was there with the owner that they name, and they haven't seen it since. They have nothing to say only if they've never seen it, and no move changes the past. The proof ends at the sighting. That the page asks the right person, and words their answer truly, is only tested. (`sightings.stet`, `tale.stet`)
 
-- that the page's words, figures and drawings match the tale, including the wording of directions and the closing pictures
-- that the pin is the freshest word, and comes only from people that you've met
-- that villagers do find swaps to make, keep to the roads, and never get the house
-- how one trouble leads to the next
-- that each of the eight tales can be won, with the hoop having at least five owners on the way
-- saving, stepping back, the hints, and the layout on a phone
+So do these.
+
+- **The pin** was true when it was seen, comes from you or from somebody that you've been with since, and is the freshest such word. (`sightings.stet`)
+- **A sighting's age,** as in "6 days ago", is right however old it is. (`sentences.stet`, `calendar.stet`)
+- **What you own** changes only by your own swap, which never gains you more than two coins, except that the hoop can buy the house. Nothing else can, and no villager but the widow ever has it. (`tale.stet`, `deal.stet`, `bookmarks.stet`)
+- **Everybody keeps to the roads,** one a turn, and the widow stays at home. She trades only with you, and so does anybody who's in your sight. Until the tale ends, you can always wait or take any road from where you are. That takes one turn, and a swap takes none. (`tale.stet`)
+- **A route that the hint's search finds** has only moves that can be made, and ends with the house. The proof plays each move from the scene before it. That a tale's earlier scenes make no difference is only tested. (`route.stet`)
+- **A change to one tale's saved moves leaves the other seven alone.** A move adds itself or nothing, a step back drops just the last, and turning to another tale drops none. The proof ends at the bookmarks. That a fair move does get saved, that the page names the right tale, and the browser's storage are only tested. (`bookmarks.stet`)
+- **A note in the notebook** has what that person owned when you last met, and what they needed unless they've swapped since. (`notes.stet`)
+- **The closing page's list of handovers** is in order, has every change of hands, and has none that didn't happen. (`travels.stet`)
+
+### Only tested
+
+No proof covers what the page draws.
+
+- **Directions, the pin and the people's cards** are read back before every move of a won game and a lost one, in all eight tales, and compared with plain models. The notebook is read back like that in two tales, and all 27 things' travels on two closing pages.
+- **The route that the page keeps still works.** That's a `tested claim` in `game.stet`, which tests check after each event, and a release doesn't. Tests also check that a hint and a refusal go when you leave a game.
+- **Saved games still lead where they did.** `old_saves.tests` replays two games of each tale against what the first release made of them.
+- **Two tabs** share the saved games, even if one has slept through a change. A browser has no lock on its storage, so of two moves that are made within a few milliseconds, one may be lost.
+- Villagers do find swaps to make, and never ask for a thing back. One trouble leads to the next.
+- Each of the eight tales can be won by following the hints, with the hoop having at least five owners on the way.
+- The other words and drawings, the keyboard, and the layout on a phone are tested by examples.
 
 ## What the brief left open
 
@@ -42,11 +58,12 @@ The rest is only tested:
 - Villagers trade with each other only out of your sight, and never ask a neighbour for a thing back. They walk fixed rounds, but leave them to follow the hoop if they could swap for it.
 - The widow stays at home and trades only with you. In every tale, running her errand makes her want the hoop.
 - There's no luck once a tale is dealt, and you can trade your way into a dead end. A hint's route always works, but its search can miss one.
-- Only moves are saved. A change to the rules, the tables or the seeds changes what saved moves lead to, and the seeds then need picking again.
+- Only moves are saved. A change to the rules, the tables or the seeds changes what saved moves lead to, and the seeds then need picking again. `old_saves.tests` fails if that changes one of its games.
+- Tabs share which tale is open. A move, a step back or beginning again goes to the tale that you were shown or asked about, and opens it again if another tab had left it.
 
 ## The code
 
-Under site/src, `rules/` has the game itself and all the claims, and `game.stet` has the page's state. `views/` draws the journey and `ending/` the closing page. `art/` has the drawings, and `words/` what people say.
+Under site/src, `rules/` has the game itself and nearly all the claims, and `game.stet` has the page's state. `views/` draws the journey and `ending/` the closing page. `art/` has the drawings, and `words/` what people say.
 
 It uses Stet's look, icons, dialogs, tabs, tooltips, data table, and zoomable frame for the tapestry. It leaves out three parts that might have fitted:
 
