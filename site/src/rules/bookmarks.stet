@@ -35,7 +35,6 @@ pub fn Bookmarks.tale_in(self, volume: Volume) -> Tale {
 
   var tale = deal(volume.seed)
   for move in @moves_in(volume) { _ = tale.play(move) }
-
   tale
 }
 

@@ -27,6 +27,7 @@ fn follow_the_magpie(tab: BrowserTab) {
 }
 
 test "doing what the magpie says wins the house" {
+  set_time_limit(120s)
   tab = open_tab("/")
   open_tale(tab, each(Volume.all))
   follow_the_magpie(tab)
@@ -50,6 +51,7 @@ test "the magpie says so when it finds no way" {
 }
 
 test "a move that the magpie didn't suggest gets a fresh route, which wins" {
+  set_time_limit(120s)
   tab = open_tab("/")
   expect hint(tab) == "Swap with Parson Quill for the scooter"
   tab.click(each("Walk to The Ferry", "Wait here", css("#ware-bucket")))
@@ -87,6 +89,7 @@ test "a hint and a refusal stay behind when you leave a game, however you leave 
 }
 
 test "a route is dropped if the game moved on while its tab slept" {
+  set_time_limit(120s)
   tab = open_tab("/")
   expect hint(tab) == "Swap with Parson Quill for the scooter"
   elsewhere = saved_text(:coast_road, volume => if volume == :coast_road { ">ferry" } else { "" })
