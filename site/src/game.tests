@@ -1,5 +1,5 @@
 import test_tabs { BrowserTab, css, open_blank_tab, open_tab }
-import ./rules/old_saves { saved_text, won_game }
+import ./rules/old_saves { lost_game, saved_text, won_game }
 import ./views/playing { bring_back_the_hoop, open_tale, swap_for, trade_up_to_the_boat, walk_to }
 
 with test_tabs
@@ -110,6 +110,15 @@ test "a tab that slept through a change of tale moves only in the tale that it s
   tab.click(button)
   expect tab.stored(:local, "bookmarks")
     == `{"open":"coast_road","moves":[["coast_road",[` + moves + "]],{elsewhere}]}"
+}
+
+test "trying again after the snow doesn't forget a win that another tab has had since" {
+  tab = open_blank_tab()
+  tab.store(:local, "bookmarks", saved_text(:coast_road, lost_game))
+  tab.visit("/")
+  tab.store(:local, "bookmarks", saved_text(:coast_road, it => won_game(it)), is_heard: false)
+  tab.click("Try this tale again")
+  expect tab.texts(css("#summary")) == ["Larkrise is yours, on day 4."]
 }
 
 test "trying again after the snow forgets only that tale" {
