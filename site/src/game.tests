@@ -121,6 +121,40 @@ test "trying again after the snow doesn't forget a win that another tab has had 
   expect tab.texts(css("#summary")) == ["Larkrise is yours, on day 4."]
 }
 
+// Games of the first tale, of which any may be ahead of another, behind it or on a different path.
+const games: List<Text> = [
+  "", "scooter", "bucket", "scooter >market", Text(won_game(:coast_road)), lost_game(:coast_road),
+]
+
+// The presses that make each kind of change to a saved game.
+const changes: List<List<Text>> = [
+  ["Wait here"],
+  [css(".within-reach:is(#ware-scooter, #ware-lantern)")],
+  [css("#place-chapel .nameplate")],
+  ["Step back"],
+  ["Try this tale again"],
+  ["Tales", "Begin this tale again", "Begin again"],
+]
+
+test "whatever is pressed in a tab that's out of date, the saved game is kept and shown" {
+  set_time_limit(120s)
+  (shown, actual, presses) = (each(games), each(games), each(changes))
+  if shown == actual { return }
+  tab = open_blank_tab()
+  tab.store(:local, "bookmarks", saved_text(:coast_road, _ => shown))
+  tab.visit("/")
+  newer = saved_text(:coast_road, _ => actual)
+  tab.store(:local, "bookmarks", newer, is_heard: false)
+  for control in presses {
+    if not tab.is_visible(control) or tab.is_disabled(control) { return }
+    tab.click(control)
+  }
+
+  expect tab.stored(:local, "bookmarks") == newer
+  standing = css("#summary, .almanac .date, .satchel h2")
+  expect tab.texts(standing) == open_tab("/").texts(standing)
+}
+
 test "trying again after the snow forgets only that tale" {
   tab = open_tab("/")
   trade_up_to_the_boat(tab)
