@@ -34,7 +34,7 @@ So do these.
 - **What you own** changes only by your own swap, which never gains you more than two coins, except that the hoop can buy the house. Nothing else can, and no villager but the widow ever has it. (`tale.stet`, `deal.stet`, `bookmarks.stet`)
 - **Everybody keeps to the roads,** one a turn, and the widow stays at home. She trades only with you, and so does anybody who's in your sight. Until the tale ends, you can always wait or take any road from where you are. That takes one turn, and a swap takes none. (`tale.stet`)
 - **A route that the hint's search finds** has only moves that can be made, and ends with the house. The proof plays each move from the scene before it. That a tale's earlier scenes make no difference is only tested. (`route.stet`)
-- **A change to one tale's saved moves leaves the other seven alone.** A move adds itself or nothing, a step back drops just the last, and turning to another tale drops none. The proof ends at the bookmarks. That a fair move does get saved, that the page names the right tale, and the browser's storage are only tested. (`bookmarks.stet`)
+- **A change to one tale's saved moves leaves the other seven alone.** A move adds itself or nothing, a step back drops just the last, and turning to another tale drops none. A game is changed only if it's still the one that was shown. The proof ends at the bookmarks. That a fair move does get saved, that the page names the game that it showed, and the browser's storage are only tested. (`bookmarks.stet`)
 - **A note in the notebook** has what that person owned when you last met, and what they needed unless they've swapped since. (`notes.stet`)
 - **The closing page's list of handovers** is in order, has every change of hands, and has none that didn't happen. (`travels.stet`)
 
@@ -59,7 +59,7 @@ No proof covers what the page draws.
 - The widow stays at home and trades only with you. In every tale, running her errand makes her want the hoop.
 - There's no luck once a tale is dealt, and you can trade your way into a dead end. A hint's route always works, but its search can miss one.
 - Only moves are saved. A change to the rules, the tables or the seeds changes what saved moves lead to, and the seeds then need picking again. `old_saves.tests` fails if that changes one of its games.
-- Tabs share which tale is open. A move, a step back or beginning again goes to the tale that you were shown or asked about, and opens it again if another tab had left it.
+- Tabs share which tale is open. A move, a step back or beginning again goes to the tale that you were shown or asked about, and opens it again if another tab had left it. If that tale has moved on since, nothing is changed, and the page catches up and says so.
 
 ## The code
 

@@ -1,6 +1,6 @@
 // The game in progress, and everything that the player can do to it.
 import storage
-import ./rules/bookmarks { Bookmarks }
+import ./rules/bookmarks { Bookmarks, Game }
 import ./rules/hands { your_hand }
 import ./rules/people { Person }
 import ./rules/places { Place }
@@ -27,9 +27,13 @@ pub var sought: Thing? = none
 pub var route: List<Move> = []
 pub var is_magpie_speaking = false
 
+// Whether the last change wasn't made, because the game had moved on in another tab.
+pub var was_out_of_date = false
+
 pub live bookmarks = @saved.value
+pub live shown = @bookmarks.game_in(@bookmarks.open)
 pub live tale = @bookmarks.tale_in(@bookmarks.open)
-pub live has_begun = not @bookmarks.moves_in(@bookmarks.open).is_empty()
+pub live has_begun = not @shown.moves.is_empty()
 pub live now = @tale.now()
 pub live here = @now.place_of(:you)
 pub live handovers = travels.handovers(@tale.scenes)
@@ -43,18 +47,17 @@ fn hush() {
   @refusal = none
   @route = []
   @is_magpie_speaking = false
+  @was_out_of_date = false
 }
 
 pub fn play(move: Move) {
   was_homesick = @now.trouble_of(:widow) == :homesick
   rest_of_route: List<Move> = if @route.first() == move { @route[1..] } else { [] }
-  volume = @bookmarks.open
-  expected = @bookmarks.moves_in(volume) + [move]
-  @saved.change(it => it.play(volume, move))
+  game = @shown
+  was_up_to_date = @saved.change(it => it.play(game, move))
   hush()
-
-  // The saved game may have moved on in another tab, without this one hearing.
-  if @bookmarks.moves_in(volume) == expected { @route = rest_of_route }
+  @was_out_of_date = not was_up_to_date
+  if was_up_to_date { @route = rest_of_route }
   if @now.trouble_of(:widow) == :homesick and not was_homesick { @sought = :hoop }
 }
 
@@ -78,14 +81,16 @@ pub fn ask_the_magpie() {
 }
 
 pub fn step_back() {
-  volume = @bookmarks.open
-  @saved.change(it => it.step_back(volume))
+  game = @shown
+  was_up_to_date = @saved.change(it => it.step_back(game))
   hush()
+  @was_out_of_date = not was_up_to_date
 }
 
-pub fn begin_again(volume: Volume) {
-  @saved.change(it => it.begin_again(volume))
+pub fn begin_again(game: Game) {
+  was_up_to_date = @saved.change(it => it.begin_again(game))
   hush()
+  @was_out_of_date = not was_up_to_date
   @sought = none
 }
 

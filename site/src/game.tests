@@ -138,10 +138,10 @@ const changes: List<List<Text>> = [
 
 test "whatever is pressed in a tab that's out of date, the saved game is kept and shown" {
   set_time_limit(120s)
-  (shown, actual, presses) = (each(games), each(games), each(changes))
-  if shown == actual { return }
+  (stale, actual, presses) = (each(games), each(games), each(changes))
+  if stale == actual { return }
   tab = open_blank_tab()
-  tab.store(:local, "bookmarks", saved_text(:coast_road, _ => shown))
+  tab.store(:local, "bookmarks", saved_text(:coast_road, _ => stale))
   tab.visit("/")
   newer = saved_text(:coast_road, _ => actual)
   tab.store(:local, "bookmarks", newer, is_heard: false)
@@ -153,6 +153,29 @@ test "whatever is pressed in a tab that's out of date, the saved game is kept an
   expect tab.stored(:local, "bookmarks") == newer
   standing = css("#summary, .almanac .date, .satchel h2")
   expect tab.texts(standing) == open_tab("/").texts(standing)
+}
+
+test "a tab that was out of date says so until its next move, which is made" {
+  tab = open_tab("/")
+  tab.click("Wait here")
+  tab.store(:local, "bookmarks", saved_text(:coast_road, _ => "scooter >market"), is_heard: false)
+  button = each("Wait here", "Step back")
+  tab.click(button)
+  expect tab.texts(css(".out-of-date"))
+    == ["This tale had moved on in another tab, so nothing was changed."]
+  tab.click(button)
+  expect tab.count(css(".out-of-date")) == 0
+  expect tab.is_visible(if button == "Step back" { "Day 1, morning" } else { "Day 1, evening" })
+}
+
+test "beginning again keeps a game that another tab played on while the question was up" {
+  (one, other) = (open_tab("/"), open_tab("/"))
+  swap_for(one, :scooter)
+  for button in ["Tales", "Begin this tale again"] { one.click(button) }
+  walk_to(other, :market)
+  one.click("Begin again")
+  expect one.texts(what_and_when) == ["Day 1, noon", "You have the scooter 3 coins"]
+  expect one.is_visible(css(".out-of-date"))
 }
 
 test "trying again after the snow forgets only that tale" {

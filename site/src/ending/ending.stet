@@ -40,7 +40,7 @@ view Summary(ending: Ending) {
       :housed => <button class="primary" on.click={game.open(game.bookmarks.open.next())}>
         "Next tale"
       </button>
-      :snowed_in => <button class="primary" on.click={game.begin_again(game.bookmarks.open)}>
+      :snowed_in => <button class="primary" on.click={game.begin_again(game.shown)}>
         "Try this tale again"
       </button>
     }

@@ -5,8 +5,12 @@ import ./deal { deal }
 import ./shelf { Volume }
 import ./tale { Move, Tale }
 
-// Each change names its tale, and opens it. Another tab may have opened a different one since the
-// player last looked, and that one mustn't get the change.
+// One tale, and the moves that have been made in it.
+pub data Game { volume: Volume, moves: List<Move> }
+
+// Another tab may have opened a different tale since the player last looked, or played on in this
+// one. So each change names the game that was `shown`, and opens its tale. If that has other moves
+// by now, they're left as they are, and the change returns false.
 pub type Bookmarks {
   pub readonly open: Volume = :coast_road,
   moves: Map<Volume, List<Move>> = Map(),
@@ -28,6 +32,8 @@ pub fn Bookmarks.moves_in(self, volume: Volume) -> List<Move> {
   @moves.get(volume) else []
 }
 
+pub fn Bookmarks.game_in(self, volume: Volume) -> Game { Game { volume, moves: @moves_in(volume) } }
+
 // The moves go through the rules again, so even an edited bookmark can't make an unfair swap.
 pub fn Bookmarks.tale_in(self, volume: Volume) -> Tale {
   claim result.now().owner_of(:house) is :widow | :you
@@ -45,27 +51,39 @@ pub fn Bookmarks.turn_to(edit self, volume: Volume) {
 }
 
 // Saves nothing if the move can't be made.
-pub fn Bookmarks.play(edit self, volume: Volume, move: Move) {
-  spec before = (old self).moves_in(volume)
-  claim @open == volume
-  claim @moves_in(volume) == before + [move] or @moves_in(volume) == before
+pub fn Bookmarks.play(edit self, shown: Game, move: Move) -> Bool {
+  spec before = (old self).moves_in(shown.volume)
+  claim @open == shown.volume and result == (before == shown.moves)
+  claim @moves_in(@open) == before or (result and @moves_in(@open) == before + [move])
 
-  @open = volume
-  var tale = @tale_in(volume)
-  if tale.play(move) { @moves.get_or_insert(volume, []).push(move) }
+  if not @return_to(shown) { return false }
+  var tale = @tale_in(@open)
+  if tale.play(move) { @moves.get_or_insert(@open, []).push(move) }
+  true
 }
 
-pub fn Bookmarks.step_back(edit self, volume: Volume) {
-  spec before = (old self).moves_in(volume)
-  claim @open == volume and @moves_in(volume) == before[..max(before.size - 1, 0)]
+pub fn Bookmarks.step_back(edit self, shown: Game) -> Bool {
+  spec before = (old self).moves_in(shown.volume)
+  claim @open == shown.volume and result == (before == shown.moves)
+  claim @moves_in(@open) == if result { before[..max(before.size - 1, 0)] } else { before[..] }
 
-  @open = volume
-  _ = @moves.get_or_insert(volume, []).pop()
+  if not @return_to(shown) { return false }
+  _ = @moves.get_or_insert(@open, []).pop()
+  true
 }
 
-pub fn Bookmarks.begin_again(edit self, volume: Volume) {
-  claim @open == volume and @moves_in(volume).is_empty()
+pub fn Bookmarks.begin_again(edit self, shown: Game) -> Bool {
+  spec before = (old self).moves_in(shown.volume)
+  claim @open == shown.volume and result == (before == shown.moves)
+  claim if result { @moves_in(@open).is_empty() } else { @moves_in(@open) == before }
 
-  @open = volume
-  @moves[volume] = []
+  if not @return_to(shown) { return false }
+  @moves[@open] = []
+  true
+}
+
+// Opens the game's tale, and says whether that's still as it was shown.
+fn Bookmarks.return_to(edit self, shown: Game) -> Bool {
+  @open = shown.volume
+  @moves_in(@open) == shown.moves
 }

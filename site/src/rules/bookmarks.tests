@@ -12,21 +12,22 @@ test "each tale is just as it would be if it were kept whole, and played alone" 
     edit kept = copies[Int(volume)]
     var tale = copy kept[kept.size - 1]
     moves = moves_from(tale.now())
+    shown = bookmarks.game_in(volume)
     match step {
       :play(choice) => {
-        bookmarks.play(volume, moves[choice % moves.size])
+        expect bookmarks.play(shown, moves[choice % moves.size])
         if tale.play(moves[choice % moves.size]) { kept.push(tale) }
       }
       :play_anything(move) => {
-        bookmarks.play(volume, move)
+        expect bookmarks.play(shown, move)
         if tale.play(move) { kept.push(tale) }
       }
       :step_back => {
-        bookmarks.step_back(volume)
+        expect bookmarks.step_back(shown)
         kept.truncate(max(kept.size - 1, 1))
       }
       :begin_again => {
-        bookmarks.begin_again(volume)
+        expect bookmarks.begin_again(shown)
         kept.truncate(1)
       }
       :turn_to => bookmarks.turn_to(volume)

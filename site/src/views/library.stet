@@ -7,11 +7,11 @@ import ../rules/shelf { Volume }
 
 pub view Library(on.close) {
   fn begin_again() {
-    // Another tab may open a different tale while the question is up.
-    volume = game.bookmarks.open
-    detail = "Your moves in “{volume.title}” will be forgotten."
+    // Another tab may play on, or open a different tale, while the question is up.
+    asked_about = game.shown
+    detail = "Your moves in “{asked_about.volume.title}” will be forgotten."
     if await dialog.confirm("Begin again?", detail: detail, accept: "Begin again") {
-      game.begin_again(volume)
+      game.begin_again(asked_about)
       await on.close()
     }
   }

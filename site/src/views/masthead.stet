@@ -29,6 +29,11 @@ pub view Masthead() {
       </button>
     </div>
   </header>
+  <div role="status">
+    if game.was_out_of_date {
+      <p class="out-of-date">"This tale had moved on in another tab, so nothing was changed."</p>
+    }
+  </div>
   if @is_reading_rules { <HowToPlay on.close={@is_reading_rules = false}/> }
   if @is_choosing { <Library on.close={@is_choosing = false}/> }
 }
