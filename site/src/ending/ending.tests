@@ -91,6 +91,13 @@ test "the replay starts from the first morning, and stops when the slider is mov
   expect tab.texts(css(".date")) == ["Day 4, morning"] and tab.is_visible("Replay")
 }
 
+test "the map shows the end of a lost game that takes the place of a won one" {
+  tab = win()
+  tab.store(:local, "bookmarks", saved_text(:coast_road, lost_game))
+  expect tab.texts(css("#summary, .date"))
+    == ["The snow has come, and you have only the scooter.", "Day 15, morning"]
+}
+
 test "the snow ends a tale that's taken too long" {
   tab = open_tab("/")
   for _ in 0..41 { tab.click("Wait here") }
