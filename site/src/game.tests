@@ -155,6 +155,16 @@ test "whatever is pressed in a tab that's out of date, the saved game is kept an
   expect tab.texts(standing) == open_tab("/").texts(standing)
 }
 
+test "a tab that hears of another game shows just what a new tab would" {
+  set_time_limit(120s)
+  (before, after) = (each(games), each(games))
+  tab = open_blank_tab()
+  tab.store(:local, "bookmarks", saved_text(:coast_road, _ => before))
+  tab.visit("/")
+  tab.store(:local, "bookmarks", saved_text(:coast_road, _ => after))
+  expect tab.screen() == open_tab("/").screen()
+}
+
 test "a tab that was out of date says so until its next move, which is made" {
   tab = open_tab("/")
   tab.click("Wait here")
