@@ -13,7 +13,7 @@ view Page() {
   <div class="book light">
     <Masthead/>
     if game.tale.ending() is some(ending) {
-      <ClosingPage key={game.bookmarks.open} ending={ending}/>
+      <ClosingPage key={game.shown} ending={ending}/>
     } else {
       <Journey/>
     }
