@@ -13,6 +13,15 @@ test "a tale survives a reload" {
   expect tab.texts(what_and_when) == ["Day 1, evening", "You have the rowing boat 6 coins"]
 }
 
+// A browser writes :local to the disk up to a minute late. Only :unsent outlasts being killed.
+test "a tale survives a browser that's killed before it has written anything out" {
+  tab = open_tab("/")
+  trade_up_to_the_boat(tab)
+  tab.store(:local, "bookmarks", none, is_heard: false)
+  tab.reload()
+  expect tab.texts(what_and_when) == ["Day 1, evening", "You have the rowing boat 6 coins"]
+}
+
 test "a step back undoes one swap or one road, and a refusal isn't a step" {
   tab = open_tab("/")
   expect tab.is_disabled("Step back")
