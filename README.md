@@ -45,6 +45,7 @@ No proof covers what the page draws.
 - **Directions, the pin and the people's cards** are read back before every move of a won game and a lost one, in all eight tales, and compared with plain models. The notebook is read back like that in two tales, and all 27 things' travels on two closing pages.
 - **The route that the page keeps still works.** That's a `tested claim` in `game.stet`, which tests check after each event, and a release doesn't. Tests also check that a hint and a refusal go when you leave a game.
 - **Saved games still lead where they did.** `old_saves.tests` replays two games of each tale against what the first release made of them.
+- **Saved games outlast a browser that's killed,** as they're in Stet's `:unsent` storage. Games that earlier releases saved in `:local` are carried over at the first save, and that copy then stays as it was. No test kills a real browser.
 - **Two tabs** share the saved games, even if one has slept through a change. A browser has no lock on its storage, so of two moves that are made within a few milliseconds, one may be lost.
 - Villagers do find swaps to make, and never ask for a thing back. One trouble leads to the next.
 - Each of the eight tales can be won by following the hints, with the hoop having at least five owners on the way.

@@ -14,7 +14,12 @@ import ./words/sentences { reply }
 
 pub data Refusal { person: Person, words: Text }
 
-live saved = storage.slot("bookmarks", Bookmarks(), on.outside_change: hush())
+// Earlier releases saved in :local. Their games stand in until this one first saves.
+live saved_earlier = storage.slot("bookmarks", Bookmarks(), on.outside_change: hush())
+
+// Only :unsent keeps the last minute's moves if the browser is killed.
+live saved =
+  storage.slot("bookmarks", @saved_earlier.value, area: :unsent, on.outside_change: hush())
 
 // The answer to your last offer, if that was turned down and you haven't moved since.
 pub var refusal: Refusal? = none

@@ -1,6 +1,8 @@
 import test_tabs { BrowserTab, css, open_blank_tab, open_tab }
 import ./rules/old_saves { lost_game, saved_text, won_game }
-import ./views/playing { bring_back_the_hoop, open_tale, swap_for, trade_up_to_the_boat, walk_to }
+import ./views/playing {
+  bring_back_the_hoop, open_saved, open_tale, swap_for, trade_up_to_the_boat, walk_to,
+}
 
 with test_tabs
 
@@ -78,9 +80,7 @@ test "two tabs play one tale" {
 test "an edited bookmark can't cheat, and a damaged one starts afresh" {
   cheat = `{"moves":[["coast_road",[{"swap_for":"house"},{"go":"larkrise"},{"swap_for":"sock"}]]]}`
   (text, held) = each((cheat, "odd sock"), ("\{nonsense", "hoop"))
-  tab = open_blank_tab()
-  tab.store(:local, "bookmarks", text)
-  tab.visit("/")
+  tab = open_saved(text)
   expect tab.texts(what_and_when) == ["Day 1, morning", "You have the {held} 1 coin"]
 }
 
@@ -111,21 +111,19 @@ test "a tab that slept through a change of tale moves only in the tale that it s
   for _ in 0..2 { tab.click("Wait here") }
   elsewhere = `["first_frost",[` + waits(5) + "]]"
   tab.store(
-    :local,
+    :unsent,
     "bookmarks",
     `{"open":"first_frost","moves":[["coast_road",[` + waits(2) + "]],{elsewhere}]}",
     is_heard: false,
   )
   tab.click(button)
-  expect tab.stored(:local, "bookmarks")
+  expect tab.stored(:unsent, "bookmarks")
     == `{"open":"coast_road","moves":[["coast_road",[` + moves + "]],{elsewhere}]}"
 }
 
 test "trying again after the snow doesn't forget a win that another tab has had since" {
-  tab = open_blank_tab()
-  tab.store(:local, "bookmarks", saved_text(:coast_road, lost_game))
-  tab.visit("/")
-  tab.store(:local, "bookmarks", saved_text(:coast_road, it => won_game(it)), is_heard: false)
+  tab = open_saved(saved_text(:coast_road, lost_game))
+  tab.store(:unsent, "bookmarks", saved_text(:coast_road, it => won_game(it)), is_heard: false)
   tab.click("Try this tale again")
   expect tab.texts(css("#summary")) == ["Larkrise is yours, on day 4."]
 }
@@ -149,17 +147,15 @@ test "whatever is pressed in a tab that's out of date, the saved game is kept an
   set_time_limit(120s)
   (stale, actual, presses) = (each(games), each(games), each(changes))
   if stale == actual { return }
-  tab = open_blank_tab()
-  tab.store(:local, "bookmarks", saved_text(:coast_road, _ => stale))
-  tab.visit("/")
+  tab = open_saved(saved_text(:coast_road, _ => stale))
   newer = saved_text(:coast_road, _ => actual)
-  tab.store(:local, "bookmarks", newer, is_heard: false)
+  tab.store(:unsent, "bookmarks", newer, is_heard: false)
   for control in presses {
     if not tab.is_visible(control) or tab.is_disabled(control) { return }
     tab.click(control)
   }
 
-  expect tab.stored(:local, "bookmarks") == newer
+  expect tab.stored(:unsent, "bookmarks") == newer
   standing = css("#summary, .almanac .date, .satchel h2")
   expect tab.texts(standing) == open_tab("/").texts(standing)
 }
@@ -167,17 +163,15 @@ test "whatever is pressed in a tab that's out of date, the saved game is kept an
 test "a tab that hears of another game shows just what a new tab would" {
   set_time_limit(120s)
   (before, after) = (each(games), each(games))
-  tab = open_blank_tab()
-  tab.store(:local, "bookmarks", saved_text(:coast_road, _ => before))
-  tab.visit("/")
-  tab.store(:local, "bookmarks", saved_text(:coast_road, _ => after))
+  tab = open_saved(saved_text(:coast_road, _ => before))
+  tab.store(:unsent, "bookmarks", saved_text(:coast_road, _ => after))
   expect tab.screen() == open_tab("/").screen()
 }
 
 test "a tab that was out of date says so until its next move, which is made" {
   tab = open_tab("/")
   tab.click("Wait here")
-  tab.store(:local, "bookmarks", saved_text(:coast_road, _ => "scooter >market"), is_heard: false)
+  tab.store(:unsent, "bookmarks", saved_text(:coast_road, _ => "scooter >market"), is_heard: false)
   button = each("Wait here", "Step back")
   tab.click(button)
   expect tab.texts(css(".out-of-date"))
@@ -227,10 +221,21 @@ test "games that were saved by the first release are still won, in the same tale
   ]
 }
 
-test "the next tale after the last is the first" {
+test "a change to one of the first release's games keeps them all, and lasts" {
+  (presses, first) = each(
+    (List.filled(1, "Step back"), "At day 4"),
+    (["Tales", "Begin this tale again", "Begin again"], "Not begun"),
+  )
   tab = open_blank_tab()
-  tab.store(:local, "bookmarks", saved_text(:first_frost, volume => won_game(volume)))
+  tab.store(:local, "bookmarks", saved_text(:coast_road, volume => won_game(volume)))
   tab.visit("/")
+  for button in presses { tab.click(button) }
+  tab.reload()
+  expect shelf(tab) == first + [3, 3, 3, 4, 4, 3, 5].map(day => ", Won on day {day}").join("")
+}
+
+test "the next tale after the last is the first" {
+  tab = open_saved(saved_text(:first_frost, volume => won_game(volume)))
   for volume in Volume.all {
     tab.click("Next tale")
     expect tab.texts(css(".masthead .forecast")) == [volume.title]

@@ -1,11 +1,11 @@
-import test_tabs { BrowserTab, css, open_blank_tab, open_tab, wait }
+import test_tabs { BrowserTab, css, open_tab, wait }
 import ../art/atlas { Point, point_of }
 import ../rules/old_saves { lost_game, replayed, saved_text, won_game }
 import ../rules/people { Person }
 import ../rules/places { Place }
 import ../rules/scene { Scene }
 import ../rules/shelf { Volume }
-import ../views/playing { bring_back_the_hoop, swap_for }
+import ../views/playing { bring_back_the_hoop, open_saved, swap_for }
 import ./loom { lane_y }
 
 with test_tabs
@@ -93,7 +93,7 @@ test "the replay starts from the first morning, and stops when the slider is mov
 
 test "the map shows the end of a lost game that takes the place of a won one" {
   tab = win()
-  tab.store(:local, "bookmarks", saved_text(:coast_road, lost_game))
+  tab.store(:unsent, "bookmarks", saved_text(:coast_road, lost_game))
   expect tab.texts(css("#summary, .date"))
     == ["The snow has come, and you have only the scooter.", "Day 15, morning"]
 }
@@ -193,9 +193,7 @@ test "the closing page follows all 27 things, whether the tale was won or lost" 
     (Volume.first_frost, Text(won_game(:first_frost))),
     (Volume.farewell_supper, lost_game(:farewell_supper)),
   )
-  tab = open_blank_tab()
-  tab.store(:local, "bookmarks", saved_text(volume, _ => game))
-  tab.visit("/")
+  tab = open_saved(saved_text(volume, _ => game))
 
   // You set out on turn 6.
   scenes = replayed(volume, game).scenes.filter(scene => scene.turn >= 6)

@@ -93,7 +93,7 @@ test "a route is dropped if the game moved on while its tab slept" {
   tab = open_tab("/")
   expect hint(tab) == "Swap with Parson Quill for the scooter"
   elsewhere = saved_text(:coast_road, volume => if volume == :coast_road { ">ferry" } else { "" })
-  tab.store(:local, "bookmarks", elsewhere, is_heard: false)
+  tab.store(:unsent, "bookmarks", elsewhere, is_heard: false)
   swap_for(tab, :scooter)
   expect tab.texts(css(".destination.here")) == ["The Ferry"]
   follow_the_magpie(tab)

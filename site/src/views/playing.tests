@@ -1,11 +1,19 @@
 // Plays the first tale through the page, for the tests of its later stages.
-import test_tabs { BrowserTab, css }
+import test_tabs { BrowserTab, css, open_tab }
 import ../rules/places { Place }
 import ../rules/shelf { Volume }
 import ../rules/things { Thing }
 
 pub fn swap_for(tab: BrowserTab, thing: Thing) { tab.click(css("#ware-{thing.name}")) }
 pub fn walk_to(tab: BrowserTab, place: Place) { tab.click("Walk to {place.label}") }
+
+// Loads the page with this text as its saved games.
+pub fn open_saved(text: Str) -> BrowserTab {
+  tab = open_tab("/")
+  tab.store(:unsent, "bookmarks", text, is_heard: false)
+  tab.reload()
+  tab
+}
 
 pub fn open_tale(tab: BrowserTab, volume: Volume) {
   tab.click("Tales")
