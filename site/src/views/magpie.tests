@@ -2,7 +2,7 @@ import test_tabs { BrowserTab, css, open_tab }
 import ../rules/old_saves { saved_text }
 import ../rules/shelf { Volume }
 import ../rules/things { Thing }
-import ./playing { open_tale, swap_for }
+import ./playing { open_saved, open_tale, swap_for }
 
 with test_tabs
 
@@ -48,6 +48,15 @@ test "the magpie says so when it finds no way" {
   tab = open_tab("/")
   for _ in 0..41 { tab.click("Wait here") }
   expect hint(tab) == "I can't see a way to the house from here. You might step back a little"
+}
+
+test "the magpie doesn't give up on day 3 of a tale that can still be won" {
+  set_time_limit(120s)
+  game = ">market >green >ferry >inn goose >ferry >green sock >chapel >larkrise"
+  tab = open_saved(saved_text(:farewell_supper, _ => game))
+  expect not hint(tab).starts_with("I can't see")
+  follow_the_magpie(tab)
+  expect tab.is_visible("Next tale")
 }
 
 test "a move that the magpie didn't suggest gets a fresh route, which wins" {
