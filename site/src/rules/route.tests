@@ -1,3 +1,5 @@
+import random
+import ./calendar { snow_turn }
 import ./deal { deal }
 import ./shelf { Volume }
 import ./staging { Part, stage }
@@ -36,4 +38,22 @@ test "wherever you wander, a route that's found from there wins that same tale" 
   route = find_route(tale.now()) else return
   expect leads_to_house(tale, route)
   if not route.is_empty() { expect not leads_to_house(tale, route[..route.size - 1]) }
+}
+
+// No search that's quick enough can try every way, so these are the same games on every run.
+test "if one more move would let the search find a way, then it finds a way without that move" {
+  set_time_limit(120s)
+  volume = each(Volume.all)
+  var rng = random.new(volume.seed)
+  for last_turn in 12..snow_turn by 2 {
+    var tale = deal(volume.seed)
+    while tale.now().turn < last_turn and tale.ending() is none {
+      _ = tale.play(rng.choice(moves_from(tale.now())) else panic("you can always wait"))
+    }
+
+    if find_route(tale.now()) is not none { continue }
+    for move in moves_from(tale.now()) {
+      if scene_after(tale.now(), move) is some(next) { expect find_route(next) is none }
+    }
+  }
 }
