@@ -48,7 +48,7 @@ No proof covers what the page draws.
 - **Saved games outlast a browser that's killed,** as they're in Stet's `:unsent` storage. Games that earlier releases saved in `:local` are carried over at the first save, and that copy then stays as it was. No test kills a real browser.
 - **Two tabs** share the saved games, even if one has slept through a change. A browser has no lock on its storage, so of two moves that are made within a few milliseconds, one may be lost.
 - Villagers do find swaps to make, and never ask for a thing back. One trouble leads to the next.
-- Each of the eight tales can be won by following the hints, with the hoop having at least five owners on the way.
+- Each of the eight tales can be won by following the hints, with the hoop having at least five owners on the way. In 144 wandering games, the hint never gives up one move short of a way that it can find.
 - The other words and drawings, the keyboard, and the layout on a phone are tested by examples.
 
 ## What the brief left open
@@ -58,7 +58,7 @@ No proof covers what the page draws.
 - A swap ends a trouble. Some things bring a new one at once, and otherwise another comes on the next turn.
 - Villagers trade with each other only out of your sight, and never ask a neighbour for a thing back. They walk fixed rounds, but leave them to follow the hoop if they could swap for it.
 - The widow stays at home and trades only with you. In every tale, running her errand makes her want the hoop.
-- There's no luck once a tale is dealt, and you can trade your way into a dead end. A hint's route always works, but its search can miss one.
+- There's no luck once a tale is dealt, and you can trade your way into a dead end. A hint's route always works. Its search can't try every way, so it widens twice before it gives up, and could still miss one.
 - Only moves are saved. A change to the rules, the tables or the seeds changes what saved moves lead to, and the seeds then need picking again. `old_saves.tests` fails if that changes one of its games.
 - Tabs share which tale is open. A move, a step back or beginning again goes to the tale that you were shown or asked about, and opens it again if another tab had left it. If that tale has moved on since, nothing is changed, and the page catches up and says so.
 

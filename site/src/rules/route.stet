@@ -1,4 +1,5 @@
 // Looks for a way to the house. The countryside has no luck in it, so a way that's found will work.
+import ./hands { Hands }
 import ./places { Place }
 import ./scene { Scene }
 import ./tale { Move, Tale }
@@ -7,9 +8,13 @@ import ./troubles { Trouble }
 
 data Trail { scene: Scene, moves: List<Move> }
 
-// Of the trails that agree in all of these, only the first is followed. That keeps the search
+// Of the trails that agree in all of these, only the first few are followed. That keeps the search
 // quick, though it can miss a way.
 data Standing { turn: Size, place: Place, thing: Thing, widows_trouble: Trouble? }
+
+// Following one usually finds a way. But where you stand decides who's free to trade, so it can
+// drop the only trail on which somebody comes to need your thing. Then the search is tried wider.
+const widths: List<Size> = [1, 4, 16]
 
 // Whether every one of these moves can be made, and you then have the house.
 pub fn leads_to_house(take tale: Tale, moves: [Move]) -> Bool {
@@ -26,7 +31,21 @@ pub fn find_route(from: Scene) -> List<Move>? {
     scene_at_end(from, moves) is some(end) and end.your_thing() == :house
   }
 
-  var reached = Set<Standing>(), this_turn = Deque<Trail>(), next_turn = Deque<Trail>()
+  for width in widths {
+    if search(from, width) is some(moves) { return moves }
+  }
+
+  none
+}
+
+// Follows up to `width` trails for each standing, which differ in who has what.
+fn search(from: Scene, width: Size) -> List<Move>? {
+  claim if result is some(moves) {
+    scene_at_end(from, moves) is some(end) and end.your_thing() == :house
+  }
+
+  var reached = Map<Standing, List<Hands>>()
+  var this_turn = Deque<Trail>(), next_turn = Deque<Trail>()
   this_turn.push_back(Trail { scene: from, moves: [] })
   loop {
     invariant every trail in this_turn { is_true(trail, from) }
@@ -40,8 +59,9 @@ pub fn find_route(from: Scene) -> List<Move>? {
       invariant every waiting in next_turn { is_true(waiting, from) }
 
       scene = scene_after(trail.scene, move) else continue
-      if reached.has(standing(scene)) { continue }
-      reached.add(standing(scene))
+      edit followed = reached.get_or_insert(standing(scene), [])
+      if followed.size >= width or followed.has(scene.hands) { continue }
+      followed.push(scene.hands)
 
       // A swap takes no time.
       edit queue = if move is :swap_for(_) { this_turn } else { next_turn }

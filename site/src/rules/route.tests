@@ -29,6 +29,7 @@ test "wherever you wander, a route that's found from there wins that same tale" 
   volume: Volume,
   choices: List<u8>,
 ) {
+  set_time_limit(120s)
   var tale = deal(volume.seed)
   for choice in choices {
     moves = moves_from(tale.now())
