@@ -24,6 +24,15 @@ test "the notebook has what you saw, and not what has happened since" {
   expect tab.count(css(".notebook")) == 0 and tab.is_visible(css("#villager-baker"))
 }
 
+test "the keyboard can find somebody that you haven't met" {
+  tab = open_tab("/")
+  swap_for(tab, :scooter)
+  walk_to(tab, :market)
+  expect tab.attribute(css("#walker-rower"), "data-tip") == "Marl, the ferrywoman. You haven't met."
+  tab.press_in("Notebook", "enter")
+  expect tab.texts(css(".leaf"))[0].contains("Marl is at the Mill")
+}
+
 test "the map marks who would take your thing, and who has just swapped" {
   tab = open_tab("/")
   expect tab.count(css("#walker-parson .needs-round.met")) == 1
