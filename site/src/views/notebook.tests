@@ -106,6 +106,10 @@ test "all through a long tale, the notebook and the map recall your last meeting
         recalled = entry(tale, person).map(it => it.1) else "You haven't met."
         expect tab.attribute(css("#walker-{person.name}"), "data-tip")
           == "{person.called}, the {person.calling}. {recalled}"
+
+        // Whoever a mouse can find on the map, met or not, a keyboard can find in the notebook.
+        whereabouts = "{person.called} is {tale.now().place_of(person).within}"
+        expect tab.texts(css(".leaf"))[0].contains(whereabouts)
       }
 
       tab.click(role(:tab, tale.now().place_of(:you).label))
