@@ -14,7 +14,7 @@ It's a page of HTML and SVG, written in Stet. Stet's pages are experimental, and
 - **To make an offer,** click a thing that somebody here owns. The gold ones will be accepted.
 - **To walk,** click a place on the map, or a road under it. A road or a wait takes a third of a day.
 - **To get directions,** pick a thing in "Ask after". Each person says where they last saw it, and the freshest word is pinned on the map.
-- The notebook has what each person needed and owned when you last met. "Step back" undoes a move, and "Hint" suggests one.
+- The notebook has what each person needed and owned when you last met, and where everybody is. "Step back" undoes a move, and "Hint" suggests one.
 - There are eight tales, and the browser keeps your place in each.
 
 ## The rules that it keeps

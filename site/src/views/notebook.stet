@@ -1,4 +1,4 @@
-// Everybody that you've met, with what they needed and what they had.
+// Everybody that you've met, with what they needed and what they had, and where the others are.
 import fields
 import extra/data_table
 import ../art/pictures { Picture }
@@ -42,11 +42,23 @@ pub view Notebook() {
       }
     }
   </data_table.Table>
-  if @met.size < villagers.size {
-    <p class="strangers">
-      "You have {(villagers.size - @met.size).with_noun("person", "people")} still to meet."
-    </p>
-  }
+  <Strangers people={villagers.filter(person => not @met.any(entry => entry.person == person))}/>
+}
+
+// The map names them too, but only for a mouse.
+view Strangers(people: [Person]) {
+  if people.is_empty() { return }
+  <p class="strangers">"You have {people.size.with_noun("person", "people")} still to meet."</p>
+  <ul class="unmet">
+    for person in people {
+      <li class="who">
+        <Face person={person}/>
+        <div>
+          <b>{person.called}</b> " " <small>"is {game.now.place_of(person).within}"</small>
+        </div>
+      </li>
+    }
+  </ul>
 }
 
 view Who(person: Person, note: Note) {

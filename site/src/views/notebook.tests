@@ -102,14 +102,16 @@ test "all through a long tale, the notebook and the map recall your last meeting
       tab.click("Notebook")
       expect tab.texts(css("tbody tr")).sorted()
         == villagers.filter_map(person => entry(tale, person).map(it => it.0)).sorted()
+      expect tab.texts(css(".unmet b"))
+        == villagers.filter(person => entry(tale, person) is none).map(it => Text(it.called))
+      notebook = tab.texts(css(".leaf"))[0]
       for person in villagers {
         recalled = entry(tale, person).map(it => it.1) else "You haven't met."
         expect tab.attribute(css("#walker-{person.name}"), "data-tip")
           == "{person.called}, the {person.calling}. {recalled}"
 
         // Whoever a mouse can find on the map, met or not, a keyboard can find in the notebook.
-        whereabouts = "{person.called} is {tale.now().place_of(person).within}"
-        expect tab.texts(css(".leaf"))[0].contains(whereabouts)
+        expect notebook.contains("{person.called} is {tale.now().place_of(person).within}")
       }
 
       tab.click(role(:tab, tale.now().place_of(:you).label))
