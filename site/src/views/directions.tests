@@ -47,6 +47,18 @@ test "there's no pin for a thing that nobody you've met has seen" {
   expect tab.count(css(".pin")) == 0
 }
 
+test "having no word of a thing doesn't mean that nobody you've met has seen it" {
+  tab = open_tab("/")
+  tab.type(css(".enquiry select"), "the cow")
+  hearsay_at_first = tab.texts(css(".hearsay"))
+  tab.click("Notebook")
+  expect tab.count(css("tbody tr", showing: "Hetty")) == 1
+  walk_to(tab, :market)
+  expect tab.texts(css("#villager-smith .directions"))
+    == ["“Marl had the cow at the Forge yesterday noon.”"]
+  expect hearsay_at_first == ["You've had no word of the cow."]
+}
+
 test "the errand lists what would do, and each can be asked after" {
   tab = open_tab("/")
   expect tab.texts(css(".errand .chip")) == ["bicycle", "rowing boat", "pony"]
