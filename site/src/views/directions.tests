@@ -40,10 +40,10 @@ test "a thing that's here is pointed out" {
   expect tab.count(css(".directions, .hearsay, .pin")) == 0
 }
 
-test "there's no pin for a thing that nobody you've met has seen" {
+test "there's no pin for a thing that you've had no word of" {
   tab = open_tab("/")
   tab.type(css(".enquiry select"), "the gold watch")
-  expect tab.texts(css(".hearsay")) == ["Nobody you've met has seen the gold watch."]
+  expect tab.texts(css(".hearsay")) == ["You've had no word of the gold watch."]
   expect tab.count(css(".pin")) == 0
 }
 
@@ -102,8 +102,9 @@ fn check_asking_after(tab: BrowserTab, minds: Minds, now: Scene, thing: Thing) {
       == ["“{answer(minds, now, speaker, thing)}”"]
   }
 
+  // The page can speak only of what you've heard, and not of what others have seen since you met.
   word = minds.heard.get(thing) else {
-    expect tab.texts(css(".hearsay, .pin")) == ["Nobody you've met has seen the {thing.label}."]
+    expect tab.texts(css(".hearsay, .pin")) == ["You've had no word of the {thing.label}."]
     return
   }
 
