@@ -64,7 +64,7 @@ pub fn directions(sighting: Sighting?, thing: Thing, now: Size) -> Text {
 
 // The best that you've heard of a thing, and from whom.
 pub fn hearsay(sighting: Sighting?, thing: Thing, now: Size) -> Text {
-  seen = sighting else return "Nobody you've met has seen {the(thing)}."
+  seen = sighting else return "You've had no word of {the(thing)}."
   source = if seen.witness == :you {
     "as you saw for yourself"
   } else {
