@@ -91,6 +91,15 @@ test "the replay starts from the first morning, and stops when the slider is mov
   expect tab.texts(css(".date")) == ["Day 4, morning"] and tab.is_visible("Replay")
 }
 
+test "the key that starts the replay pauses it" {
+  tab = win()
+  tab.press_in("Replay", "enter")
+  wait(1s)
+  tab.press("enter")
+  wait(5s)
+  expect tab.texts(css(".date")) == ["Day 1, noon"]
+}
+
 test "the map shows the end of a lost game that takes the place of a won one" {
   tab = win()
   tab.store(:unsent, "bookmarks", saved_text(:coast_road, lost_game))
