@@ -100,6 +100,20 @@ test "the key that starts the replay pauses it" {
   expect tab.texts(css(".date")) == ["Day 1, noon"]
 }
 
+test "each button of the map and the picker keeps the focus, however long its work takes" {
+  set_time_limit(120s)
+  tab = open_saved(saved_text(:coast_road, volume => won_game(volume)))
+  (part, buttons) = each((".thread-map", 1), (".picker", 27))
+  expect tab.count(css("{part} button")) == buttons
+  for nth in 1..=buttons {
+    button = css("{part} button:nth-of-type({nth})")
+    tab.press_in(button, "enter")
+    expect tab.is_focused(button)
+    wait(10s)
+    expect tab.is_focused(button)
+  }
+}
+
 test "the map shows the end of a lost game that takes the place of a won one" {
   tab = win()
   tab.store(:unsent, "bookmarks", saved_text(:coast_road, lost_game))
