@@ -71,11 +71,11 @@ pub view ThreadMap(edit followed: Thing, is_snowing: Bool) {
       }
     </svg>
     <figcaption>
-      if replay.running {
-        <button on.click={replay.stop()}><Icon name={icons.pause}/> "Pause"</button>
-      } else {
-        <button on.click={replay()}><Icon name={icons.play}/> "Replay"</button>
-      }
+      // It's one button, so that it keeps the focus.
+      <button on.click={if replay.running { replay.stop() } else { replay() }}>
+        <Icon name={if replay.running { icons.pause } else { icons.play }}/>
+        if replay.running { "Pause" } else { "Replay" }
+      </button>
       <input
         type="range"
         aria-label="Time"
