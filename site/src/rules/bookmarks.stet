@@ -54,12 +54,21 @@ pub fn Bookmarks.turn_to(edit self, volume: Volume) {
 pub fn Bookmarks.play(edit self, shown: Game, move: Move) -> Bool {
   spec before = (old self).moves_in(shown.volume)
   claim @open == shown.volume and result == (before == shown.moves)
-  claim @moves_in(@open) == before or (result and @moves_in(@open) == before + [move])
+  claim if result and can_play((old self).tale_in(shown.volume), move) {
+    @moves_in(@open) == before + [move]
+  } else {
+    @moves_in(@open) == before
+  }
 
   if not @return_to(shown) { return false }
   var tale = @tale_in(@open)
   if tale.play(move) { @moves.get_or_insert(@open, []).push(move) }
   true
+}
+
+spec fn can_play(tale: Tale, move: Move) -> Bool {
+  var trial = copy tale
+  trial.play(move)
 }
 
 pub fn Bookmarks.step_back(edit self, shown: Game) -> Bool {

@@ -1,9 +1,9 @@
 // A tale is every scene so far. Each comes from the one before it by a walk or by one swap.
 import json { Json }
-import ./calendar { first_turn, snow_turn }
+import ./calendar { day_of, days_to_snow, first_turn, snow_turn }
 import ./hands { Hand, hand_count, hands_of, holder, your_hand }
 import ./people { Person, rovers }
-import ./places { Place }
+import ./places { Place, roads }
 import ./scene { Scene, is_fair }
 import ./things { Thing }
 
@@ -46,6 +46,10 @@ pub fn Tale.new(take opening: Scene) -> Tale { Tale { scenes: [opening] } }
 pub fn Tale.now(self) -> read Scene { @scenes[@scenes.size - 1] }
 
 pub fn Tale.ending(self) -> Ending? {
+  // You win by owning the house, and until then you have all fourteen days, and no more.
+  claim (result == :housed) == (@now().owner_of(:house) == :you)
+  claim if result != :housed { (result is none) == (day_of(@now().turn) <= days_to_snow) }
+
   if @now().your_thing() == :house { return :housed }
   if @now().turn >= snow_turn { :snowed_in } else { none }
 }
@@ -89,7 +93,8 @@ pub fn Tale.play(edit self, move: Move) -> Bool {
 
   // You can take any road from where you are, or wait. That's one turn, and costs you nothing.
   claim if move is :go(place) and (old self).ending() is none {
-    result == (old self).now().place_of(:you).can_reach(place)
+    here = (old self).now().place_of(:you)
+    result == (place == here or roads.has((here, place)) or roads.has((place, here)))
   }
 
   claim if result and move is :go(place) {

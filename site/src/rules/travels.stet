@@ -37,6 +37,14 @@ spec fn is_listed(found: [Handover], scenes: [Scene], moment: Int, hand: Hand) -
     or any it in found { it.moment == moment and it.thing == thing }
 }
 
+spec fn are_distinct(found: [Handover]) -> Bool {
+  every later in 0..found.size {
+    every earlier in 0..later {
+      found[earlier].moment != found[later].moment or found[earlier].thing != found[later].thing
+    }
+  }
+}
+
 // Every handover in the tale, from the first to the last.
 pub fn handovers(scenes: [Scene]) -> List<Handover> {
   claim every handover in result { happened(handover, scenes) }
@@ -46,10 +54,20 @@ pub fn handovers(scenes: [Scene]) -> List<Handover> {
 
   claim every i in 1..result.size { result[i - 1].moment <= result[i].moment }
 
+  // None is listed twice, so they can be counted.
+  claim are_distinct(result)
+
   var found = List<Handover>()
   for moment in 1..scenes.size {
+    invariant are_distinct(found) and every it in found { it.moment < moment }
+
     (before, after) = (scenes[moment - 1], scenes[moment])
     for hand in 0..hand_count {
+      invariant are_distinct(found)
+      invariant every it in found {
+        it.moment < moment or (it.moment == moment and after.hands.holding(it.thing) < hand)
+      }
+
       (price, thing) = (before.hands.at(hand), after.hands.at(hand))
       if thing == price { continue }
       to = holder(hand)
