@@ -191,6 +191,44 @@ test "beginning again keeps a game that another tab played on while the question
   expect one.is_visible(css(".out-of-date"))
 }
 
+test "trying again asks first, and cancelling leaves the game and its closing page" {
+  tab = open_tab("/")
+  wait_for_the_snow(tab)
+  tab.click("Follow the cheese")
+  tab.type("Time", "9")
+  before = tab.screen()
+  tab.click("Try this tale again")
+  expect tab.is_visible("Begin again?")
+  expect tab.is_visible("Your moves in “The Road to the Coast” will be forgotten.")
+  if each(true, false) { tab.click("Cancel") } else { tab.press("escape") }
+  expect tab.screen() == before and tab.is_focused("Try this tale again")
+  tab.reload()
+  expect tab.is_visible("The snow has come, and you have only the hoop.")
+  tab.click("Step back")
+  expect tab.is_visible("Day 14, evening")
+}
+
+test "trying again begins the tale afresh once that's accepted" {
+  tab = open_tab("/")
+  open_tale(tab, :first_frost)
+  for _ in 0..3 { tab.click("Wait here") }
+  open_tale(tab, :coast_road)
+  wait_for_the_snow(tab)
+  for button in ["Try this tale again", "Begin again"] { tab.click(button) }
+  expect tab.texts(what_and_when) == ["Day 1, morning", "You have the hoop 1 coin"]
+  expect shelf(tab) == "Not begun, ".repeat(7) + "At day 2"
+}
+
+test "trying again keeps a game that another tab stepped back in while the question was up" {
+  (one, other) = (open_tab("/"), open_tab("/"))
+  wait_for_the_snow(one)
+  one.click("Try this tale again")
+  other.click("Step back")
+  one.click("Begin again")
+  expect one.texts(what_and_when) == ["Day 14, evening", "You have the hoop 1 coin"]
+  expect one.is_visible("This tale had moved on in another tab, so nothing was changed.")
+}
+
 test "trying again after the snow forgets only that tale" {
   tab = open_tab("/")
   trade_up_to_the_boat(tab)
@@ -240,6 +278,10 @@ test "the next tale after the last is the first" {
     tab.click("Next tale")
     expect tab.texts(css(".masthead .forecast")) == [volume.title]
   }
+}
+
+fn wait_for_the_snow(tab: BrowserTab) {
+  for _ in 0..42 { tab.click("Wait here") }
 }
 
 fn waits(count: Size) -> Text { List.filled(count, `{"go":"green"}`).join(",") }
