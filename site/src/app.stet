@@ -2,12 +2,17 @@ import widgets/dialog
 import widgets/tooltips
 import ./ending/ending { ClosingPage }
 import ./game
+import ./rules/bookmarks { Bookmarks }
 import ./views/errand { Errand }
 import ./views/magpie { Magpie }
 import ./views/map { CountryMap }
 import ./views/masthead { Masthead }
 import ./views/roads { Roads }
 import ./views/side { Side }
+
+// Whichever button leads to it, a game is forgotten only after a yes to a question.
+claim before game.begin_again { dialog.confirm returned true }
+claim never uses Bookmarks.begin_again except [game.begin_again]
 
 view Page() {
   <div class="book light">

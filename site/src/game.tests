@@ -1,5 +1,6 @@
-import test_tabs { BrowserTab, css, open_blank_tab, open_tab }
-import ./rules/old_saves { lost_game, saved_text, won_game }
+import json
+import test_tabs { BrowserTab, css, open_blank_tab, open_tab, role }
+import ./rules/old_saves { lost_game, moves_of, saved_text, won_game }
 import ./views/playing {
   bring_back_the_hoop, open_saved, open_tale, swap_for, trade_up_to_the_boat, walk_to,
 }
@@ -239,6 +240,37 @@ test "trying again after the snow forgets only that tale" {
   tab.reload()
   expect tab.texts(css(".prologue h2")) == ["A Wind off the Sea"]
   expect shelf(tab) == "At day 1" + ", Not begun".repeat(7)
+}
+
+// All that can be pressed is read off the screen, so a button that's added later is among them.
+fn buttons(tab: BrowserTab) -> List<Text> {
+  labels = tab.screen().split('[').list()[1..].map(rest => Text(rest.cut(']').0))
+  labels
+    .filter(label => not label.ends_with(", disabled"))
+    .map(label => Text((label.strip_suffix(", on") else label).cut(':').0))
+}
+
+test "no single press forgets more than one move" {
+  set_time_limit(120s)
+  (game, is_at_the_shelf) = each(
+    (Text("scooter >market lantern"), false),
+    (Text("scooter >market lantern"), true),
+    (Text(won_game(:coast_road)), false),
+    (lost_game(:coast_road), false),
+  )
+  text = saved_text(:coast_road, _ => game)
+  tab = open_saved(text)
+  if is_at_the_shelf { tab.click("Tales") }
+  expect buttons(tab).size >= 10
+  for button in buttons(tab) {
+    // A tab has the same name as its panel.
+    tab.click(if tab.count(role(:tab, button)) == 1 { role(:tab, button) } else { button })
+    kept = json.decode<Bookmarks>(tab.stored(:unsent, "bookmarks") else panic("the save has gone"))
+    expect Volume.all.sum(it => kept.moves_in(it).size) >= 8 * moves_of(game).size - 1
+    tab.store(:unsent, "bookmarks", text, is_heard: false)
+    tab.reload()
+    if is_at_the_shelf { tab.click("Tales") }
+  }
 }
 
 test "games that were saved by the first release are still won, in the same tales" {
