@@ -15,7 +15,7 @@ It's a page of HTML and SVG, written in Stet. Stet's pages are experimental, and
 - **To walk,** click a place on the map, or a road under it. A road or a wait takes a third of a day.
 - **To get directions,** pick a thing in "Ask after". Each person says where they last saw it, and the freshest word is pinned on the map.
 - The notebook has what each person needed and owned when you last met, and where everybody is. "Step back" undoes a move, and "Hint" suggests one.
-- There are eight tales, and the browser keeps your place in each.
+- There are eight tales, and the browser keeps your place in each. "Begin this tale again" and "Try this tale again" both ask before they forget your moves.
 
 ## The rules that it keeps
 
@@ -35,6 +35,7 @@ So do these.
 - **Everybody keeps to the roads,** one a turn, and the widow stays at home. She trades only with you, and so does anybody who's in your sight. Until you have the house or the fourteen days are over, you can always wait or take any road from where you are. That takes one turn, and a swap takes none. (`tale.stet`)
 - **A route that the hint's search finds** has only moves that can be made, and ends with the house. The proof plays each move from the scene before it. That a tale's earlier scenes make no difference, and that it finds a route at all, are only tested. (`route.stet`)
 - **A change to one tale's saved moves leaves the other seven alone.** A move is saved exactly when it can be made, a step back drops just the last, and turning to another tale drops none. A game is changed only if it's still the one that was shown. The proof ends at the bookmarks. That the page names the game that it showed, and the browser's storage, are only tested. (`bookmarks.stet`)
+- **A tale is begun again only after a yes** to a question, whichever button led to it. That the question names the right tale is only tested. (`app.stet`)
 - **A note in the notebook** has what that person owned when you last met, and what they needed unless they've swapped since. (`notes.stet`)
 - **The closing page's list of handovers** is in order, has every change of hands just once, and has none that didn't happen. (`travels.stet`)
 
@@ -44,6 +45,7 @@ No proof covers what the page draws.
 
 - **Directions, the pin and the people's cards** are read back before every move of a won game and a lost one, in all eight tales, and compared with plain models. The notebook is read back like that in two tales, and all 27 things' travels on two closing pages.
 - **The route that the page keeps still works.** That's a `tested claim` in `game.stet`, which tests check after each event, and a release doesn't. Tests also check that a hint and a refusal go when you leave a game.
+- **No single press forgets more than one move.** A test presses every button of the journey, the shelf and both closing pages.
 - **Saved games still lead where they did.** `old_saves.tests` replays two games of each tale against what the first release made of them.
 - **Saved games outlast a browser that's killed,** as they're in Stet's `:unsent` storage. Games that earlier releases saved in `:local` are carried over at the first save, and that copy then stays as it was. No test kills a real browser.
 - **Two tabs** share the saved games, even if one has slept through a change. A browser has no lock on its storage, so of two moves that are made within a few milliseconds, one may be lost.

@@ -1,5 +1,6 @@
 // The game in progress, and everything that the player can do to it.
 import storage
+import widgets/dialog
 import ./rules/bookmarks { Bookmarks, Game }
 import ./rules/hands { your_hand }
 import ./rules/people { Person }
@@ -92,7 +93,17 @@ pub fn step_back() {
   @was_out_of_date = not was_up_to_date
 }
 
-pub fn begin_again(game: Game) {
+// Returns whether the answer was yes.
+pub fn ask_to_begin_again() -> Bool {
+  // Another tab may play on, or open a different tale, while the question is up.
+  asked_about = @shown
+  detail = "Your moves in “{asked_about.volume.title}” will be forgotten."
+  is_agreed = await dialog.confirm("Begin again?", detail: detail, accept: "Begin again")
+  if is_agreed { begin_again(asked_about) }
+  is_agreed
+}
+
+fn begin_again(game: Game) {
   was_up_to_date = @saved.change(it => it.begin_again(game))
   hush()
   @was_out_of_date = not was_up_to_date

@@ -125,7 +125,7 @@ test "a tab that slept through a change of tale moves only in the tale that it s
 test "trying again after the snow doesn't forget a win that another tab has had since" {
   tab = open_saved(saved_text(:coast_road, lost_game))
   tab.store(:unsent, "bookmarks", saved_text(:coast_road, it => won_game(it)), is_heard: false)
-  tab.click("Try this tale again")
+  for button in ["Try this tale again", "Begin again"] { tab.click(button) }
   expect tab.texts(css("#summary")) == ["Larkrise is yours, on day 4."]
 }
 
@@ -140,7 +140,7 @@ const changes: List<List<Text>> = [
   [css(".within-reach:is(#ware-scooter, #ware-lantern)")],
   [css("#place-chapel .nameplate")],
   ["Step back"],
-  ["Try this tale again"],
+  ["Try this tale again", "Begin again"],
   ["Tales", "Begin this tale again", "Begin again"],
 ]
 
@@ -236,7 +236,7 @@ test "trying again after the snow forgets only that tale" {
   open_tale(tab, :sea_wind)
   for _ in 0..42 { tab.click("Wait here") }
   expect shelf(tab) == "At day 1, Not begun, Not begun, Snowed in" + ", Not begun".repeat(4)
-  tab.click("Try this tale again")
+  for button in ["Try this tale again", "Begin again"] { tab.click(button) }
   tab.reload()
   expect tab.texts(css(".prologue h2")) == ["A Wind off the Sea"]
   expect shelf(tab) == "At day 1" + ", Not begun".repeat(7)

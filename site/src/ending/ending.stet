@@ -40,7 +40,7 @@ view Summary(ending: Ending) {
       :housed => <button class="primary" on.click={game.open(game.bookmarks.open.next())}>
         "Next tale"
       </button>
-      :snowed_in => <button class="primary" on.click={game.begin_again(game.shown)}>
+      :snowed_in => <button class="primary" on.click={_ = await game.ask_to_begin_again()}>
         "Try this tale again"
       </button>
     }

@@ -7,13 +7,7 @@ import ../rules/shelf { Volume }
 
 pub view Library(on.close) {
   fn begin_again() {
-    // Another tab may play on, or open a different tale, while the question is up.
-    asked_about = game.shown
-    detail = "Your moves in “{asked_about.volume.title}” will be forgotten."
-    if await dialog.confirm("Begin again?", detail: detail, accept: "Begin again") {
-      game.begin_again(asked_about)
-      await on.close()
-    }
+    if await game.ask_to_begin_again() { await on.close() }
   }
 
   <dialog.Dialog aria-label="Tales" class="library" on.close={on.close()}>
