@@ -1,0 +1,36 @@
+// What a player can see without scrolling. A test that asks runs in Chromium.
+import test_tabs { BoundingBox, BrowserTab, css }
+import ../rules/old_saves { saved_text }
+import ../rules/shelf { Volume }
+import ./playing { open_saved }
+
+pub table Screen | width: Int | height: Int {
+  phone          | 390        | 800
+  laptop         | 1366       | 768
+}
+
+// Ends at Market Cross, with Dolly, Tibbs, Jory and Dr Finch.
+pub const four_at_the_cross = "scooter >market lantern cheese >market boat >larkrise watch >market"
+
+// The game is loaded, since playing it by clicks would scroll the page.
+pub fn open_on(screen: Screen, game: Str, volume: Volume = :coast_road) -> BrowserTab {
+  tab = open_saved(saved_text(volume, _ => game))
+  tab.resize(screen.width, screen.height)
+  tab
+}
+
+// Whether every match is wholly in the window, and clear of the parts that can lie over others.
+pub fn is_in_view(tab: BrowserTab, screen: Screen, selector: Str) -> Bool {
+  window = BoundingBox { x: 0.0, y: 0.0, width: F64(screen.width), height: F64(screen.height) }
+  covers = tab.bounding_boxes(css(":is(.roads, .magpie):not({selector})"))
+  tab.bounding_boxes(css(selector)).all(box => {
+    encloses(window, box) and not covers.any(cover => cover.overlaps(box))
+  })
+}
+
+pub fn encloses(outer: BoundingBox, inner: BoundingBox) -> Bool {
+  outer.x <= inner.x
+    and inner.x + inner.width <= outer.x + outer.width
+    and outer.y <= inner.y
+    and inner.y + inner.height <= outer.y + outer.height
+}
