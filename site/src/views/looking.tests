@@ -12,6 +12,10 @@ pub table Screen | width: Int | height: Int {
 // Ends at Market Cross, with Dolly, Tibbs, Jory and Dr Finch.
 pub const four_at_the_cross = "scooter >market lantern cheese >market boat >larkrise watch >market"
 
+// The fullest place in 96,000 random games: nine people, of whom five would swap.
+pub const crowd_in_last_coach =
+  ">orchard goose >green >green >ferry >inn >forge >forge kite >inn >inn >green"
+
 // The game is loaded, since playing it by clicks would scroll the page.
 pub fn open_on(screen: Screen, game: Str, volume: Volume = :coast_road) -> BrowserTab {
   tab = open_saved(saved_text(volume, _ => game))

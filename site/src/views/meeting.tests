@@ -143,6 +143,12 @@ test "in every tale, from the first day to the last, the page shows the people w
       ]
       expect tab.texts(css(".villager h3")) == here.map(it => "{it.called} {it.calling}")
       for person in here { check_villager(tab, tale, person) }
+      expect tab.texts(css(".roll button")) == here.map(person => {
+        is_willing = now.things_of(person).any(it => would_give(now, person, it))
+        if is_willing { "{person.called} would swap" } else { Text(person.called) }
+      })
+
+      expect tab.has_text(css(".roll"), "Nobody is here.") == here.is_empty()
 
       // An offer for a thing that isn't gold is refused by its owner, and changes nothing.
       wares = here.flat_map(person => now.things_of(person))

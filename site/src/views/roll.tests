@@ -1,5 +1,7 @@
 import test_tabs { BrowserTab, css }
-import ./looking { Screen, encloses, four_at_the_cross, is_in_view, open_on }
+import ../rules/old_saves { replayed }
+import ../rules/shelf { Volume }
+import ./looking { Screen, crowd_in_last_coach, encloses, four_at_the_cross, is_in_view, open_on }
 import ./playing { swap_for }
 
 with test_tabs
@@ -32,4 +34,64 @@ test "all four at Market Cross are named, and the last can be reached from the n
   tab.click("Notebook")
   tab.click("Dr Finch")
   expect are_wares_in_view(tab, screen, "#ware-rope, #ware-goose")
+}
+
+fn check_every_name(screen: Screen, volume: Volume, game: Str) {
+  tab = open_on(screen, game, volume: volume)
+  company = replayed(volume, game).now().company()
+
+  // The hint takes room too.
+  tab.click("Hint")
+  expect tab.count(names) == company.size and is_in_view(tab, screen, ".roll button")
+  for person in company {
+    tab.click(css("#roll-{person.name}"))
+    expect are_wares_in_view(tab, screen, "#villager-{person.name} .ware")
+  }
+
+  for person in company.reversed() {
+    if Int(person) % 2 == 0 { tab.click("Notebook") }
+    tab.press_in(css("#roll-{person.name}"), "enter")
+    expect are_wares_in_view(tab, screen, "#villager-{person.name} .ware")
+  }
+}
+
+test "on every first morning, each name is in view, and leads to that person's things" {
+  set_time_limit(120s)
+  check_every_name(each(Screen.all), each(Volume.all), "")
+}
+
+test "in a crowd, each name is in view, and leads to that person's things" {
+  set_time_limit(120s)
+  expect replayed(:last_coach, crowd_in_last_coach).now().company().size == 9
+  check_every_name(each(Screen.all), :last_coach, crowd_in_last_coach)
+}
+
+test "if nobody is here, the page says so where the names were" {
+  screen = each(Screen.all)
+  tab = open_on(screen, ">green >green >green")
+  expect tab.texts(css(".roll")) == ["Nobody is here."] and is_in_view(tab, screen, ".roll")
+  empty = tab.bounding_box(css(".roll"))
+  tab.click("Step back")
+  full = tab.bounding_box(css(".roll"))
+  expect tab.count(names) > 0 and (full.x, full.y) == (empty.x, empty.y)
+}
+
+test "choosing a name isn't a move, and leaves a hint and a refusal as they were" {
+  tab = open_on(each(Screen.all), four_at_the_cross)
+  tab.click("Hint")
+  swap_for(tab, :quilt)
+  expect tab.count(css(".magpie, .refusal")) == 2
+  before = (tab.screen(), tab.stored(:unsent, "bookmarks"))
+  tab.click("Dolly")
+  tab.press_in("Jory", "space")
+  tab.double_click("Tibbs would swap")
+  expect (tab.screen(), tab.stored(:unsent, "bookmarks")) == before
+}
+
+test "the keyboard goes on from a name to that person's things" {
+  tab = open_on(each(Screen.all), four_at_the_cross)
+  tab.click("Notebook")
+  tab.press_in("Dr Finch", "enter")
+  tab.press("tab")
+  expect tab.is_focused(css("#ware-rope"))
 }
