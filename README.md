@@ -11,6 +11,7 @@ It's a page of HTML and SVG, written in Stet. Stet's pages are experimental, and
 
 ## How to play
 
+- **To see who is here,** read the row of names. Those who would swap for your thing have the word "swap". Choosing a name shows that person's things, and isn't a move.
 - **To make an offer,** click a thing that somebody here owns. The gold ones will be accepted.
 - **To walk,** click a place on the map, or a road under it. A road or a wait takes a third of a day.
 - **To get directions,** pick a thing in "Ask after". Each person says where they last saw it, and the freshest word is pinned on the map.
@@ -31,6 +32,7 @@ So do these.
 
 - **The pin** was true when it was seen, comes from you or from somebody that you've been with since, and is the freshest such word. (`sightings.stet`)
 - **A sighting's age,** as in "6 days ago", is right however old it is. (`sentences.stet`, `calendar.stet`)
+- **The people who are here** are exactly the villagers in your place, and one counts as willing just when an offer for one of their things would go through. That the row of names draws this is only tested. (`scene.stet`, `tale.stet`)
 - **What you own** changes only by your own swap, which never gains you more than two coins, except that the hoop can buy the house. Nothing else can, and no villager but the widow ever has it. (`tale.stet`, `deal.stet`, `bookmarks.stet`)
 - **Everybody keeps to the roads,** one a turn, and the widow stays at home. She trades only with you, and so does anybody who's in your sight. Until you have the house or the fourteen days are over, you can always wait or take any road from where you are. That takes one turn, and a swap takes none. (`tale.stet`)
 - **A route that the hint's search finds** has only moves that can be made, and ends with the house. The proof plays each move from the scene before it. That a tale's earlier scenes make no difference, and that it finds a route at all, are only tested. (`route.stet`)
@@ -43,7 +45,8 @@ So do these.
 
 No proof covers what the page draws.
 
-- **Directions, the pin and the people's cards** are read back before every move of a won game and a lost one, in all eight tales, and compared with plain models. The notebook is read back like that in two tales, and all 27 things' travels on two closing pages.
+- **Directions, the pin, the row of names and the people's cards** are read back before every move of a won game and a lost one, in all eight tales, and compared with plain models. The notebook is read back like that in two tales, and all 27 things' travels on two closing pages.
+- **At 390 by 800 and 1366 by 768,** every name is in view with nothing scrolled, and choosing it uncovers that person's things. That's measured in Chromium, on all eight first mornings and in a crowd of nine, the largest that random games found.
 - **The route that the page keeps still works.** That's a `tested claim` in `game.stet`, which tests check after each event, and a release doesn't. Tests also check that a hint and a refusal go when you leave a game.
 - **No single press forgets more than one move.** A test presses every button of the journey, the shelf and both closing pages.
 - **Saved games still lead where they did.** `old_saves.tests` replays two games of each tale against what the first release made of them.

@@ -3,6 +3,11 @@
 .prologue { padding: 2px 4px; line-height: 1.35 }
 .prologue h2 { font-size: 1.15rem; font-style: italic }
 
+.roll { display: flex; flex: none; flex-wrap: wrap; align-items: center; gap: 4px; min-height: 32px }
+.roll p { color: var(--faded-ink); font-style: italic }
+.roll .chip { position: relative; min-height: 32px }
+.roll .willing { padding-right: 5px; border-color: #c9971a; background: var(--pale-gold) }
+
 .nobody { padding: 32px 24px; color: var(--faded-ink); font-style: italic; text-align: center }
 
 .villager {
@@ -13,6 +18,8 @@
   background: var(--leaf);
 }
 
+.villager, .wares { scroll-margin-block: 12px }
+.villager:focus-visible { outline-offset: -2px }
 .villager header { display: flex; gap: 10px }
 .villager .face { width: 56px; height: 56px }
 .villager h3 { font-size: 1.1rem }
@@ -54,11 +61,9 @@
 .ware.within-reach { border-color: #c9971a; background: var(--pale-gold); box-shadow: 0 2px 0 #c9971a }
 .ware.within-reach:hover { background: #fce38f }
 
-.ware.within-reach::after {
-  content: "swap";
-  position: absolute;
-  top: -9px;
-  right: 8px;
+.ware.within-reach::after { content: "swap"; position: absolute; top: -9px; right: 8px }
+
+.ware.within-reach::after, .willing b {
   padding: 1px 8px 2px;
   border-radius: 99px;
   background: var(--red);

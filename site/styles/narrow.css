@@ -7,11 +7,15 @@
 @media (width < 1000px) {
   .spread, .closing { display: flex; flex-direction: column; gap: 10px }
   .country, .side { display: contents }
-  .prologue { order: -1 }
+  .prologue { order: -2 }
+  .perch, .spread .map, .roll { order: -1 }
   .perch { position: sticky; top: 0; z-index: 2; margin-bottom: -10px }
   .errand { margin-top: 0 }
   .leaf { flex: none; overflow: visible }
   .following { contain: none }
+
+  /* A card that's scrolled to stops clear of the hint above and the roads below. */
+  .villager, .wares { scroll-margin-block: 104px 116px }
 
   .roads {
     position: sticky;

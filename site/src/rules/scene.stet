@@ -105,6 +105,15 @@ pub fn Scene.can_swap(self, one: Hand, other: Hand) -> Bool {
   @are_together(holder(one), holder(other)) and @would_swap(one, other)
 }
 
+pub fn Scene.would_swap_with_you(self, person: Person) -> Bool {
+  // It's true just when an offer for one of their things would go through.
+  claim result == any thing: Thing {
+    @owner_of(thing) == person and @can_swap(your_hand, @hands.holding(thing))
+  }
+
+  hands_of(person).any(hand => @can_swap(your_hand, hand))
+}
+
 // Whatever changed hands between two scenes came from somebody in the same place. If it went to a
 // villager, it served the need that they had better than the thing that they gave up.
 pub spec fn is_fair(before: Scene, after: Scene) -> Bool {

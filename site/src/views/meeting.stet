@@ -19,10 +19,17 @@ pub view Company() {
   for person in game.now.company() { <Villager person={person}/> }
 }
 
+// If the whole card won't fit, it's their things that show.
+pub fn show_card(person: Person) {
+  Window.focus("villager-{person.name}")
+  Window.scroll_into_view("villager-{person.name}")
+  Window.scroll_into_view("wares-{person.name}")
+}
+
 view Villager(person: Person) {
   live trouble = game.now.trouble_of(person)
 
-  <article class="villager" id="villager-{person.name}" aria-label={person.called}>
+  <article class="villager" id="villager-{person.name}" aria-label={person.called} tabindex="-1">
     <header>
       <Face person={person}/>
       <div>
@@ -34,7 +41,7 @@ view Villager(person: Person) {
       </div>
     </header>
     if @trouble is some(known) { <Appraisal person={person} need={known.need}/> }
-    <div class="wares">
+    <div class="wares" id="wares-{person.name}">
       for hand in hands_of(person) { <Ware hand={hand}/> }
     </div>
     <Directions speaker={person}/>

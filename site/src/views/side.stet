@@ -1,10 +1,11 @@
-// The panel beside the map, which shows what you have, and either the people who are here or your
+// The panel beside the map, which shows what you have, who is here, and either their cards or your
 // notebook.
 import widgets/tabs
 import ../game
 import ./directions { Enquiry }
-import ./meeting { Company }
+import ./meeting { Company, show_card }
 import ./notebook { Notebook }
+import ./roll { Roll }
 import ./satchel { Satchel }
 import ./welcome { Prologue }
 
@@ -23,6 +24,12 @@ pub view Side() {
   <section class="side">
     if not game.has_begun { <Prologue/> }
     <Satchel/>
+    <Roll
+      on.choose={
+        @leaf = :here
+        show_card(value)
+      }
+    />
     <tabs.Tabs
       id="leaves"
       aria-label="Panel"
