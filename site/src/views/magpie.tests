@@ -2,6 +2,7 @@ import test_tabs { BrowserTab, css, open_tab }
 import ../rules/old_saves { saved_text }
 import ../rules/shelf { Volume }
 import ../rules/things { Thing }
+import ./looking { Screen, four_at_the_cross, is_in_view, open_on }
 import ./playing { open_saved, open_tale, swap_for }
 
 with test_tabs
@@ -107,4 +108,24 @@ test "a route is dropped if the game moved on while its tab slept" {
   expect tab.texts(css(".destination.here")) == ["The Ferry"]
   follow_the_magpie(tab)
   expect tab.is_visible("Next tale")
+}
+
+fn covers_any(tab: BrowserTab, selector: Str) -> Bool {
+  magpie = tab.bounding_box(css(".magpie"))
+  tab.bounding_boxes(css(selector)).any(box => box.overlaps(magpie))
+}
+
+test "on a phone, the first hint covers none of the ten places" {
+  tab = open_on(:phone, "")
+  expect hint(tab) == "Swap with Parson Quill for the scooter"
+  expect tab.count(css(".destination")) == 10
+  expect is_in_view(tab, :phone, ".magpie") and not covers_any(tab, ".destination")
+}
+
+test "on a laptop, the hint at Market Cross covers no place, nor the hoop's pin" {
+  tab = open_on(:laptop, four_at_the_cross)
+  tab.click("Ask after the hoop")
+  expect hint(tab) == "Swap with Tibbs for the tall clock"
+  expect tab.is_visible(css("#pin-green"))
+  expect is_in_view(tab, :laptop, ".magpie") and not covers_any(tab, ".destination, .pin")
 }
