@@ -2,7 +2,7 @@ import test_tabs { BrowserTab, css, open_tab }
 import ../rules/old_saves { saved_text }
 import ../rules/shelf { Volume }
 import ../rules/things { Thing }
-import ./looking { Screen, four_at_the_cross, is_in_view, open_on }
+import ./looking { Screen, crowd_in_last_coach, four_at_the_cross, is_in_view, open_on }
 import ./playing { open_saved, open_tale, swap_for }
 
 with test_tabs
@@ -128,4 +128,38 @@ test "on a laptop, the hint at Market Cross covers no place, nor the hoop's pin"
   expect hint(tab) == "Swap with Tibbs for the tall clock"
   expect tab.is_visible(css("#pin-green"))
   expect is_in_view(tab, :laptop, ".magpie") and not covers_any(tab, ".destination, .pin")
+}
+
+// Every place, person and pin is on the map, wherever they go.
+test "whatever it says, the hint is in view, covers nothing, and moves neither map nor roads" {
+  set_time_limit(120s)
+  screen = each(Screen.all)
+  (volume, game) = each(
+    (Volume.six_grandchildren, Text("")),
+    (Volume.coast_road, Text("scooter >market lantern cheese")),
+    (Volume.coast_road, Text("scooter >market lantern cheese >market boat")),
+    (Volume.coast_road, " >green".repeat(41)),
+    (Volume.last_coach, Text(crowd_in_last_coach)),
+  )
+  tab = open_on(screen, game, volume: volume)
+  before = tab.bounding_boxes(css(".map, .roads button"))
+  tab.click("Hint")
+  expect is_in_view(tab, screen, ".magpie")
+  expect not covers_any(tab, ".map, .villager, .prologue, .errand, .satchel, button, select")
+  expect tab.bounding_boxes(css(".map, .roads button")) == before
+}
+
+test "the hint stays in view when you go down to the last card" {
+  screen = each(Screen.all)
+  tab = open_on(screen, four_at_the_cross)
+  for button in ["Hint", "Dr Finch"] { tab.click(button) }
+  expect is_in_view(tab, screen, ".magpie")
+}
+
+test "in a window that's too short for it and the map, the hint is still above the roads" {
+  tab = open_tab("/")
+  tab.resize(390, 600)
+  tab.click("Hint")
+  magpie = tab.bounding_box(css(".magpie"))
+  expect 0.0 <= magpie.y and magpie.y + magpie.height <= tab.bounding_box(css(".roads")).y
 }
