@@ -47,6 +47,7 @@ No proof covers what the page draws.
 
 - **Directions, the pin, the row of names and the people's cards** are read back before every move of a won game and a lost one, in all eight tales, and compared with plain models. The notebook is read back like that in two tales, and all 27 things' travels on two closing pages.
 - **At 390 by 800 and 1366 by 768,** every name is in view with nothing scrolled, and choosing it uncovers that person's things. That's measured in Chromium, on all eight first mornings and in a crowd of nine, the largest that random games found.
+- **The hint** is wholly in view at those two sizes with nothing scrolled, and covers no button and none of the map. That's measured for each kind of hint, and in that crowd.
 - **The route that the page keeps still works.** That's a `tested claim` in `game.stet`, which tests check after each event, and a release doesn't. Tests also check that a hint and a refusal go when you leave a game.
 - **No single press forgets more than one move.** A test presses every button of the journey, the shelf and both closing pages.
 - **Saved games still lead where they did.** `old_saves.tests` replays two games of each tale against what the first release made of them.

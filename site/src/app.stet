@@ -4,7 +4,6 @@ import ./ending/ending { ClosingPage }
 import ./game
 import ./rules/bookmarks { Bookmarks }
 import ./views/errand { Errand }
-import ./views/magpie { Magpie }
 import ./views/map { CountryMap }
 import ./views/masthead { Masthead }
 import ./views/roads { Roads }
@@ -30,7 +29,6 @@ view Page() {
 view Journey() {
   <main class="spread">
     <div class="country">
-      <Magpie/>
       <CountryMap/>
       <Roads/>
       <Errand/>

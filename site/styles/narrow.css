@@ -7,9 +7,13 @@
 @media (width < 1000px) {
   .spread, .closing { display: flex; flex-direction: column; gap: 10px }
   .country, .side { display: contents }
-  .prologue { order: -2 }
-  .perch, .spread .map, .roll { order: -1 }
-  .perch { position: sticky; top: 0; z-index: 2; margin-bottom: -10px }
+  .prologue { order: -3 }
+  .spread .map, .roll { order: -2 }
+
+  /* The hint comes after the map, so as not to move it, and stays between the top and the roads. */
+  .perch { position: sticky; top: 0; bottom: 104px; z-index: 2; order: -1 }
+  .perch:not(:has(.magpie)) { margin-bottom: -10px }
+
   .errand { margin-top: 0 }
   .leaf { flex: none; overflow: visible }
   .following { contain: none }

@@ -53,23 +53,18 @@ h1, h2, h3, p, ul, ol { margin: 0 }
 .errand .face { width: 52px; height: 52px }
 .wanted { display: flex; flex-wrap: wrap; align-items: center; gap: 4px 5px; margin-top: 3px }
 
-.perch { position: relative }
+/* A screen reader needs the empty perch to be there, so it only gives back the gap after it. */
+.perch:not(:has(.magpie)) { margin-bottom: -8px }
 
 .magpie {
-  position: absolute;
-  top: 10px;
-  left: 10px;
-  z-index: 1;
   display: flex;
   align-items: center;
   gap: 8px;
-  max-width: calc(100% - 20px);
   padding: 3px 14px 3px 8px;
   border: 2px solid var(--ink);
   border-radius: 10px;
   background: #fff;
-  box-shadow: 0 3px 10px #0004;
-  pointer-events: none;
+  line-height: 1.25;
 }
 
 .magpie .picture { width: 38px; height: 38px }

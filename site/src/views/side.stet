@@ -1,8 +1,9 @@
-// The panel beside the map, which shows what you have, who is here, and either their cards or your
-// notebook.
+// The panel beside the map, which shows any hint, what you have, who is here, and either their
+// cards or your notebook.
 import widgets/tabs
 import ../game
 import ./directions { Enquiry }
+import ./magpie { Magpie }
 import ./meeting { Company, show_card }
 import ./notebook { Notebook }
 import ./roll { Roll }
@@ -22,6 +23,7 @@ pub view Side() {
   }
 
   <section class="side">
+    <Magpie/>
     if not game.has_begun { <Prologue/> }
     <Satchel/>
     <Roll
