@@ -1,4 +1,5 @@
-import test_tabs { BrowserTab, css, open_tab, role }
+import test_tabs { BrowserTab, TabStorageArea, css, open_tab, role }
+import ../rules/old_saves { saved_text, won_game }
 import ./playing { swap_for }
 
 with test_tabs
@@ -28,4 +29,66 @@ test "a damaged save is announced until the next move, and kept aside" {
   tab.reload()
   expect tab.is_visible("Day 1, noon") and not says_unreadable(tab)
   expect tab.stored(:unsent, "bookmarks.unread") == damaged
+}
+
+// The first release saved in :local.
+const areas: List<TabStorageArea> = [:unsent, :local]
+
+fn open_with(area: TabStorageArea, text: Str) -> BrowserTab {
+  tab = open_tab("/")
+  tab.store(area, "bookmarks", text, is_heard: false)
+  tab.reload()
+  tab
+}
+
+const short_save =
+  `{"open":"coast_road","moves":[["coast_road",[{"swap_for":"scooter"},{"go":"inn"}]]]}`
+
+test "whichever letter of a save is lost, either the game is still there or the page says why not" {
+  set_time_limit(120s)
+  area = each(areas)
+  tab = open_tab("/")
+  for at in 0..short_save.size {
+    tab.store(area, "bookmarks", "{short_save[..at]}{short_save[at + 1..]}", is_heard: false)
+    tab.reload()
+    is_kept = tab.texts(what_and_when) == ["Day 1, noon", "You have the scooter 3 coins"]
+    expect says_unreadable(tab) == not is_kept
+  }
+}
+
+test "games whose moves can be read are kept, though the open tale's name can't be found" {
+  text = saved_text(:first_frost, volume => won_game(volume)).replace("open", "opne")
+  tab = open_with(each(areas), text)
+  expect tab.is_visible("Larkrise is yours, on day 4.") and not says_unreadable(tab)
+}
+
+test "the words stay until a change is really saved, and the damaged text is never lost" {
+  set_time_limit(120s)
+  (area, damaged) = (each(areas), each("", "\{nonsense", `{"moves":null}`, `{"mvoes":[]}`))
+  (tab, other) = (open_with(area, damaged), open_tab("/"))
+  for button in ["Hint", css("#ware-ladder"), "Notebook", "Tales", "Close"] { tab.click(button) }
+  expect says_unreadable(tab) and says_unreadable(other)
+
+  tab.set_storage_full(true)
+  tab.click("Wait here")
+  expect tab.is_visible("Day 1, noon") and says_unreadable(tab)
+
+  tab.set_storage_full(false)
+  tab.click("Wait here")
+  expect not says_unreadable(tab) and not says_unreadable(other)
+  expect tab.stored_keys(area).any(key => tab.stored(area, key) == damaged)
+
+  tab.reload()
+  expect tab.is_visible("Day 1, evening") and not says_unreadable(tab)
+  tab.set_storage_full(true)
+  tab.click("Wait here")
+  expect not says_unreadable(tab)
+}
+
+test "a damaged save is announced even if the first release's games stand in for it" {
+  tab = open_with(:local, short_save)
+  expect not says_unreadable(tab)
+  tab.store(:unsent, "bookmarks", "\{nonsense", is_heard: false)
+  tab.reload()
+  expect tab.is_visible("Day 1, noon") and says_unreadable(tab)
 }
