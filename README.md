@@ -37,6 +37,7 @@ So do these.
 - **Everybody keeps to the roads,** one a turn, and the widow stays at home. She trades only with you, and so does anybody who's in your sight. Until you have the house or the fourteen days are over, you can always wait or take any road from where you are. That takes one turn, and a swap takes none. (`tale.stet`)
 - **A route that the hint's search finds** has only moves that can be made, and ends with the house. The proof plays each move from the scene before it. That a tale's earlier scenes make no difference, and that it finds a route at all, are only tested. (`route.stet`)
 - **A change to one tale's saved moves leaves the other seven alone.** A move is saved exactly when it can be made, a step back drops just the last, and turning to another tale drops none. A game is changed only if it's still the one that was shown. The proof ends at the bookmarks. That the page names the game that it showed, and the browser's storage, are only tested. (`bookmarks.stet`)
+- **A save that has a game in it** is read just as earlier releases read it. (`bookmarks.stet`)
 - **A tale is begun again only after a yes** to a question, whichever button led to it. That the question names the right tale is only tested. (`app.stet`)
 - **A note in the notebook** has what that person owned when you last met, and what they needed unless they've swapped since. (`notes.stet`)
 - **The closing page's list of handovers** is in order, has every change of hands just once, and has none that didn't happen. (`travels.stet`)
@@ -52,6 +53,7 @@ No proof covers what the page draws.
 - **No single press forgets more than one move.** A test presses every button of the journey, the shelf and both closing pages.
 - **Saved games still lead where they did.** `old_saves.tests` replays two games of each tale against what the first release made of them.
 - **Saved games outlast a browser that's killed,** as they're in Stet's `:unsent` storage. Games that earlier releases saved in `:local` are carried over at the first save, and that copy then stays as it was. No test kills a real browser.
+- **A save that can't be read** brings the alert "Your saved games couldn't be read.", until a change is saved. Meanwhile you play from the start, or from an earlier release's games if there are any. The damaged text is kept, under "bookmarks.unread" or where that release left it. A test drops each letter of a save in turn. No real screen reader has been tried.
 - **Two tabs** share the saved games, even if one has slept through a change. A browser has no lock on its storage, so of two moves that are made within a few milliseconds, one may be lost.
 - Villagers do find swaps to make, do take a gold offer, and never ask for a thing back. One trouble leads to the next.
 - Each of the eight tales can be won by following the hints, with the hoop having at least five owners on the way. In 144 wandering games, the hint never gives up one move short of a way that it can find.

@@ -1,7 +1,7 @@
 // The game in progress, and everything that the player can do to it.
 import storage
 import widgets/dialog
-import ./rules/bookmarks { Bookmarks, Game }
+import ./rules/bookmarks { Bookmarks, Game, read_bookmarks }
 import ./rules/hands { your_hand }
 import ./rules/people { Person }
 import ./rules/places { Place }
@@ -16,11 +16,32 @@ import ./words/sentences { reply }
 pub data Refusal { person: Person, words: Text }
 
 // Earlier releases saved in :local. Their games stand in until this one first saves.
-live saved_earlier = storage.slot("bookmarks", Bookmarks(), on.outside_change: hush())
+live saved_earlier =
+  storage.slot("bookmarks", Bookmarks(), from_text: read_bookmarks, on.outside_change: hush())
 
 // Only :unsent keeps the last minute's moves if the browser is killed.
-live saved =
-  storage.slot("bookmarks", @saved_earlier.value, area: :unsent, on.outside_change: hush())
+live saved = storage.slot(
+  "bookmarks",
+  @saved_earlier.value,
+  from_text: read_bookmarks,
+  area: :unsent,
+  on.outside_change: hush(),
+)
+
+// The slot can't say this, since it also holds a change that it failed to save.
+var has_own_save = is_save_stored()
+
+task look_for_own_save {
+  restart on @saved.found, @saved.has_failed
+
+  @has_own_save = is_save_stored()
+}
+
+fn is_save_stored() -> Bool { Storage.get(:unsent, "bookmarks") is not none }
+
+// An earlier release's save is never rewritten, so it counts only while it stands in.
+pub live is_save_unreadable =
+  @saved.is_unreadable or (@saved_earlier.is_unreadable and not @has_own_save)
 
 // The answer to your last offer, if that was turned down and you haven't moved since.
 pub var refusal: Refusal? = none

@@ -11,7 +11,7 @@ h1, h2, h3, p, ul, ol { margin: 0 }
 .tools { display: flex; gap: 2px; margin-left: auto }
 .tools button { padding-inline: 8px; color: var(--ink) }
 
-.out-of-date { margin-bottom: 8px; padding: 5px 9px; border-radius: 6px; background: var(--pale-gold) }
+.out-of-date, .unreadable { margin-bottom: 8px; padding: 5px 9px; border-radius: 6px; background: var(--pale-gold) }
 
 .almanac { display: flex; align-items: center; gap: 12px }
 .date { font-weight: 700; min-width: 7.5em }

@@ -26,6 +26,22 @@ pub Bookmarks is Json
 
 pub fn Bookmarks.new() -> Bookmarks { Bookmarks {} }
 
+// JSON skips a name that it doesn't know, so a save whose "moves" is misspelt seems to have no
+// games. An empty save is believed only if nothing in it was skipped.
+pub fn read_bookmarks(text: Str) -> Bookmarks? {
+  // A save that has a game in it is read just as earlier releases read it.
+  claim if json.try_decode<Bookmarks>(text) is some(plain) {
+    every volume: Volume { plain.moves_in(volume).is_empty() or result == plain }
+  }
+
+  bookmarks = try json.try_decode<Bookmarks>(text)
+  if bookmarks.moves.is_empty() {
+    _ = json.decode_strict<Bookmarks>(text) catch _ { return none }
+  }
+
+  bookmarks
+}
+
 pub fn Bookmarks.moves_in(self, volume: Volume) -> List<Move> {
   claim if @moves.get(volume) is some(moves) { result == moves } else { result.is_empty() }
 

@@ -29,6 +29,9 @@ pub view Masthead() {
       </button>
     </div>
   </header>
+  if game.is_save_unreadable {
+    <p class="unreadable" role="alert">"Your saved games couldn't be read."</p>
+  }
   <div role="status">
     if game.was_out_of_date {
       <p class="out-of-date">"This tale had moved on in another tab, so nothing was changed."</p>

@@ -1,6 +1,7 @@
 import test_tabs { BrowserTab, TabStorageArea, css, open_tab, role }
 import ../rules/old_saves { saved_text, won_game }
-import ./playing { swap_for }
+import ./looking { Screen, is_in_view }
+import ./playing { open_tale, swap_for }
 
 with test_tabs
 
@@ -91,4 +92,21 @@ test "a damaged save is announced even if the first release's games stand in for
   tab.store(:unsent, "bookmarks", "\{nonsense", is_heard: false)
   tab.reload()
   expect tab.is_visible("Day 1, noon") and says_unreadable(tab)
+}
+
+test "a save in which no tale has been begun isn't damaged" {
+  tab = open_tab("/")
+  open_tale(tab, :first_frost)
+  tab.reload()
+  expect tab.texts(css(".prologue h2")) == ["First Frost"] and not says_unreadable(tab)
+}
+
+test "the words leave room for the names and the hint" {
+  screen = each(Screen.all)
+  tab = open_with(:unsent, "\{nonsense")
+  tab.resize(screen.width, screen.height)
+  tab.click("Hint")
+  for part in [".unreadable", ".map", ".roll button", ".magpie", ".roads"] {
+    expect is_in_view(tab, screen, part)
+  }
 }
