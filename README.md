@@ -54,10 +54,17 @@ No proof covers what the page draws.
 - **Saved games still lead where they did.** `old_saves.tests` replays two games of each tale against what the first release made of them.
 - **Saved games outlast a browser that's killed,** as they're in Stet's `:unsent` storage. Games that earlier releases saved in `:local` are carried over at the first save, and that copy then stays as it was. No test kills a real browser.
 - **A save that can't be read** brings the alert "Your saved games couldn't be read.", until a change is saved. Meanwhile you play from the start, or from an earlier release's games if there are any. The damaged text is kept, under "bookmarks.unread" or where that release left it. A test drops each letter of a save in turn. No real screen reader has been tried.
-- **Two tabs** share the saved games, even if one has slept through a change. A browser has no lock on its storage, so of two moves that are made within a few milliseconds, one may be lost.
+- **Two tabs** share the saved games, even if one has slept through a change.
 - Villagers do find swaps to make, do take a gold offer, and never ask for a thing back. One trouble leads to the next.
 - Each of the eight tales can be won by following the hints, with the hoop having at least five owners on the way. In 144 wandering games, the hint never gives up one move short of a way that it can find.
 - The other words and drawings, the keyboard, and the layout on a phone are tested by examples.
+
+## Limits
+
+- **The hint may miss a way.** Its search can't try every way, so it widens twice and then gives up.
+- **Two tabs that save within a few milliseconds may lose a move,** since a browser has no lock on its storage.
+- **Each click on "Wait here" or on a far place is a move,** so a double click is two. "Step back" undoes them, one at a time.
+- **Damage that still spells a move isn't noticed,** as when "rope" becomes "pony". The save is read, and any move that can't be made is skipped.
 
 ## What the brief left open
 
@@ -66,7 +73,7 @@ No proof covers what the page draws.
 - A swap ends a trouble. Some things bring a new one at once, and otherwise another comes on the next turn.
 - Villagers trade with each other only out of your sight, and never ask a neighbour for a thing back. They walk fixed rounds, but leave them to follow the hoop if they could swap for it.
 - The widow stays at home and trades only with you. In every tale, running her errand makes her want the hoop.
-- There's no luck once a tale is dealt, and you can trade your way into a dead end. A hint's route always works. Its search can't try every way, so it widens twice before it gives up, and could still miss one.
+- There's no luck once a tale is dealt, and you can trade your way into a dead end. A hint's route always works.
 - Only moves are saved. A change to the rules, the tables or the seeds changes what saved moves lead to, and the seeds then need picking again. `old_saves.tests` fails if that changes one of its games.
 - Tabs share which tale is open. A move, a step back or beginning again goes to the tale that you were shown or asked about, and opens it again if another tab had left it. If that tale has moved on since, nothing is changed, and the page catches up and says so.
 

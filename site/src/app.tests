@@ -1,4 +1,5 @@
 import test_tabs { css, open_tab, role }
+import ./views/looking { Screen, open_on }
 import ./views/playing { bring_back_the_hoop, swap_for }
 
 with test_tabs
@@ -66,6 +67,15 @@ test "a double click makes one swap, or takes one road" {
   expect tab.count(css(".refusal")) == 0
   tab.double_click("Walk to Market Cross")
   expect tab.texts(css(".date, .destination.here")) == ["Day 1, noon", "Market Cross"]
+}
+
+test "a double click on a wait or a far place is two moves, also with a hint showing" {
+  tab = open_on(each(Screen.all), "scooter")
+  tab.click("Hint")
+  tab.double_click(each("Wait here", css("#place-larkrise .nameplate")))
+  expect tab.is_visible("Day 1, evening")
+  tab.click("Step back")
+  expect tab.is_visible("Day 1, noon")
 }
 
 test "the game can be played from the keyboard" {
