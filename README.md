@@ -16,7 +16,19 @@ It's a page of HTML and SVG, written in Stet. Stet's pages are experimental, and
 - **To walk,** click a place on the map, or a road under it. A road or a wait takes a third of a day.
 - **To get directions,** pick a thing in "Ask after". Each person says where they last saw it, and the freshest word is pinned on the map.
 - The notebook has what each person needed and owned when you last met, and where everybody is. "Step back" undoes a move, and "Hint" suggests one.
-- There are eight tales, and the browser keeps your place in each. "Begin this tale again" and "Try this tale again" both ask before they forget your moves.
+- There are eight named tales and 999 numbered ones, and the browser keeps your place in each. "Begin this tale again" and "Try this tale again" both ask before they forget your moves.
+- **To open a numbered tale,** type its number on the shelf, or press "A new tale" for the lowest that has no moves. The shelf lists each that has moves or is open. "Next tale" leads through the eight, then from Tale 1 to Tale 999, and round again.
+- **To send a numbered tale to a friend,** press "Copy link", on the shelf or the closing page. The link ends as in "?tale=17". It opens that tale at their own place, forgets no moves, and acts only once.
+
+### Troubles pass, in numbered tales
+
+Each numbered tale is dealt from its number, as the eight are from their seeds. It differs from them in these rules alone.
+
+- A trouble that no swap has ended passes nine turns after it came, even if it came with a thing. Those that people have when you set out count from day 1, morning. The widow's never pass.
+- The next comes in that same turn, before anybody walks or trades. It's chosen as any other is, with the one that passed counted as had. The same one returns at once only if no other can come, and then has nine turns afresh.
+- Passing moves no thing, and isn't shown as a swap.
+- A card says when the trouble passes, or "Lasts until the snow" if that's after day 14. The notebook says the same of the trouble that you saw.
+- Once that has passed, the notebook says "has passed", and the map gives no need for that person until you meet again, even if the same trouble has returned. If they've also swapped, it says "has swapped since".
 
 ## The rules that it keeps
 
