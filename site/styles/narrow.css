@@ -42,6 +42,11 @@
   .almanac { width: 100% }
   .tools { justify-content: space-between; width: 100% }
   .nameplate { scale: 1.45; translate: 0 -5px }
+
+  /* The map is about a third of its size. In the west, centred words would run off its edge. */
+  .pin text { font-size: 33px; stroke-width: 8 }
+  :is(#pin-fold, #pin-orchard, #pin-mill) text { text-anchor: start; translate: -56px 0 }
+
   .errand .face, .villager .face { width: 44px; height: 44px }
   .ware .picture { width: 32px; height: 32px }
   .who .face { display: none }

@@ -1,8 +1,10 @@
 import test_tabs { BrowserTab, css, open_tab }
-import ../rules/old_saves { lost_game, won_game }
+import ../rules/old_saves { lost_game, replayed, won_game }
 import ../rules/people { villagers }
+import ../rules/places { Place }
 import ../rules/scene { Scene }
 import ../rules/shelf { Volume }
+import ./looking { encloses, open_on }
 import ./onlooker { Memory, Minds, ago, minds_after, play_through }
 import ./playing { please_the_widow, swap_for, trade_up_to_the_boat, walk_to }
 
@@ -143,4 +145,33 @@ test "in every tale, from the first day to the last, everybody speaks from their
   }
 
   expect differing.size == villagers.size
+}
+
+// A game of the first tale, and a thing that was last heard of in this place yesterday evening.
+fn game_with_a_pin(place: Place) -> (Text, Thing) {
+  moves = lost_game(:coast_road).words().list()
+  for count in 0..40 {
+    game = moves[..count].join(" ")
+    tale = replayed(:coast_road, game)
+    for thing, word in minds_after(tale.scenes).heard {
+      is_long = ago(word.turn, tale.now().turn) == "yesterday evening"
+      if is_long and word.place == place { return (game, thing) }
+    }
+  }
+
+  panic("the tour passes every place in the evening")
+}
+
+test "on a phone, the pin's longest words can be read, and are on the map, wherever it stands" {
+  set_time_limit(120s)
+  place = each(Place.all)
+  (game, thing) = game_with_a_pin(place)
+  tab = open_on(:phone, game)
+  tab.type(css(".enquiry select"), "the {thing.label}")
+  expect tab.texts(css("#pin-{place.name}")) == ["yesterday evening"]
+  words = tab.bounding_box(css(".pin text"))
+  expect encloses(tab.bounding_box(css(".map")), words)
+
+  // A line of 11 pixel type is a little over 12 pixels high.
+  expect words.height >= 12.5
 }
