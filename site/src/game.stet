@@ -118,7 +118,7 @@ pub fn step_back() {
 pub fn ask_to_begin_again() -> Bool {
   // Another tab may play on, or open a different tale, while the question is up.
   asked_about = @shown
-  detail = "Your moves in “{asked_about.volume.title}” will be forgotten."
+  detail = "Your moves in “{asked_about.volume.title()}” will be forgotten."
   is_agreed = await dialog.confirm("Begin again?", detail: detail, accept: "Begin again")
   if is_agreed { begin_again(asked_about) }
   is_agreed

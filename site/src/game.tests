@@ -1,6 +1,7 @@
 import json
 import test_tabs { BrowserTab, css, open_blank_tab, open_tab, role }
 import ./rules/old_saves { lost_game, moves_of, saved_text, won_game }
+import ./rules/shelf { named_volumes }
 import ./views/playing {
   bring_back_the_hoop, open_saved, open_tale, swap_for, trade_up_to_the_boat, walk_to,
 }
@@ -266,7 +267,7 @@ test "no single press forgets more than one move" {
     // A tab has the same name as its panel.
     tab.click(if tab.count(role(:tab, button)) == 1 { role(:tab, button) } else { button })
     kept = json.decode<Bookmarks>(tab.stored(:unsent, "bookmarks") else panic("the save has gone"))
-    expect Volume.all.sum(it => kept.moves_in(it).size) >= 8 * moves_of(game).size - 1
+    expect named_volumes.sum(it => kept.moves_in(it).size) >= 8 * moves_of(game).size - 1
     tab.store(:unsent, "bookmarks", text, is_heard: false)
     tab.reload()
     if is_at_the_shelf { tab.click("Tales") }
@@ -304,12 +305,15 @@ test "a change to one of the first release's games keeps them all, and lasts" {
   expect shelf(tab) == first + [3, 3, 3, 4, 4, 3, 5].map(day => ", Won on day {day}").join("")
 }
 
-test "the next tale after the last is the first" {
-  tab = open_saved(saved_text(:first_frost, volume => won_game(volume)))
-  for volume in Volume.all {
+test "the next tale leads through the eight, and then to Tale 1" {
+  tab = open_saved(saved_text(:coast_road, volume => won_game(volume)))
+  for volume in named_volumes[1..] {
     tab.click("Next tale")
-    expect tab.texts(css(".masthead .forecast")) == [volume.title]
+    expect tab.texts(css(".masthead .forecast")) == [volume.title()]
   }
+
+  tab.click("Next tale")
+  expect tab.texts(css(".prologue h2")) == ["Tale 1"]
 }
 
 fn wait_for_the_snow(tab: BrowserTab) {

@@ -15,7 +15,7 @@ pub type Bookmarks {
   pub readonly open: Volume = :coast_road,
   moves: Map<Volume, List<Move>> = Map(),
 }
-  // Whatever you do in one tale, you keep your place in the other seven.
+  // Whatever you do in one tale, you keep your place in all the others.
   claim every method {
     every volume: Volume {
       volume == @open or @moves_in(volume) == (old self).moves_in(volume)
@@ -55,7 +55,7 @@ pub fn Bookmarks.tale_in(self, volume: Volume) -> Tale {
   claim result.now().owner_of(:house) is :widow | :you
   claim first_turn <= result.now().turn <= snow_turn
 
-  var tale = deal(volume.seed)
+  var tale = deal(volume)
   for move in @moves_in(volume) { _ = tale.play(move) }
   tale
 }

@@ -1,15 +1,21 @@
 import ./route { moves_from }
+import ./shelf { named_volumes }
 
+// Tale 251 has the seed of the first named tale.
+const volumes: List<Volume> = named_volumes + [:numbered(1), :numbered(251), :numbered(999)]
+
+type Pick = Int where 0 <= it < 11
 type Step = play(choice: u8) | play_anything(Move) | step_back | begin_again | turn_to | reload
-type Steps = List<(Volume, Step)> where it.size <= 40
+type Steps = List<(Pick, Step)> where it.size <= 40
 
 test "each tale is just as it would be if it were kept whole, and played alone" (steps: Steps) {
   var bookmarks = Bookmarks()
 
   // For each tale, this has the tale as it stood at the start and after every move.
-  var copies = Volume.all.map(volume => List.filled(1, deal(volume.seed)))
-  for (volume, step) in steps {
-    edit kept = copies[Int(volume)]
+  var copies = volumes.map(volume => List.filled(1, deal(volume)))
+  for (pick, step) in steps {
+    volume = volumes[pick]
+    edit kept = copies[pick]
     var tale = copy kept[kept.size - 1]
     moves = moves_from(tale.now())
     shown = bookmarks.game_in(volume)
@@ -38,7 +44,7 @@ test "each tale is just as it would be if it were kept whole, and played alone" 
     }
 
     expect bookmarks.open == volume
-    expect Volume.all.map(it => bookmarks.moves_in(it).size) == copies.map(it => it.size - 1)
-    expect bookmarks.tale_in(volume) == copies[Int(volume)].last()
+    expect volumes.map(it => bookmarks.moves_in(it).size) == copies.map(it => it.size - 1)
+    expect bookmarks.tale_in(volume) == copies[pick].last()
   }
 }

@@ -1,9 +1,10 @@
-// Sets out the countryside from a seed, which always gives the same tale.
+// Sets out the countryside from a volume's seed, which always gives the same tale.
 import random { Rng }
 import ./calendar { first_turn }
 import ./hands { Hands }
 import ./people { Person, round_of }
 import ./scene { Figure, Scene }
+import ./shelf { Volume }
 import ./tale { Tale }
 import ./things { Thing }
 import ./troubles { Trouble, next_trouble, troubles_of }
@@ -11,11 +12,11 @@ import ./troubles { Trouble, next_trouble, troubles_of }
 // The widow's other possession is at the top of the market, so you have to trade up to reach it.
 const widows_treasures: List<Thing> = [:pony, :clock, :watch]
 
-pub fn deal(seed: Int) -> Tale {
+pub fn deal(volume: Volume) -> Tale {
   claim result.now().your_thing() == :hoop and result.now().owner_of(:house) == :widow
   claim result.now().turn == first_turn
 
-  var rng = random.new(seed)
+  var rng = random.new(volume.seed())
   errand = rng.choice(troubles_of(:widow)) else panic("the widow has troubles")
   hands = deal_hands(edit rng, errand)
   var tale = Tale(Scene(hands, person => match person {

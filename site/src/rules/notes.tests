@@ -1,10 +1,10 @@
 import ./deal { deal }
 import ./people { villagers }
 import ./route { moves_from }
-import ./shelf { Volume }
+import ./shelf { Volume, named_volumes }
 
 test "a note that names a need is never out of date" (choices: [u8; 40]) {
-  var tale = deal(each(Volume.all).seed)
+  var tale = deal(each(named_volumes))
   for choice in choices {
     moves = moves_from(tale.now())
     _ = tale.play(moves[choice % moves.size])

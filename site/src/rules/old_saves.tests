@@ -4,11 +4,11 @@
 import json
 import ./bookmarks { Bookmarks }
 import ./places { Place }
-import ./shelf { Volume }
+import ./shelf { Volume, named_volumes }
 import ./tale { Move, Tale }
 import ./things { Thing }
 
-// A won game of each tale. ">inn" is a walk to the Inn, and "cow" is a swap for the cow.
+// A won game of each named tale. ">inn" is a walk to the Inn, and "cow" is a swap for the cow.
 pub table won_game(volume: Volume) -> Str {
   :coast_road        => "scooter >market lantern cheese >market boat >larkrise watch >market clock bicycle rope >green >ferry hoop >green >market >larkrise house"
   :six_grandchildren => "kite >ferry ladder fiddle >green >market >larkrise clock >market >chapel spyglass >market bicycle hoop >larkrise house"
@@ -18,6 +18,7 @@ pub table won_game(volume: Volume) -> Str {
   :empty_handed      => "rope >ferry lantern >green >market fiddle >larkrise clock >market >green >ferry hoop >green >market >larkrise house"
   :bare_larder       => "turnip >inn barrow >green >chapel beehive >larkrise pony >market >green quilt hoop >market >larkrise house"
   :first_frost       => ">orchard turnip >green kite >chapel quilt >larkrise clock >market >green >ferry ladder >inn cow >green anvil >orchard hoop >green >market >larkrise house"
+  :numbered(_)       => panic("no won game is written out for it")
 }
 
 // The same first two moves, and then a tour of the countryside that lasts until the snow.
@@ -28,8 +29,14 @@ pub fn lost_game(volume: Volume) -> Text {
 }
 
 // The text that's in storage. It's written here by hand, so that a change of format is noticed.
+// It has a game for each named tale, and for the one that's open.
 pub fn saved_text(open: Volume, game_of: fn(Volume) -> Text) -> Text {
-  games = Volume.all.map(volume => {
+  volumes = if open is :numbered(_) { named_volumes + [open] } else { named_volumes }
+  saved_text_of(volumes, open, game_of)
+}
+
+pub fn saved_text_of(volumes: [Volume], open: Volume, game_of: fn(Volume) -> Text) -> Text {
+  games = volumes.map(volume => {
     moves = game_of(volume).words().list().map(word => {
       if word.strip_prefix(">") is some(place) {
         "\{\"go\":\"{place}\"}"
@@ -38,10 +45,14 @@ pub fn saved_text(open: Volume, game_of: fn(Volume) -> Text) -> Text {
       }
     })
 
-    "[\"{volume.name}\",[{moves.join(",")}]]"
+    "[{saved_name(volume)},[{moves.join(",")}]]"
   })
 
-  "\{\"open\":\"{open.name}\",\"moves\":[{games.join(",")}]}"
+  "\{\"open\":{saved_name(open)},\"moves\":[{games.join(",")}]}"
+}
+
+fn saved_name(volume: Volume) -> Text {
+  if volume is :numbered(number) { "\{\"numbered\":{number}}" } else { "\"{volume.name}\"" }
 }
 
 pub fn moves_of(game: Str) -> List<Move> {

@@ -1,7 +1,7 @@
 import random
 import ./calendar { snow_turn }
 import ./deal { deal }
-import ./shelf { Volume }
+import ./shelf { Volume, named_volumes }
 import ./staging { Part, stage }
 
 test "a route fetches the hoop, and takes the short way to the house" {
@@ -30,7 +30,7 @@ test "wherever you wander, a route that's found from there wins that same tale" 
   choices: List<u8>,
 ) {
   set_time_limit(120s)
-  var tale = deal(volume.seed)
+  var tale = deal(volume)
   for choice in choices {
     moves = moves_from(tale.now())
     _ = tale.play(moves[choice % moves.size])
@@ -44,10 +44,10 @@ test "wherever you wander, a route that's found from there wins that same tale" 
 // No search that's quick enough can try every way, so these are the same games on every run.
 test "if one more move would let the search find a way, then it finds a way without that move" {
   set_time_limit(120s)
-  volume = each(Volume.all)
-  var rng = random.new(volume.seed)
+  volume = each(named_volumes)
+  var rng = random.new(volume.seed())
   for last_turn in 12..snow_turn by 2 {
-    var tale = deal(volume.seed)
+    var tale = deal(volume)
     while tale.now().turn < last_turn and tale.ending() is none {
       _ = tale.play(rng.choice(moves_from(tale.now())) else panic("you can always wait"))
     }

@@ -5,13 +5,13 @@ import ./people { Person }
 import ./travels { handovers }
 
 test "there's a swap up to make on the first morning" {
-  scene = deal(each(Volume.all).seed).now()
+  scene = deal(each(named_volumes)).now()
   expect scene.your_thing() == :hoop
   expect Thing.all.any(thing => thing.price > 1 and scene.can_swap(0, scene.hands.holding(thing)))
 }
 
 test "each tale can be won, and the hoop travels on the way" {
-  var tale = deal(each(Volume.all).seed)
+  var tale = deal(each(named_volumes))
   route = find_route(tale.now()) else panic("there's no route")
   for move in route { expect tale.play(move) }
   expect tale.ending() == :housed
@@ -22,7 +22,7 @@ test "each tale can be won, and the hoop travels on the way" {
 test "whatever you do, people keep to the roads and no villager gets the house" (
   choices: [u8; 80],
 ) {
-  var tale = deal(each(Volume.all).seed)
+  var tale = deal(each(named_volumes))
   for choice in choices {
     moves = moves_from(tale.now())
     _ = tale.play(moves[choice % moves.size])
@@ -36,9 +36,21 @@ test "whatever you do, people keep to the roads and no villager gets the house" 
 }
 
 test "no villager gets the same thing from a neighbour twice" {
-  var tale = deal(each(Volume.all).seed)
+  var tale = deal(each(named_volumes))
   while tale.play(:go(:green)) {}
   received = handovers(tale.scenes).map(it => (it.to, it.thing))
   expect received.size >= 10
   expect Set.of(received).size == received.size
+}
+
+test "the next tale leads through the eight, and then on by number, and back to the first" {
+  var volume = Volume.coast_road, titles = List<Text>()
+  for _ in 0..1007 {
+    titles.push(volume.title())
+    volume = volume.next()
+  }
+
+  expect titles[..8] == named_volumes.map(it => it.title()) and titles[7] == "First Frost"
+  expect titles[8..] == List.filled_by(999, i => "Tale {i + 1}")
+  expect volume == :coast_road
 }

@@ -3,7 +3,7 @@ import widgets/dialog
 import ../art/pictures { Picture }
 import ../game
 import ../rules/calendar { day_of }
-import ../rules/shelf { Volume }
+import ../rules/shelf { Volume, named_volumes }
 
 pub view Library(on.close) {
   fn begin_again() {
@@ -16,7 +16,7 @@ pub view Library(on.close) {
       "Each has the same countryside, with different things in different hands. The last three are the hardest."
     </p>
     <div class="volumes">
-      for volume in Volume.all {
+      for volume in named_volumes key volume {
         <Spine
           volume={volume}
           on.pick={
@@ -47,7 +47,7 @@ view Spine(volume: Volume, on.pick) {
   >
     <Picture thing={@tale.now().your_thing()}/>
     <span>
-      <b>{volume.title}</b> " "
+      <b>{volume.title()}</b> " "
       <small>
         match @tale.ending() {
           some(:housed) => "Won on day {@day}"

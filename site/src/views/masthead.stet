@@ -14,7 +14,7 @@ pub view Masthead() {
     if game.tale.ending() is none {
       <Almanac/>
     } else {
-      <p class="forecast">{game.bookmarks.open.title}</p>
+      <p class="forecast">{game.bookmarks.open.title()}</p>
     }
     <div class="tools">
       if game.tale.ending() is none { <MagpieButton/> }

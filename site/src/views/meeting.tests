@@ -1,7 +1,7 @@
 import test_tabs { BrowserTab, css, open_tab }
 import ../rules/old_saves { lost_game, won_game }
 import ../rules/scene { Scene }
-import ../rules/shelf { Volume }
+import ../rules/shelf { Volume, named_volumes }
 import ../rules/tale { Tale }
 import ../rules/things { Thing }
 import ./onlooker { ago, play_through }
@@ -132,7 +132,7 @@ fn check_villager(tab: BrowserTab, tale: Tale, person: Person) {
 
 test "in every tale, from the first day to the last, the page shows the people who are here" {
   set_time_limit(120s)
-  volume = each(Volume.all)
+  volume = each(named_volumes)
   for game in [Text(won_game(volume)), lost_game(volume)] {
     _ = play_through(volume, game, (tab, tale) => {
       now = tale.now()

@@ -65,7 +65,7 @@ pub fn ago(turn: Int, now: Int) -> Text {
 pub fn play_through(volume: Volume, game: Str, look: fn(BrowserTab, Tale)) -> (BrowserTab, Tale) {
   tab = open_tab("/", browser: "{volume.name} {game.size}")
   open_tale(tab, volume)
-  var tale = deal(volume.seed)
+  var tale = deal(volume)
   for move in moves_of(game) {
     if tale.ending() is not none { break }
     look(tab, tale)

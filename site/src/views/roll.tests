@@ -1,6 +1,6 @@
 import test_tabs { BrowserTab, css }
 import ../rules/old_saves { replayed }
-import ../rules/shelf { Volume }
+import ../rules/shelf { Volume, named_volumes }
 import ./looking { Screen, crowd_in_last_coach, encloses, four_at_the_cross, is_in_view, open_on }
 import ./playing { swap_for }
 
@@ -57,7 +57,7 @@ fn check_every_name(screen: Screen, volume: Volume, game: Str) {
 
 test "on every first morning, each name is in view, and leads to that person's things" {
   set_time_limit(120s)
-  check_every_name(each(Screen.all), each(Volume.all), "")
+  check_every_name(each(Screen.all), each(named_volumes), "")
 }
 
 test "in a crowd, each name is in view, and leads to that person's things" {
