@@ -19,7 +19,7 @@ pub fn deal(volume: Volume) -> Tale {
   var rng = random.new(volume.seed())
   errand = rng.choice(troubles_of(:widow)) else panic("the widow has troubles")
   hands = deal_hands(edit rng, errand)
-  var tale = Tale(Scene(hands, person => match person {
+  var tale = Tale(Scene(hands, volume is :numbered(_), person => match person {
     :you => Figure { place: :green }
     :widow => Figure { place: :larkrise, trouble: errand }
     else => {

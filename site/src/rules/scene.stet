@@ -1,25 +1,38 @@
 // The whole countryside at one moment, and the two ways that it changes: a walk and a swap.
 import ./bargain { Verdict, judge, serves_better, would_take }
+import ./calendar { first_turn }
 import ./hands { Hand, Hands, hand_count, hands_of, holder, other_hand, your_hand }
 import ./people { Person, rovers }
 import ./places { Place }
 import ./things { Quality, Thing }
-import ./troubles { Trouble, next_trouble, sequel }
+import ./troubles { Trouble, next_trouble, sequel, turns_to_pass }
 
 pub data Figure {
   place: Place,
   // How far they've come along their round.
   stops: Size = 0,
   trouble: Trouble? = none,
-  solved: List<Trouble> = [],
+  // The turn on which that came. One that they have when you set out counts from then.
+  since: Size = first_turn,
+  // The troubles that have been solved, or have passed.
+  had: List<Trouble> = [],
   given_away: List<Thing> = [],
 }
 
-pub type Scene { pub readonly turn: Size, pub readonly hands: Hands, figures: List<Figure> }
+pub type Scene {
+  pub readonly turn: Size,
+  pub readonly hands: Hands,
+  pub readonly do_troubles_pass: Bool,
+  figures: List<Figure>,
+}
   claim @figures.size == Person.all.size
 
-pub fn Scene.new(take hands: Hands, figure_of: fn(Person) -> Figure) -> Scene {
-  Scene { turn: 0, hands, figures: Person.all.map(person => figure_of(person)) }
+pub fn Scene.new(
+  take hands: Hands,
+  do_troubles_pass: Bool,
+  figure_of: fn(Person) -> Figure,
+) -> Scene {
+  Scene { turn: 0, hands, do_troubles_pass, figures: Person.all.map(person => figure_of(person)) }
 }
 
 pub fn Scene.place_of(self, person: Person) -> Place { @figures[Int(person)].place }
@@ -34,6 +47,13 @@ pub fn Scene.need_of(self, person: Person) -> Quality? {
   }
 
   @trouble_of(person)?.need
+}
+
+// The turn on which their trouble will pass, unless a swap ends it first. It's none if they have no
+// trouble, or one that never passes.
+pub fn Scene.passing_of(self, person: Person) -> Size? {
+  if not @do_troubles_pass or person == :widow or @trouble_of(person) is none { return none }
+  @figures[Int(person)].since + turns_to_pass
 }
 
 pub fn Scene.owner_of(self, thing: Thing) -> Person {
@@ -157,12 +177,13 @@ fn Scene.settle(edit self, hand: Hand, given: Thing) {
   person = holder(hand)
   next = sequel(person, @hands.at(hand), @things_of(person))
   edit figure = @figures[Int(person)]
-  if replace(edit figure.trouble, next) is some(ended) { figure.solved.push(ended) }
+  if replace(edit figure.trouble, next) is some(ended) { figure.had.push(ended) }
+  figure.since = @turn
   figure.given_away.push(given)
 }
 
-// A turn passes, in which you go to `destination`, and whoever was content finds a new trouble.
-// Those who see you coming wait for you, and the others move on.
+// A turn passes, in which you go to `destination`, and a new trouble comes to whoever was content
+// or has seen theirs pass. Then those who see you coming wait for you, and the others move on.
 pub fn Scene.walk(edit self, destination: Place) {
   claim identical(@hands, old @hands)
   claim @turn == old @turn + 1 and @place_of(:you) == destination
@@ -178,7 +199,8 @@ pub fn Scene.walk(edit self, destination: Place) {
     invariant @turn == old @turn + 1 and identical(@hands, old @hands)
     invariant @place_of(:you) == destination
 
-    if @trouble_of(person) is none { @bring_trouble(person) }
+    has_passed = @passing_of(person) is some(turn) and turn <= @turn
+    if has_passed or @trouble_of(person) is none { @bring_trouble(person) }
   }
 
   // Whoever has the hoop goes first, so that others can follow it.
@@ -200,8 +222,12 @@ pub fn Scene.walk(edit self, destination: Place) {
 }
 
 fn Scene.bring_trouble(edit self, person: Person) {
-  solved = @figures[Int(person)].solved
-  @figures[Int(person)].trouble = next_trouble(person, @things_of(person), @turn, solved: solved)
+  owned = @things_of(person)
+  edit figure = @figures[Int(person)]
+  passed = figure.trouble
+  if passed is some(trouble) { figure.had.push(trouble) }
+  figure.trouble = next_trouble(person, owned, @turn, had: figure.had, passed: passed)
+  figure.since = @turn
 }
 
 // The hoop is the talk of the parish, so a villager who could swap for it leaves their round.

@@ -2,6 +2,9 @@
 import ./people { Person }
 import ./things { Quality, Thing }
 
+// Where troubles pass, one that no swap has ended lasts this many turns.
+pub const turns_to_pass = 9
+
 pub table Trouble   | need: Quality {
   // These come to people in the way of their work.
   lost_cog          | :round
@@ -115,16 +118,17 @@ pub fn sequel(person: Person, got: Thing, owned: [Thing]) -> Trouble? {
 
 // One of a villager's own troubles, though never one that they own just the thing for. It's the one
 // that they've had least often, and then the one that they're worst prepared for. `turn` breaks a
-// tie.
+// tie. One that has just `passed` returns only if no other can come.
 pub fn next_trouble(
   person: Person,
   owned: [Thing],
   turn: Size,
-  solved: [Trouble] = [],
+  had: [Trouble] = [],
+  passed: Trouble? = none,
 ) -> Trouble? {
   troubles = troubles_of(person)
   List
     .filled_by(troubles.size, i => troubles[(turn + i) % troubles.size])
     .filter(trouble => not owned.any(thing => thing.best == trouble.need))
-    .min_by(trouble => (solved.count(it => it == trouble), trouble.own_help(owned)))
+    .min_by(trouble => (trouble == passed, had.count(it => it == trouble), trouble.own_help(owned)))
 }

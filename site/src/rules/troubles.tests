@@ -23,5 +23,14 @@ test "once she's ready to leave, the widow wants the hoop" {
 
 test "a trouble that's been solved waits until the others have had their turn" {
   solved: List<Trouble> = [:rats, :jammed_sluice]
-  expect next_trouble(:miller, [:turnip, :sock], each(0..3), solved: solved) == :lost_cog
+  expect next_trouble(:miller, [:turnip, :sock], each(0..3), had: solved) == :lost_cog
+}
+
+test "a trouble that has just passed gives way, even to one that's been had more often" {
+  had: List<Trouble> = [:rats, :rats, :jammed_sluice, :jammed_sluice, :jammed_sluice, :lost_cog]
+  expect next_trouble(:miller, [:turnip, :sock], each(0..3), had: had, passed: :lost_cog) == :rats
+}
+
+test "a trouble that has just passed returns if no other can come" {
+  expect next_trouble(:miller, [:hoop, :rope], each(0..3), had: [:rats], passed: :rats) == :rats
 }
