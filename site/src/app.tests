@@ -1,6 +1,6 @@
 import test_tabs { css, open_tab, role }
 import ./views/looking { Screen, open_on }
-import ./views/playing { bring_back_the_hoop, swap_for }
+import ./views/playing { bring_back_the_hoop, open_numbered, swap_for }
 
 with test_tabs
 
@@ -40,6 +40,17 @@ test "the prologue shows until the first move, and the rules are always at hand"
   expect tab.is_visible("Directions go stale")
   tab.press("escape")
   expect not tab.is_visible("Directions go stale")
+}
+
+test "the opening words send you off if nobody here would swap, and the rules explain passing" {
+  (number, is_anybody_willing) = each((251, true), (17, false))
+  tab = open_numbered(number)
+  expect tab.texts(css(".prologue h2")) == ["Tale {number}"]
+  expect (tab.count(css(".willing")) > 0) == is_anybody_willing
+  expect tab.has_text(css(".prologue"), "Swap your hoop with somebody") == is_anybody_willing
+  expect tab.has_text(css(".prologue"), "Nobody here will swap yet") == not is_anybody_willing
+  tab.click("Rules")
+  expect tab.is_visible("In numbered tales, troubles pass")
 }
 
 test "nothing that's clicked at random breaks the page" {

@@ -15,3 +15,4 @@ dialog footer { display: flex; flex-wrap: wrap; justify-content: end; gap: 8px; 
 .how-to-play dl { display: block; margin: 0 }
 .how-to-play dt { margin-top: 12px; color: var(--ink); font-size: 1.05rem; font-weight: 700 }
 .how-to-play dd { margin: 0 }
+.how-to-play dd + dd { margin-top: 6px }

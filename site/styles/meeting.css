@@ -25,6 +25,7 @@
 .villager h3 { font-size: 1.1rem }
 .villager h3 small { color: var(--faded-ink); font-size: 0.9rem; font-style: italic; font-weight: 400 }
 .plea { font-style: italic; line-height: 1.3 }
+.villager .passing { display: block; margin-top: 2px; color: var(--faded-ink); font-size: 0.85rem }
 .gossip { color: var(--faded-ink); font-size: 0.85rem }
 .outcome { margin: 2px 0 4px; padding: 5px 9px; border-radius: 6px; background: #e3edc4; line-height: 1.3 }
 .appraisal { margin-top: 6px; color: var(--faded-ink); font-size: 0.9rem }

@@ -3,6 +3,7 @@
 .notebook { border: 1px solid var(--rule); border-radius: 10px; background: var(--leaf) }
 .notebook :is(td, th) { padding: 6px 8px; border-color: var(--rule); background: none; vertical-align: middle }
 :is(.notebook, .unmet) small { display: block; color: var(--faded-ink); font-size: 0.8rem; line-height: 1.15; white-space: normal }
+.notebook .passing { margin-top: 2px }
 
 .who { display: flex; align-items: center; gap: 8px; line-height: 1.2 }
 .who .face { width: 40px; height: 40px }

@@ -6,28 +6,46 @@ import ./sightings { last_meeting }
 import ./things { Quality, Thing }
 
 // You can see from afar that somebody has made a swap, though not what was swapped. That ends their
-// trouble, so `need` is then none, as it is if they were content when you met.
-pub data Note { turn: Size, need: Quality?, things: List<Thing>, has_swapped_since: Bool }
+// trouble, so `need` is then none, as it is if they were content when you met, or if the trouble
+// that you saw has passed. `passing` is the turn on which that was due to pass.
+pub data Note {
+  turn: Size,
+  need: Quality?,
+  passing: Size?,
+  things: List<Thing>,
+  has_swapped_since: Bool,
+  has_passed: Bool,
+}
 
 // Returns none if you've never met.
 pub fn note_on(scenes: [Scene], person: Person) -> Note? {
   claim (result is none) == (last_meeting(scenes, person) is none)
 
-  // It has what they owned when you last met, and what they needed unless they've swapped since.
+  // It has what they owned when you last met, and what they needed unless they've swapped since or
+  // that trouble has passed.
   claim if result is some(note) and last_meeting(scenes, person) is some(met) {
     note.turn == scenes[met].turn
       and note.things == scenes[met].things_of(person)
       and note.has_swapped_since
         == (any scene in scenes[met..] { scene.things_of(person) != note.things })
-      and note.need == if note.has_swapped_since { none } else { scenes[met].need_of(person) }
+      and note.passing == scenes[met].passing_of(person)
+      and note.has_passed == (note.passing is some(turn) and turn <= scenes[scenes.size - 1].turn)
+      and note.need
+        == if note.has_swapped_since or note.has_passed {
+          none
+        } else {
+          scenes[met].need_of(person)
+        }
   }
 
   moment = try last_meeting(scenes, person)
   then = scenes[moment]
   things = then.things_of(person)
   has_swapped_since = scenes[moment..].any(scene => scene.things_of(person) != things)
-  need = if has_swapped_since { none } else { then.need_of(person) }
-  Note { turn: then.turn, need, things, has_swapped_since }
+  passing = then.passing_of(person)
+  has_passed = passing is some(turn) and turn <= scenes[scenes.size - 1].turn
+  need = if has_swapped_since or has_passed { none } else { then.need_of(person) }
+  Note { turn: then.turn, need, passing, things, has_swapped_since, has_passed }
 }
 
 // Whether, going by the note, they'd give you either of their things for this.

@@ -1,6 +1,7 @@
-// The small labels that say what a thing costs and what it's good for.
+// The small labels that say what a thing costs, what it's good for, and how long it's needed.
 import icons { Icon }
 import ../rules/things { Quality, Thing }
+import ../words/sentences { time_of_passing }
 
 pub table icon_of(quality: Quality) -> icons.Drawing {
   :round    => icons.circle
@@ -36,4 +37,10 @@ pub view Need(quality: Quality, is_met: Bool) {
   <span class="need" class.met={is_met}>
     <Icon name={icon_of(quality)}/> if quality == :keepsake { "her hoop" } else { {quality.name} }
   </span>
+}
+
+pub view Passing(turn: Size?) {
+  if turn is some(known) {
+    " " <small class="passing">{time_of_passing(known)}</small>
+  }
 }

@@ -8,7 +8,7 @@ import ../rules/things { Quality }
 import ../words/pleas { plea }
 import ../words/sentences { name_of, outcome, the, time_since }
 import ./directions { Directions }
-import ./labels { Need, Price, Qualities }
+import ./labels { Need, Passing, Price, Qualities }
 
 pub view Company() {
   if game.now.company().is_empty() {
@@ -38,6 +38,7 @@ view Villager(person: Person) {
         <p class="plea" key={@trouble}>
           if @trouble is some(known) { "“{plea(known)}”" } else { "“That's a weight off my mind.”" }
         </p>
+        <Passing turn={game.now.passing_of(person)}/>
       </div>
     </header>
     if @trouble is some(known) { <Appraisal person={person} need={known.need}/> }

@@ -1,11 +1,12 @@
 import test_tabs { BrowserTab, css, open_tab }
 import ../rules/old_saves { lost_game, won_game }
+import ../rules/places { Place }
 import ../rules/scene { Scene }
 import ../rules/shelf { Volume, named_volumes }
 import ../rules/tale { Tale }
 import ../rules/things { Thing }
 import ./onlooker { ago, play_through }
-import ./playing { please_the_widow, swap_for, walk_to }
+import ./playing { open_numbered, please_the_widow, swap_for, wait_here, walk_to }
 
 with test_tabs
 
@@ -65,6 +66,71 @@ test "somebody who's making do won't take another makeshift" {
   expect tab.texts(css("#villager-miller .appraisal")) == ["Needs long Is making do with the kite."]
   tab.click(css("#ware-turnip"))
   expect tab.texts(css(".refusal")) == ["“I'm making do with my kite, and the hoop is no better.”"]
+}
+
+// A person's need, when it passes, and then their two things.
+fn standing(tab: BrowserTab, person: Person) -> List<Text> {
+  card = "#villager-{person.name}"
+  tab.texts(css("{card} .appraisal .need"))
+    + tab.texts(css("{card} :is(.passing, .ware-name)"))
+      .map(text => Text(text.strip_prefix("Swap for the ") else text))
+}
+
+test "once a trouble has passed, the offer that would have ended it is refused" {
+  tab = open_numbered(9)
+  wait_here(tab, 8)
+  expect tab.is_visible("Day 3, evening")
+  expect standing(tab, :teacher)
+    == ["amusing", "Passes on day 4, morning", "pumpkin 3 coins", "candle 2 coins"]
+  expect tab.texts(css("#roll-teacher")) == ["Miss Pym would swap"]
+  expect tab.count(css("#ware-candle.within-reach")) == 1
+  swap_words = tab.texts(css("#villager-teacher :is(.gossip, .outcome)"))
+
+  wait_here(tab, 1)
+  expect standing(tab, :teacher)
+    == ["loud", "Passes on day 7, morning", "pumpkin 3 coins", "candle 2 coins"]
+  expect tab.texts(css("#roll-teacher")) == ["Miss Pym"]
+  expect tab.count(css("#villager-teacher .within-reach, #walker-teacher :is(.met, .bargaining)"))
+    == 0
+  expect tab.texts(css("#villager-teacher :is(.gossip, .outcome)")) == swap_words
+  swap_for(tab, :candle)
+  expect tab.texts(css(".refusal")) == ["“And what good would the hoop do me?”"]
+
+  tab.click("Step back")
+  swap_for(tab, :candle)
+  expect tab.texts(css(".satchel h2")) == ["You have the candle 2 coins"]
+}
+
+test "the same trouble returns, with nine turns afresh, if no other can come" {
+  tab = open_numbered(16)
+  for (waits, day) in [(8, 4), (1, 7)] {
+    wait_here(tab, waits)
+    expect standing(tab, :teacher)
+      == ["long", "Passes on day {day}, morning", "kite 3 coins", "tin whistle 1 coin"]
+    expect tab.has_text(css("#villager-teacher .plea"), "The school cat is on the roof")
+  }
+}
+
+test "in The Road to the Coast the geese stay, and the card says nothing of passing" {
+  tab = open_tab("/")
+  wait_here(tab, 12)
+  expect tab.has_text(css("#villager-parson .plea"), "That goose has taught the others.")
+  expect standing(tab, :parson)[0] == "tasty" and tab.count(css(".passing")) == 0
+}
+
+test "in Tale 251 the geese pass, a late trouble lasts until the snow, and the widow's stays" {
+  tab = open_numbered(251)
+  wait_here(tab, 12)
+  expect standing(tab, :parson)[..2] == ["amusing", "Passes on day 8, morning"]
+  wait_here(tab, 24)
+  expect tab.is_visible("Day 13, morning")
+  expect standing(tab, :smith)
+    == ["round", "Passes on day 14, morning", "turnip 2 coins", "bucket 2 coins"]
+  expect standing(tab, :parson)
+    == ["amusing", "Lasts until the snow", "tin whistle 1 coin", "scooter 3 coins"]
+  expect tab.texts(css(".errand .need")) == ["swift"]
+  for place in [Place.market, Place.larkrise] { walk_to(tab, place) }
+  expect standing(tab, :widow) == ["swift", "gold watch 7 coins", "house 12 coins"]
 }
 
 // README.md's rule, written out again: 2 for the best job, and 1 at a pinch.

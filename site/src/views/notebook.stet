@@ -8,7 +8,7 @@ import ../rules/notes { Note, note_on }
 import ../rules/people { Person, villagers }
 import ../rules/scene { Scene }
 import ../words/sentences { time_since }
-import ./labels { Need, Price }
+import ./labels { Need, Passing, Price }
 
 // `name`, `need` and `dearest` are what the three columns are sorted by.
 data Entry { person: Person, note: Note, name: Text, need: Text?, dearest: Int }
@@ -75,8 +75,11 @@ view Who(person: Person, note: Note) {
 view Needs(note: Note) {
   if note.need is some(need) {
     <Need quality={need} is_met={note.would_take(game.now.your_thing())}/>
+    <Passing turn={note.passing}/>
   } else if note.has_swapped_since {
     <small>"has swapped since"</small>
+  } else if note.has_passed {
+    <small>"has passed"</small>
   } else {
     <small>"was content"</small>
   }

@@ -1,9 +1,9 @@
-import test_tabs { css, open_tab, role }
+import test_tabs { BrowserTab, css, open_tab, role }
 import ../rules/old_saves { lost_game, won_game }
 import ../rules/shelf { Volume }
 import ../rules/tale { Tale }
 import ./onlooker { ago, play_through }
-import ./playing { swap_for, walk_to }
+import ./playing { open_numbered, swap_for, wait_here, walk_to }
 
 with test_tabs
 
@@ -60,6 +60,29 @@ test "people stand on the map where they are" {
   // Dolly is alone at the Inn, which is at 640, 585. You're the first of five at Market Cross.
   expect tab.attribute(css("#walker-landlady"), "style") == "translate: 640px 632px;"
   expect tab.attribute(css("#walker-you"), "style") == "translate: 644px 362px;"
+}
+
+fn noted_need(tab: BrowserTab, person: Person) -> List<Text> {
+  row = tab.texts(css("tbody .who b")).find(Text(person.called)) else return []
+  tab.texts(css("tbody tr:nth-of-type({row + 1}) > :nth-child(2)"))
+}
+
+test "once the trouble that you saw has passed, the notebook says so, and the map gives no need" {
+  tab = open_numbered(9)
+  wait_here(tab, 8)
+  tab.click("Notebook")
+  expect noted_need(tab, :parson) == ["amusing Passes on day 4, morning"]
+  expect noted_need(tab, :presser) == ["heavy Passes on day 4, morning"]
+  expect tab.count(css(":is(#walker-parson, #walker-presser) .bubble")) == 2
+
+  wait_here(tab, 1)
+  tab.click("Notebook")
+  expect noted_need(tab, :parson) == ["has passed"] and noted_need(tab, :presser) == ["has passed"]
+  expect tab.count(css(":is(#walker-parson, #walker-presser) :is(.bubble, .bargaining)")) == 0
+  expect tab.texts(css("tbody tr", showing: "Parson Quill"))[0]
+    .ends_with("has passed gold watch 7 coins tin whistle 1 coin")
+  expect noted_need(tab, :miller) == ["hollow Passes on day 5, noon"]
+  expect noted_need(tab, :doctor) == ["has swapped since"]
 }
 
 // The moment at which you were last with them.

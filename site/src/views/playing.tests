@@ -1,7 +1,8 @@
 // Plays the first tale through the page, for the tests of its later stages.
 import test_tabs { BrowserTab, css, open_tab }
+import ../rules/old_saves { saved_text_of }
 import ../rules/places { Place }
-import ../rules/shelf { Volume }
+import ../rules/shelf { Number, Volume }
 import ../rules/things { Thing }
 
 pub fn swap_for(tab: BrowserTab, thing: Thing) { tab.click(css("#ware-{thing.name}")) }
@@ -13,6 +14,15 @@ pub fn open_saved(text: Str) -> BrowserTab {
   tab.store(:unsent, "bookmarks", text, is_heard: false)
   tab.reload()
   tab
+}
+
+// Loads the page with this tale open, and no moves saved.
+pub fn open_numbered(number: Number) -> BrowserTab {
+  open_saved(saved_text_of([], :numbered(number), _ => ""))
+}
+
+pub fn wait_here(tab: BrowserTab, times: Size) {
+  for _ in 0..times { tab.click("Wait here") }
 }
 
 pub fn open_tale(tab: BrowserTab, volume: Volume) {

@@ -10,7 +10,11 @@ pub view Prologue() {
     <p>
       "You own one hoop, found in a hedge, and have {days_to_snow} days until the snow. "
       "They say that Widow Thorne might part with her house. "
-      "Swap your hoop with somebody who needs it, then pick a road, and keep trading up."
+      if game.now.company().any(person => game.now.would_swap_with_you(person)) {
+        "Swap your hoop with somebody who needs it, then pick a road, and keep trading up."
+      } else {
+        "Nobody here will swap yet, so pick a road or wait. Find a taker, and keep trading up."
+      }
     </p>
   </section>
 }
@@ -40,6 +44,17 @@ pub view HowToPlay(on.close) {
       <dd>
         "On the map, a gold ring marks people who have just swapped behind your back. "
         "A badge shows a need that you know of, and is gold if they'd take what you have."
+      </dd>
+      <dt>"In numbered tales, troubles pass"</dt>
+      <dd>
+        "A trouble that no swap has ended passes nine turns, or three days, after it came, even if it came with a thing. "
+        "Those that people have when you set out count from day 1, morning. The widow's never pass. "
+        "The next comes at once, before anybody walks or trades, and nothing changes hands. "
+        "The same one returns, for nine turns more, only if no other can come."
+      </dd>
+      <dd>
+        "A person's card says when their trouble passes, or that it lasts until the snow, and the notebook says the same of the one that you saw. "
+        "Once that's over, the notebook says “has passed”, or “has swapped since” if they have, and the map gives no need for them until you meet again."
       </dd>
       <dt>"Directions go stale"</dt>
       <dd>

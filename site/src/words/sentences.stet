@@ -1,6 +1,6 @@
 // Puts the facts of a tale into words.
 import ../rules/bargain { Verdict }
-import ../rules/calendar { day_of, watch_of }
+import ../rules/calendar { day_of, days_to_snow, watch_of }
 import ../rules/notes { Note }
 import ../rules/people { Person }
 import ../rules/scene { Scene }
@@ -53,6 +53,11 @@ pub fn time_since(turn: Size, now: Size) -> Text {
   }
 }
 
+pub fn time_of_passing(turn: Size) -> Text {
+  if day_of(turn) > days_to_snow { return "Lasts until the snow" }
+  "Passes on day {day_of(turn)}, {watch_of(turn).name}"
+}
+
 // What somebody says when they're asked after a thing. It has nothing to go on but their sighting.
 pub fn directions(sighting: Sighting?, thing: Thing, now: Size) -> Text {
   seen = sighting else return "The {thing.label}? I've not seen it about."
@@ -85,7 +90,8 @@ pub fn recollection(person: Person, last_met: Note?, now: Size) -> Text {
   note = last_met else return "{who} You haven't met."
   had = "Had {note.things.map(the).join(" and ")} {time_since(note.turn, now)}"
   if note.need is some(need) { return "{who} {had}, and needs {something(need)}." }
-  if note.has_swapped_since { "{who} {had}, but has swapped since." } else { "{who} {had}." }
+  if note.has_swapped_since { return "{who} {had}, but has swapped since." }
+  if note.has_passed { "{who} {had}, and a trouble that has passed." } else { "{who} {had}." }
 }
 
 fn something(need: Quality) -> Text {

@@ -26,3 +26,12 @@ test "an old sighting has its true age, up to the longest that a tale allows" {
     }
   }
 }
+
+// You set out on turn 6, and the snow falls on turn 48.
+test time_of_passing {
+  15 => "Passes on day 4, morning"
+  19 => "Passes on day 5, noon"
+  47 => "Passes on day 14, evening"
+  48 => "Lasts until the snow"
+  56 => "Lasts until the snow"
+}
