@@ -11,6 +11,12 @@ dialog footer { display: flex; flex-wrap: wrap; justify-content: end; gap: 8px; 
 .volume .picture { width: 38px; height: 38px }
 .volume small { display: block; color: var(--faded-ink) }
 
+.by-number { display: flex; flex-flow: row wrap; align-items: center; gap: 8px; margin-top: 16px }
+.by-number label { display: flex; align-items: center; gap: 8px; white-space: nowrap }
+.by-number input { width: 4.5em; background: var(--leaf) }
+.by-number [type="button"] { margin-left: auto }
+.by-number .refusal { width: 100%; margin: 0 }
+
 .how-to-play { width: 580px }
 .how-to-play dl { display: block; margin: 0 }
 .how-to-play dt { margin-top: 12px; color: var(--ink); font-size: 1.05rem; font-weight: 700 }

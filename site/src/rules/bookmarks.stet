@@ -2,7 +2,7 @@
 import json { Json }
 import ./calendar { first_turn, snow_turn }
 import ./deal { deal }
-import ./shelf { Volume }
+import ./shelf { Number, Volume, last_number }
 import ./tale { Move, Tale }
 
 // One tale, and the moves that have been made in it.
@@ -49,6 +49,40 @@ pub fn Bookmarks.moves_in(self, volume: Volume) -> List<Move> {
 }
 
 pub fn Bookmarks.game_in(self, volume: Volume) -> Game { Game { volume, moves: @moves_in(volume) } }
+
+// The numbered tales that have moves or are open, by number.
+pub fn Bookmarks.numbers_in_play(self) -> List<Number> {
+  claim every number: Number {
+    result.has(number) == (@open == :numbered(number) or not @moves_in(:numbered(number)).is_empty())
+  }
+
+  claim every i in 1..result.size { result[i - 1] < result[i] }
+
+  var numbers = List<Number>()
+  for number in 1..=last_number {
+    if @open == :numbered(number) or @has_moves_in(:numbered(number)) { numbers.push(number) }
+  }
+
+  numbers
+}
+
+// The lowest number that has no moves, or none if they all have.
+pub fn Bookmarks.first_new_number(self) -> Number? {
+  claim if result is some(number) { @moves_in(:numbered(number)).is_empty() }
+  claim every number: Number {
+    if @moves_in(:numbered(number)).is_empty() { result is some(first) and first <= number }
+  }
+
+  for number in 1..=last_number {
+    if not @has_moves_in(:numbered(number)) { return number }
+  }
+
+  none
+}
+
+fn Bookmarks.has_moves_in(self, volume: Volume) -> Bool {
+  @moves.get(volume) is some(moves) and not moves.is_empty()
+}
 
 // The moves go through the rules again, so even an edited bookmark can't make an unfair swap.
 pub fn Bookmarks.tale_in(self, volume: Volume) -> Tale {

@@ -2,6 +2,7 @@
 // played again from their seeds, so they only make sense while the seeds and the rules stay as they
 // are, which old_saves.tests checks.
 import json { Json }
+import unicode
 
 pub const last_number = 999
 
@@ -50,4 +51,9 @@ pub fn Volume.next(self) -> Volume {
 
   place = named_volumes.find(self) else panic("a tale has a name or a number")
   named_volumes.get(place + 1) else :numbered(1)
+}
+
+// The numbered tale that somebody has typed or linked to, if there is one.
+pub fn read_numbered(text: Str) -> Volume? {
+  :numbered(try Number.of(try unicode.trim(text).bytes.parse_digits(10)))
 }

@@ -54,3 +54,31 @@ test "the next tale leads through the eight, and then on by number, and back to 
   expect titles[8..] == List.filled_by(999, i => "Tale {i + 1}")
   expect volume == :coast_road
 }
+
+test "each number reads as its tale, whatever spaces and zeros come with it" {
+  (before, after) = each(("", ""), ("  00", " "), ("\u{a0}000000000000000000000000", "\t"))
+  for number in 1..=999 {
+    expect read_numbered("{before}{number}{after}") == :numbered(number)
+  }
+}
+
+test "nothing else reads as a tale" {
+  text = each(
+    "",
+    " ",
+    "0",
+    "000",
+    "1000",
+    "-3",
+    "+3",
+    "1.5",
+    "1.0",
+    "1e2",
+    "1 7",
+    "17x",
+    "abc",
+    "0x11",
+    "18446744073709551633",
+  )
+  expect read_numbered(text) is none
+}

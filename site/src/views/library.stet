@@ -3,29 +3,28 @@ import widgets/dialog
 import ../art/pictures { Picture }
 import ../game
 import ../rules/calendar { day_of }
-import ../rules/shelf { Volume, named_volumes }
+import ../rules/shelf { Volume, named_volumes, read_numbered }
+import ../words/sentences { no_such_tale }
 
 pub view Library(on.close) {
+  fn open(volume: Volume) {
+    game.open(volume)
+    on.close()
+  }
+
   fn begin_again() {
     if await game.ask_to_begin_again() { await on.close() }
   }
 
   <dialog.Dialog aria-label="Tales" class="library" on.close={on.close()}>
     <h2>"Tales"</h2>
-    <p>
-      "Each has the same countryside, with different things in different hands. The last three are the hardest."
-    </p>
-    <div class="volumes">
-      for volume in named_volumes key volume {
-        <Spine
-          volume={volume}
-          on.pick={
-            game.open(volume)
-            on.close()
-          }
-        />
-      }
-    </div>
+    <p>"Each has the same countryside, with different things in different hands."</p>
+    <Spines volumes={named_volumes} on.pick={open(value)}/>
+    <NumberForm on.pick={open(value)}/>
+    <Spines
+      volumes={game.bookmarks.numbers_in_play().map(number => Volume.numbered(number))}
+      on.pick={open(value)}
+    />
     <footer>
       <button disabled={not game.has_begun} on.click={await begin_again()}>
         "Begin this tale again"
@@ -35,12 +34,49 @@ pub view Library(on.close) {
   </dialog.Dialog>
 }
 
+view NumberForm(on.pick: Volume) {
+  var typed = ""
+  var is_refused = false
+  live new_number = game.bookmarks.first_new_number()
+
+  fn open_typed() {
+    if read_numbered(@typed) is some(volume) { on.pick(volume) } else { @is_refused = true }
+  }
+
+  <form class="by-number" on.submit={open_typed()}>
+    <label>
+      "Tale number"
+      <input
+        inputmode="numeric"
+        autocomplete="off"
+        value={edit @typed}
+        on.input={@is_refused = false}
+      />
+    </label>
+    <button>"Open"</button>
+    <button
+      type="button"
+      disabled={@new_number is none}
+      on.click={if @new_number is some(number) { on.pick(:numbered(number)) }}
+    >
+      "A new tale"
+    </button>
+    if @is_refused { <p class="refusal" role="alert">{no_such_tale}</p> }
+  </form>
+}
+
+view Spines(volumes: [Volume], on.pick: Volume) {
+  <div class="volumes">
+    for volume in volumes key volume { <Spine volume={volume} on.pick={on.pick(volume)}/> }
+  </div>
+}
+
 view Spine(volume: Volume, on.pick) {
   live tale = game.bookmarks.tale_in(volume)
   live day = day_of(@tale.now().turn)
 
   <button
-    id="volume-{volume.name}"
+    id={if volume is :numbered(number) { "volume-{number}" } else { "volume-{volume.name}" }}
     class="volume"
     aria-current={volume == game.bookmarks.open}
     on.click={on.pick()}

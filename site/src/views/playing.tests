@@ -27,7 +27,12 @@ pub fn wait_here(tab: BrowserTab, times: Size) {
 
 pub fn open_tale(tab: BrowserTab, volume: Volume) {
   tab.click("Tales")
-  tab.click(css("#volume-{volume.name}"))
+  if volume is :numbered(number) {
+    tab.type("Tale number", "{number}")
+    tab.click("Open")
+  } else {
+    tab.click(css("#volume-{volume.name}"))
+  }
 }
 
 // Ends at Market Cross, on the evening of day 1.

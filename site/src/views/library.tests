@@ -1,0 +1,100 @@
+import test_tabs { BrowserTab, css, open_tab, role }
+import ../rules/old_saves { saved_text_of }
+import ./playing { bring_back_the_hoop, open_saved, open_tale, swap_for, wait_here }
+
+with test_tabs
+
+const refusal = "There is no such tale. They run from 1 to 999."
+
+// What the shelf has under the eight.
+fn numbered(tab: BrowserTab) -> List<Text> {
+  tab.click("Tales")
+  spines = tab.texts(css(".volume"))
+  tab.click("Close")
+  spines[8..]
+}
+
+test "Tale 251 is won as The Road to the Coast is, and keeps a place of its own" {
+  tab = open_tab("/")
+  open_tale(tab, :numbered(251))
+  bring_back_the_hoop(tab)
+  swap_for(tab, :house)
+  expect tab.texts(css("#summary")) == ["Larkrise is yours, on day 4."]
+  tab.reload()
+  tab.click("Tales")
+  expect tab.texts(css("#volume-coast_road, #volume-251"))
+    == ["The Road to the Coast Not begun", "Tale 251 Won on day 4"]
+  tab.click("Close")
+  tab.click("Next tale")
+  expect tab.texts(css(".prologue h2")) == ["Tale 252"]
+}
+
+test "anything but 1 to 999 is refused, and changes nothing" {
+  tab = open_tab("/")
+  tab.click("Tales")
+  is_by_key = each(false, true)
+  for text in ["0", "1000", "-3", "1.5", "abc", "", " 017 "] {
+    expect tab.stored_keys(:unsent).is_empty()
+    tab.type("Tale number", text)
+    expect not tab.is_visible(refusal)
+    if is_by_key { tab.press_in("Tale number", "enter") } else { tab.click("Open") }
+    expect tab.texts(role(:alert)).has(refusal) == (text != " 017 ")
+  }
+
+  expect tab.texts(css(".prologue h2")) == ["Tale 17"] and tab.count(css("dialog")) == 0
+}
+
+test "a new tale is the lowest with no moves, and those that have moves or are open are listed" {
+  tab = open_tab("/")
+  expect numbered(tab).is_empty()
+  open_tale(tab, :numbered(17))
+  for title in ["Tale 1", "Tale 2"] {
+    wait_here(tab, 1)
+    for button in ["Tales", "A new tale"] { tab.click(button) }
+    expect tab.texts(css(".prologue h2")) == [title]
+  }
+
+  expect numbered(tab) == ["Tale 1 At day 1", "Tale 2 Not begun", "Tale 17 At day 1"]
+  open_tale(tab, :first_frost)
+  expect numbered(tab) == ["Tale 1 At day 1", "Tale 17 At day 1"]
+
+  // A tale whose last move is taken back is new again.
+  for button in ["Tales", css("#volume-1"), "Step back", "Tales", css("#volume-17")] {
+    tab.click(button)
+  }
+
+  expect numbered(tab) == ["Tale 17 At day 1"]
+  for button in ["Tales", "A new tale"] { tab.click(button) }
+  expect tab.texts(css(".prologue h2")) == ["Tale 1"]
+}
+
+test "there's no new tale once all 999 have moves" {
+  set_time_limit(120s)
+  volumes = List.filled_by(998, i => Volume.numbered(i + 1))
+  tab = open_saved(saved_text_of(volumes, :coast_road, _ => ">green"))
+  for button in ["Tales", "A new tale"] { tab.click(button) }
+  expect tab.texts(css(".prologue h2")) == ["Tale 999"]
+  wait_here(tab, 1)
+  tab.click("Tales")
+  expect tab.is_disabled("A new tale") and tab.count(css(".volume")) == 1007
+}
+
+test "beginning a numbered tale again forgets only that one, and not if it has moved on" {
+  tab = open_tab("/")
+  for number in [9, 16] {
+    open_tale(tab, :numbered(number))
+    wait_here(tab, 1)
+  }
+
+  for button in ["Tales", "Begin this tale again"] { tab.click(button) }
+  expect tab.is_visible("Your moves in “Tale 16” will be forgotten.")
+  wait_here(open_tab("/"), 1)
+  tab.click("Begin again")
+  expect tab.is_visible("Day 1, evening")
+  expect tab.is_visible("This tale had moved on in another tab, so nothing was changed.")
+
+  for button in ["Tales", "Begin this tale again", "Begin again"] { tab.click(button) }
+  expect tab.texts(css(".date, .prologue h2")) == ["Day 1, morning", "Tale 16"]
+  open_tale(tab, :numbered(9))
+  expect tab.is_visible("Day 1, noon")
+}
