@@ -1,4 +1,6 @@
 // The game in progress, and everything that the player can do to it.
+import browser
+import router
 import storage
 import widgets/dialog
 import ./rules/bookmarks { Bookmarks, Game, read_bookmarks }
@@ -6,12 +8,14 @@ import ./rules/hands { your_hand }
 import ./rules/people { Person }
 import ./rules/places { Place }
 import ./rules/route { find_route, leads_to_house }
-import ./rules/shelf { Volume }
+import ./rules/shelf { Number, Volume, read_numbered }
 import ./rules/sightings { freshest_word }
 import ./rules/tale { Move }
 import ./rules/things { Thing }
 import ./rules/travels
 import ./words/sentences { reply }
+
+const recovery_time = 3s
 
 pub data Refusal { person: Person, words: Text }
 
@@ -39,9 +43,13 @@ task look_for_own_save {
 
 fn is_save_stored() -> Bool { Storage.get(:unsent, "bookmarks") is not none }
 
+// Following a link saves a change, over a damaged save that the player hasn't yet been told of.
+var did_link_replace_damage = false
+
 // An earlier release's save is never rewritten, so it counts only while it stands in.
-pub live is_save_unreadable =
-  @saved.is_unreadable or (@saved_earlier.is_unreadable and not @has_own_save)
+pub live is_save_unreadable = @saved.is_unreadable
+  or (@saved_earlier.is_unreadable and not @has_own_save)
+  or @did_link_replace_damage
 
 // The answer to your last offer, if that was turned down and you haven't moved since.
 pub var refusal: Refusal? = none
@@ -56,6 +64,9 @@ pub var is_magpie_speaking = false
 
 // Whether the last change wasn't made, because the game had moved on in another tab.
 pub var was_out_of_date = false
+
+// Whether the page was opened by a link to a tale that there isn't.
+pub var was_link_refused = false
 
 pub live bookmarks = @saved.value
 pub live shown = @bookmarks.game_in(@bookmarks.open)
@@ -75,6 +86,8 @@ fn hush() {
   @route = []
   @is_magpie_speaking = false
   @was_out_of_date = false
+  @was_link_refused = false
+  if not @saved.has_failed { @did_link_replace_damage = false }
 }
 
 pub fn play(move: Move) {
@@ -136,3 +149,36 @@ pub fn open(volume: Volume) {
   hush()
   @sought = none
 }
+
+// A link acts once, so its number is taken out of the address.
+task follow_link {
+  number = router.query("tale") else return
+  router.replace(Href.on_this_site(own_path()) else "/")
+  volume = read_numbered(number) else {
+    @was_link_refused = true
+    return
+  }
+
+  was_damaged = @is_save_unreadable
+  open(volume)
+  @did_link_replace_damage = was_damaged
+  await stay_through_recovery(volume)
+}
+
+// If the browser was killed, its last moves come back a moment after the page opens, along with the
+// tale that was open then. Choosing a tale, here or in another tab, changes no moves.
+fn stay_through_recovery(volume: Volume) {
+  var expected = copy @bookmarks
+  deadline = Clock.monotonic() + recovery_time
+  await until @bookmarks != expected
+  if @bookmarks.open == volume or Clock.monotonic() > deadline { return }
+  expected.turn_to(@bookmarks.open)
+  if @bookmarks != expected { open(volume) }
+}
+
+// Returns whether the browser copied it.
+pub fn copy_link(number: Number) -> Bool {
+  await Clipboard.write("{window.origin}{own_path()}?tale={number}")
+}
+
+fn own_path() -> Text { router.url.cut('#').0.cut('?').0 }

@@ -8,7 +8,8 @@
 
 .summary { display: flex; flex-wrap: wrap; align-items: baseline; grid-column: 1 / -1; gap: 2px 16px }
 .summary h2 { outline: none; font-size: 1.9rem }
-.summary button { margin-left: auto }
+.onward { display: flex; flex-wrap: wrap; align-items: baseline; gap: 6px 8px; margin-left: auto }
+.onward .copy-link { flex-direction: row-reverse }
 .tally { color: var(--faded-ink); font-size: 1.1rem; font-style: italic }
 
 .ladder { display: flex; flex-wrap: wrap; width: 100%; padding: 0; list-style: none }

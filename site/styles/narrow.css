@@ -51,7 +51,9 @@
   .ware .picture { width: 32px; height: 32px }
   .who .face { display: none }
   .summary h2 { font-size: 1.5rem }
-  .summary button { order: 1; margin: 6px 0 0 }
+  .onward { order: 1; width: 100%; margin: 6px 0 0 }
+  .onward .copy-link { flex: 1; flex-direction: row }
+  .by-number [type="button"] { flex: 1 0 auto }
   .tapestry svg[role="img"] { padding-bottom: 36px }
   .picker { grid-template-columns: repeat(7, minmax(0, 1fr)) }
 }

@@ -11,7 +11,10 @@ h1, h2, h3, p, ul, ol { margin: 0 }
 .tools { display: flex; gap: 2px; margin-left: auto }
 .tools button { padding-inline: 8px; color: var(--ink) }
 
-.out-of-date, .unreadable { margin-bottom: 8px; padding: 5px 9px; border-radius: 6px; background: var(--pale-gold) }
+.out-of-date, .unreadable, .bad-link { margin-bottom: 8px; padding: 5px 9px; border-radius: 6px; background: var(--pale-gold) }
+
+.copy-link { display: flex; flex-wrap: wrap; align-items: baseline; gap: 2px 8px }
+.copy-link span { color: var(--faded-ink); font-style: italic }
 
 .almanac { display: flex; align-items: center; gap: 12px }
 .date { font-weight: 700; min-width: 7.5em }

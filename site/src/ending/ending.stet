@@ -4,6 +4,7 @@ import ../game
 import ../rules/calendar { day_of, watch_of }
 import ../rules/tale { Ending }
 import ../rules/things { Thing }
+import ../views/link { CopyLink }
 import ../words/sentences { name_of, outcome, the }
 import ./tapestry { Tapestry }
 import ./threads { ThreadMap }
@@ -36,14 +37,17 @@ view Summary(ending: Ending) {
     <p class="tally">
       "You made {@yours.size.with_noun("swap", "swaps")}, and the villagers made {@others} behind your back."
     </p>
-    match ending {
-      :housed => <button class="primary" on.click={game.open(game.bookmarks.open.next())}>
-        "Next tale"
-      </button>
-      :snowed_in => <button class="primary" on.click={_ = await game.ask_to_begin_again()}>
-        "Try this tale again"
-      </button>
-    }
+    <div class="onward">
+      <CopyLink/>
+      match ending {
+        :housed => <button class="primary" on.click={game.open(game.bookmarks.open.next())}>
+          "Next tale"
+        </button>
+        :snowed_in => <button class="primary" on.click={_ = await game.ask_to_begin_again()}>
+          "Try this tale again"
+        </button>
+      }
+    </div>
     <ol class="ladder" aria-label="What you've had">
       <Rung thing={:hoop}/>
       for handover in @yours key handover.moment { <Rung thing={handover.thing}/> }

@@ -53,7 +53,8 @@ pub fn Bookmarks.game_in(self, volume: Volume) -> Game { Game { volume, moves: @
 // The numbered tales that have moves or are open, by number.
 pub fn Bookmarks.numbers_in_play(self) -> List<Number> {
   claim every number: Number {
-    result.has(number) == (@open == :numbered(number) or not @moves_in(:numbered(number)).is_empty())
+    result.has(number)
+      == (@open == :numbered(number) or not @moves_in(:numbered(number)).is_empty())
   }
 
   claim every i in 1..result.size { result[i - 1] < result[i] }

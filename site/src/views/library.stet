@@ -5,6 +5,7 @@ import ../game
 import ../rules/calendar { day_of }
 import ../rules/shelf { Volume, named_volumes, read_numbered }
 import ../words/sentences { no_such_tale }
+import ./link { CopyLink }
 
 pub view Library(on.close) {
   fn open(volume: Volume) {
@@ -19,13 +20,14 @@ pub view Library(on.close) {
   <dialog.Dialog aria-label="Tales" class="library" on.close={on.close()}>
     <h2>"Tales"</h2>
     <p>"Each has the same countryside, with different things in different hands."</p>
-    <Spines volumes={named_volumes} on.pick={open(value)}/>
     <NumberForm on.pick={open(value)}/>
+    <Spines volumes={named_volumes} on.pick={open(value)}/>
     <Spines
       volumes={game.bookmarks.numbers_in_play().map(number => Volume.numbered(number))}
       on.pick={open(value)}
     />
     <footer>
+      <CopyLink/>
       <button disabled={not game.has_begun} on.click={await begin_again()}>
         "Begin this tale again"
       </button>
@@ -79,6 +81,8 @@ view Spine(volume: Volume, on.pick) {
     id={if volume is :numbered(number) { "volume-{number}" } else { "volume-{volume.name}" }}
     class="volume"
     aria-current={volume == game.bookmarks.open}
+    // In the field above, the focus would bring up a phone's keyboard.
+    autofocus={volume == named_volumes[0]}
     on.click={on.pick()}
   >
     <Picture thing={@tale.now().your_thing()}/>

@@ -1,5 +1,6 @@
 import test_tabs { BrowserTab, css, open_tab, role }
 import ../rules/old_saves { saved_text_of }
+import ./looking { Screen, encloses }
 import ./playing { bring_back_the_hoop, open_saved, open_tale, swap_for, wait_here }
 
 with test_tabs
@@ -97,4 +98,19 @@ test "beginning a numbered tale again forgets only that one, and not if it has m
   expect tab.texts(css(".date, .prologue h2")) == ["Day 1, morning", "Tale 16"]
   open_tale(tab, :numbered(9))
   expect tab.is_visible("Day 1, noon")
+}
+
+test "a long shelf opens with its field and buttons in view, and the rules open at their top" {
+  screen = each(Screen.all)
+  volumes = List.filled_by(30, i => Volume.numbered(i + 1))
+  tab = open_saved(saved_text_of(volumes, :numbered(30), _ => ">green"))
+  tab.resize(screen.width, screen.height)
+  tab.click("Tales")
+  expect tab.is_focused(css("#volume-coast_road"))
+  for button in ["Open", "Copy link"] { tab.click(button) }
+  controls = tab.bounding_boxes(css(".by-number > *, .library footer button"))
+  expect controls.size == 7
+    and controls.all(box => encloses(tab.bounding_box(css(".library")), box))
+  for button in ["Close", "Rules"] { tab.click(button) }
+  expect encloses(tab.bounding_box(css(".how-to-play")), tab.bounding_box(css(".how-to-play h2")))
 }

@@ -1,5 +1,6 @@
 import icons { Icon }
 import ../game
+import ../words/sentences { no_such_tale }
 import ./almanac { Almanac }
 import ./library { Library }
 import ./magpie { MagpieButton }
@@ -32,6 +33,7 @@ pub view Masthead() {
   if game.is_save_unreadable {
     <p class="unreadable" role="alert">"Your saved games couldn't be read."</p>
   }
+  if game.was_link_refused { <p class="bad-link" role="alert">{no_such_tale}</p> }
   <div role="status">
     if game.was_out_of_date {
       <p class="out-of-date">"This tale had moved on in another tab, so nothing was changed."</p>

@@ -1,0 +1,130 @@
+import test_tabs { BrowserTab, TabStorageArea, css, open_blank_tab, open_tab, role, wait }
+import ../rules/old_saves { saved_text, saved_text_of, won_game }
+import ../rules/shelf { Volume }
+import ./playing { open_numbered, open_saved, open_tale, wait_here }
+
+with test_tabs
+
+const refusal = "There is no such tale. They run from 1 to 999."
+const unreadable = "Your saved games couldn't be read."
+
+fn spines(tab: BrowserTab) -> List<Text> {
+  tab.click("Tales")
+  begun = tab.texts(css(".volume")).filter(text => not text.ends_with("Not begun"))
+  open = tab.texts(css(`.volume[aria-current="true"] b`))
+  tab.click("Close")
+  open + begun
+}
+
+test "a link opens its tale in another browser, once, and a bad one is refused" {
+  sender = open_numbered(17)
+  wait_here(sender, 1)
+  for button in ["Tales", "Copy link"] { sender.click(button) }
+  expect sender.is_visible("Link copied.")
+  link = sender.copied() else panic("nothing was copied")
+  address = path_of(link)
+  expect address == "/?tale=17"
+
+  tab = open_tab("/", browser: "a friend's")
+  wait_here(tab, 3)
+  tab.visit(address)
+  expect tab.texts(css(".date, .prologue h2")) == ["Day 1, morning", "Tale 17"]
+  expect tab.texts(css(".destination.here, .villager h3")) == ["The Green", "Dolly innkeeper"]
+  expect tab.address() == "/"
+
+  open_tale(tab, :coast_road)
+  tab.reload()
+  expect tab.is_visible("Day 2, morning") and spines(tab)[0] == "The Road to the Coast"
+
+  tab.visit("/?tale=1000")
+  expect tab.texts(role(:alert)).has(refusal)
+  expect tab.is_visible("Day 2, morning") and spines(tab)[0] == "The Road to the Coast"
+}
+
+// What follows the host, in a whole address.
+fn path_of(link: Str) -> Text {
+  rest = link.cut_text("://").1 else panic("the link has no scheme")
+  "/{rest.cut('/').1 else panic("the link has no path")}"
+}
+
+test "a link keeps every move, and lasts through a reload" {
+  tab = open_saved(saved_text_of([:sea_wind, :numbered(17)], :sea_wind, _ => " >green".repeat(4)))
+  tab.visit(each("/?tale=17", "/?from=a+friend&tale=017#top"))
+  for _ in 0..2 {
+    expect tab.is_visible("Day 2, noon")
+    expect spines(tab) == ["Tale 17", "A Wind off the Sea At day 2", "Tale 17 At day 2"]
+    tab.reload()
+  }
+}
+
+test "a link carries over the first release's games" {
+  tab = open_blank_tab()
+  tab.store(:local, "bookmarks", saved_text(:coast_road, volume => won_game(volume)))
+  tab.visit("/?tale=17")
+  tab.reload()
+  expect spines(tab)[0] == "Tale 17" and spines(tab).count(text => text.contains("Won")) == 8
+}
+
+test "a bad link saves nothing, and its refusal goes at the next move or reload" {
+  tab = open_tab("/?tale={each("0", "-3", "1.5", "abc", "", "coast_road")}")
+  expect tab.texts(role(:alert)).has(refusal) and tab.stored_keys(:unsent).is_empty()
+  expect tab.texts(css(".prologue h2")) == ["The Road to the Coast"]
+  if each(false, true) { tab.reload() } else { wait_here(tab, 1) }
+  expect not tab.is_visible(refusal)
+}
+
+test "a link doesn't hide a damaged save, which is announced until the next move is saved" {
+  area = each(TabStorageArea.unsent, TabStorageArea.local)
+  (number, title) = each((17, "Tale 17"), (1000, "The Road to the Coast"))
+  tab = open_tab("/")
+  tab.store(area, "bookmarks", "\{nonsense", is_heard: false)
+  tab.visit("/?tale={number}")
+  wait(10s)
+  expect tab.texts(css(".prologue h2")) == [title] and tab.texts(role(:alert)).has(unreadable)
+
+  tab.set_storage_full(true)
+  wait_here(tab, 1)
+  expect tab.is_visible(unreadable)
+  tab.set_storage_full(false)
+  wait_here(tab, 1)
+  expect not tab.is_visible(unreadable)
+  expect tab.stored_keys(area).any(key => tab.stored(area, key) == "\{nonsense")
+}
+
+test "a link opens its tale when nothing can be saved" {
+  tab = open_blank_tab()
+  tab.set_storage_full(true)
+  tab.visit("/?tale=17")
+  expect tab.texts(css(".prologue h2")) == ["Tale 17"]
+}
+
+test "a link holds when a killed browser's moves come back, but not against a later move" {
+  (delay, open) = each((100ms, "Tale 17"), (1m, "The Road to the Coast"))
+  tab = open_tab("/?tale=17")
+  wait(delay)
+  tab.store(:unsent, "bookmarks", saved_text_of([:coast_road], :coast_road, _ => ">green"))
+  expect spines(tab) == [open, "The Road to the Coast At day 1"]
+}
+
+test "after a link, the tabs still share whichever tale is chosen" {
+  (other, tab) = (open_tab("/"), open_tab("/?tale=17"))
+  expect other.texts(css(".prologue h2")) == ["Tale 17"]
+  open_tale(other, :first_frost)
+  expect tab.texts(css(".prologue h2")) == ["First Frost"]
+  _ = open_tab("/?tale=18")
+  expect tab.texts(css(".prologue h2")) == ["Tale 18"]
+}
+
+test "only a numbered tale has a link, on its shelf and on either closing page" {
+  (volume, links) = each((Volume.coast_road, 0), (Volume.numbered(251), 1))
+  game = each(Text(won_game(:coast_road)), " >green".repeat(42))
+  tab = open_saved(saved_text(volume, _ => game))
+  expect tab.is_visible(css(".closing")) and tab.count("Copy link") == links
+  if links == 1 {
+    tab.click("Copy link")
+    expect tab.is_visible("Link copied.") and tab.copied().map(path_of) == "/?tale=251"
+  }
+
+  tab.click("Tales")
+  expect tab.count(css(".library .copy-link")) == links
+}
