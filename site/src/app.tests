@@ -55,12 +55,12 @@ test "the opening words send you off if nobody here would swap, and the rules ex
 
 test "nothing that's clicked at random breaks the page" {
   set_time_limit(120s)
-  tab = open_tab("/")
+  tab = open_tab(each("/", "/?tale=9"))
   tab.run_random_steps(150)
 }
 
 test "the journey and the closing page both fit a phone" {
-  tab = open_tab("/")
+  tab = open_tab(each("/", "/?tale=251"))
   tab.resize(360, 740)
   expect not tab.overflows_horizontally(css("html"))
   tab.click("Notebook")

@@ -1,6 +1,6 @@
 import json
 import test_tabs { BrowserTab, css, open_blank_tab, open_tab, role }
-import ./rules/old_saves { lost_game, moves_of, saved_text, won_game }
+import ./rules/old_saves { lost_game, moves_of, saved_text, saved_text_of, won_game }
 import ./rules/shelf { named_volumes }
 import ./views/playing {
   bring_back_the_hoop, open_saved, open_tale, swap_for, trade_up_to_the_boat, walk_to,
@@ -259,7 +259,10 @@ test "no single press forgets more than one move" {
     (Text(won_game(:coast_road)), false),
     (lost_game(:coast_road), false),
   )
-  text = saved_text(:coast_road, _ => game)
+
+  // Tale 251 opens as the first tale does, so the same games suit it.
+  volumes = named_volumes + [:numbered(251)]
+  text = saved_text_of(volumes, each(Volume.coast_road, Volume.numbered(251)), _ => game)
   tab = open_saved(text)
   if is_at_the_shelf { tab.click("Tales") }
   expect buttons(tab).size >= 10
@@ -267,7 +270,7 @@ test "no single press forgets more than one move" {
     // A tab has the same name as its panel.
     tab.click(if tab.count(role(:tab, button)) == 1 { role(:tab, button) } else { button })
     kept = json.decode<Bookmarks>(tab.stored(:unsent, "bookmarks") else panic("the save has gone"))
-    expect named_volumes.sum(it => kept.moves_in(it).size) >= 8 * moves_of(game).size - 1
+    expect volumes.sum(it => kept.moves_in(it).size) >= 9 * moves_of(game).size - 1
     tab.store(:unsent, "bookmarks", text, is_heard: false)
     tab.reload()
     if is_at_the_shelf { tab.click("Tales") }
@@ -305,9 +308,9 @@ test "a change to one of the first release's games keeps them all, and lasts" {
   expect shelf(tab) == first + [3, 3, 3, 4, 4, 3, 5].map(day => ", Won on day {day}").join("")
 }
 
-test "the next tale leads through the eight, and then to Tale 1" {
-  tab = open_saved(saved_text(:coast_road, volume => won_game(volume)))
-  for volume in named_volumes[1..] {
+test "the next tale leads from Tale 999 through the eight, and then to Tale 1" {
+  tab = open_saved(saved_text(:numbered(999), volume => won_game(volume)))
+  for volume in named_volumes {
     tab.click("Next tale")
     expect tab.texts(css(".masthead .forecast")) == [volume.title()]
   }

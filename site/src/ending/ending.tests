@@ -215,6 +215,7 @@ test "the closing page follows all 27 things, whether the tale was won or lost" 
   (volume, game) = each(
     (Volume.first_frost, Text(won_game(:first_frost))),
     (Volume.farewell_supper, lost_game(:farewell_supper)),
+    (Volume.numbered(9), lost_game(:numbered(9))),
   )
   tab = open_saved(saved_text(volume, _ => game))
 

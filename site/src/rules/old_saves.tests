@@ -1,6 +1,7 @@
 // Games as players' browsers already hold them. Only moves are saved, so if one of these leads
 // somewhere new, then a change to the rules, the tables or the seeds has changed players' games
-// too. The answers were recorded from the first release. Don't just record them again.
+// too. The answers were recorded from the first release that had each tale. Don't just record them
+// again.
 import json
 import ./bookmarks { Bookmarks }
 import ./places { Place }
@@ -8,7 +9,10 @@ import ./shelf { Volume, named_volumes }
 import ./tale { Move, Tale }
 import ./things { Thing }
 
-// A won game of each named tale. ">inn" is a walk to the Inn, and "cow" is a swap for the cow.
+// The tales that have games below.
+pub const sample_volumes: List<Volume> = named_volumes + [:numbered(9), :numbered(999)]
+
+// A won game of each. ">inn" is a walk to the Inn, and "cow" is a swap for the cow.
 pub table won_game(volume: Volume) -> Str {
   :coast_road        => "scooter >market lantern cheese >market boat >larkrise watch >market clock bicycle rope >green >ferry hoop >green >market >larkrise house"
   :six_grandchildren => "kite >ferry ladder fiddle >green >market >larkrise clock >market >chapel spyglass >market bicycle hoop >larkrise house"
@@ -18,6 +22,8 @@ pub table won_game(volume: Volume) -> Str {
   :empty_handed      => "rope >ferry lantern >green >market fiddle >larkrise clock >market >green >ferry hoop >green >market >larkrise house"
   :bare_larder       => "turnip >inn barrow >green >chapel beehive >larkrise pony >market >green quilt hoop >market >larkrise house"
   :first_frost       => ">orchard turnip >green kite >chapel quilt >larkrise clock >market >green >ferry ladder >inn cow >green anvil >orchard hoop >green >market >larkrise house"
+  :numbered(9)       => ">green >market scooter >chapel quilt bicycle >larkrise clock >market >market sock hoop >larkrise house"
+  :numbered(999)     => ">chapel whistle scooter >green cheese boat >market >larkrise clock >chapel scooter candle >green >ferry hoop >green >market >larkrise house"
   :numbered(_)       => panic("no won game is written out for it")
 }
 
@@ -91,4 +97,6 @@ test outcomes {
   :empty_handed      => ["6 7 aedjlmgcfjdgbiimbehkkfclnhn", "16 33 njedfbdcfghgmlijmenkkiclbha", "48 68 feglbfakcbmlejidgjhdkichnmn"]
   :bare_larder       => ["6 7 aeigfimebkhdfdgmbjllccjnhkn", "14 31 nehgecmldkibflfgnjbdkijmhca", "48 70 djggaebklkicfdfimeclhhjnbmn"]
   :first_frost       => ["6 7 aleblmdjedcfigfkmjkghbcinhn", "19 35 nkcbjmdlebckilfnmdfghgeijha", "48 63 djgmaidkebcjikfhbgflhcemnln"]
+  :numbered(9)       => ["6 7 afbjmdebjckggikilmhhdlcenfn", "13 27 nfigmdcejbjgikkhbmhndlcelfa", "48 65 ajlhgmdfdgibckihbckjmleenfn"]
+  :numbered(999)     => ["6 7 alhhdkccmdjflbgjfmiebeikngn", "16 33 njhmdiclcbhbldmjfeigngkkfea", "48 75 jahkbcbjdghfmldmlkfegciinen"]
 }

@@ -1,5 +1,5 @@
 import ./deal { deal }
-import ./route { find_route, moves_from }
+import ./route { find_route, leads_to_house, moves_from }
 import ./things { Thing }
 import ./people { Person }
 import ./travels { handovers }
@@ -17,6 +17,16 @@ test "each tale can be won, and the hoop travels on the way" {
   expect tale.ending() == :housed
   expect tale.now().owner_of(:hoop) == :widow
   expect Set.of(tale.scenes.map(scene => scene.owner_of(:hoop))).size >= 5
+}
+
+// The page keeps a route for as long as you follow it.
+test "each of the 999 numbered tales can be won by following the hints" {
+  set_time_limit(120s)
+  first = 37 * each(0..27) + 1
+  for number in first..first + 37 {
+    tale = deal(:numbered(number))
+    expect find_route(tale.now()) is some(route) and leads_to_house(tale, route)
+  }
 }
 
 test "whatever you do, people keep to the roads and no villager gets the house" (

@@ -1,9 +1,8 @@
 import test_tabs { BrowserTab, css, open_tab }
-import ../rules/old_saves { lost_game, replayed, won_game }
+import ../rules/old_saves { lost_game, replayed, sample_volumes, won_game }
 import ../rules/people { villagers }
 import ../rules/places { Place }
 import ../rules/scene { Scene }
-import ../rules/shelf { Volume, named_volumes }
 import ./looking { encloses, open_on }
 import ./onlooker { Memory, Minds, ago, minds_after, play_through }
 import ./playing { please_the_widow, swap_for, trade_up_to_the_boat, walk_to }
@@ -124,7 +123,7 @@ fn check_asking_after(tab: BrowserTab, minds: Minds, now: Scene, thing: Thing) {
 
 test "in every tale, from the first day to the last, everybody speaks from their own memory" {
   set_time_limit(120s)
-  volume = each(named_volumes)
+  volume = each(sample_volumes)
   var differing = Set<Person>()
   for game in [Text(won_game(volume)), lost_game(volume)] {
     _ = play_through(volume, game, (tab, tale) => {

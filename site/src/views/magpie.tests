@@ -1,6 +1,6 @@
 import test_tabs { BrowserTab, css, open_tab }
-import ../rules/old_saves { saved_text }
-import ../rules/shelf { Volume, named_volumes }
+import ../rules/old_saves { sample_volumes, saved_text }
+import ../rules/shelf { Volume }
 import ../rules/things { Thing }
 import ./looking { Screen, crowd_in_last_coach, four_at_the_cross, is_in_view, open_on }
 import ./playing { open_saved, open_tale, swap_for }
@@ -30,7 +30,7 @@ fn follow_the_magpie(tab: BrowserTab) {
 test "doing what the magpie says wins the house" {
   set_time_limit(120s)
   tab = open_tab("/")
-  open_tale(tab, each(named_volumes))
+  open_tale(tab, each(sample_volumes))
   follow_the_magpie(tab)
   expect tab.is_visible("Next tale")
 }

@@ -1,11 +1,10 @@
 import test_tabs { BrowserTab, css, open_tab }
-import ../rules/old_saves { lost_game, won_game }
+import ../rules/old_saves { lost_game, sample_volumes, won_game }
 import ../rules/places { Place }
 import ../rules/scene { Scene }
-import ../rules/shelf { Volume, named_volumes }
 import ../rules/tale { Tale }
 import ../rules/things { Thing }
-import ./onlooker { ago, play_through }
+import ./onlooker { ago, passes, play_through }
 import ./playing { open_numbered, please_the_widow, swap_for, wait_here, walk_to }
 
 with test_tabs
@@ -188,6 +187,7 @@ fn check_villager(tab: BrowserTab, tale: Tale, person: Person) {
   expect tab.texts(css("{card} .within-reach .ware-name"))
     == wares.filter(it => would_give(now, person, it)).map(it => "Swap for the {priced(it)}")
   expect tab.texts(css("{card} .gossip")).first() == gossip(tale.scenes, person)
+  expect tab.texts(css("{card} .passing")).first() == now.passing_of(person).map(it => passes(it))
   if now.trouble_of(person) is some(trouble) {
     expect tab.texts(css("{card} :is(.plea, .appraisal)"))
       == ["“{plea(trouble)}”", appraisal(now, person, trouble.need)]
@@ -198,7 +198,7 @@ fn check_villager(tab: BrowserTab, tale: Tale, person: Person) {
 
 test "in every tale, from the first day to the last, the page shows the people who are here" {
   set_time_limit(120s)
-  volume = each(named_volumes)
+  volume = each(sample_volumes)
   for game in [Text(won_game(volume)), lost_game(volume)] {
     _ = play_through(volume, game, (tab, tale) => {
       now = tale.now()

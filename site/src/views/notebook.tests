@@ -2,7 +2,7 @@ import test_tabs { BrowserTab, css, open_tab, role }
 import ../rules/old_saves { lost_game, won_game }
 import ../rules/shelf { Volume }
 import ../rules/tale { Tale }
-import ./onlooker { ago, play_through }
+import ./onlooker { ago, passes, play_through }
 import ./playing { open_numbered, swap_for, wait_here, walk_to }
 
 with test_tabs
@@ -101,11 +101,17 @@ fn entry(tale: Tale, person: Person) -> (Text, Text)? {
   (then, now) = (tale.scenes[met], tale.now())
   (things, when) = (then.things_of(person), ago(then.turn, now.turn))
   has_swapped = tale.scenes[met..].any(scene => things.any(it => scene.owner_of(it) != person))
+
+  // A trouble that passes is replaced by another, or by itself with a later end.
+  has_passed =
+    then.passing_of(person) is not none and now.passing_of(person) != then.passing_of(person)
+  until = then.passing_of(person).map(turn => " {passes(turn)}") else ""
   (cell, remark) = match then.trouble_of(person)?.need {
-    _ if has_swapped => ("has swapped since", Text(", but has swapped since"))
+    _ if has_swapped => (Text("has swapped since"), Text(", but has swapped since"))
+    _ if has_passed => ("has passed", ", and a trouble that has passed")
     none => ("was content", "")
     some(:keepsake) => ("her hoop", ", and needs the hoop")
-    some(need) => (need.name, ", and needs something {need.name}")
+    some(need) => ("{need.name}{until}", ", and needs something {need.name}")
   }
 
   had = things.map(it => "{it.label} {Int(it.price).with_noun("coin", "coins")}").join(" ")
@@ -119,7 +125,7 @@ fn entry(tale: Tale, person: Person) -> (Text, Text)? {
 
 test "all through a long tale, the notebook and the map recall your last meeting with each person" {
   set_time_limit(120s)
-  volume = each(Volume.coast_road, Volume.first_frost)
+  volume = each(Volume.coast_road, Volume.first_frost, Volume.numbered(9), Volume.numbered(999))
   for game in [Text(won_game(volume)), lost_game(volume)] {
     _ = play_through(volume, game, (tab, tale) => {
       tab.click("Notebook")
@@ -132,6 +138,12 @@ test "all through a long tale, the notebook and the map recall your last meeting
         recalled = entry(tale, person).map(it => it.1) else "You haven't met."
         expect tab.attribute(css("#walker-{person.name}"), "data-tip")
           == "{person.called}, the {person.calling}. {recalled}"
+
+        // A badge is there just when a need is recalled, and it's the need that they have now.
+        badge = "#walker-{person.name} .bubble"
+        expect tab.count(css(badge)) == if recalled.contains(", and needs ") { 1 } else { 0 }
+        need = tale.now().need_of(person)?.name else "nothing"
+        expect tab.count(css("{badge}:not(.needs-{need})")) == 0
 
         // Whoever a mouse can find on the map, met or not, a keyboard can find in the notebook.
         expect notebook.contains("{person.called} is {tale.now().place_of(person).within}")

@@ -81,3 +81,9 @@ pub fn play_through(volume: Volume, game: Str, look: fn(BrowserTab, Tale)) -> (B
   expect tale.ending() is not none
   (tab, tale)
 }
+
+// You set out on turn 6, and the last turn of day 14 is turn 47.
+pub fn passes(turn: Int) -> Text {
+  if turn > 47 { return "Lasts until the snow" }
+  "Passes on day {turn / 3 - 1}, {["morning", "noon", "evening"][turn % 3]}"
+}

@@ -60,6 +60,12 @@ test "on every first morning, each name is in view, and leads to that person's t
   check_every_name(each(Screen.all), each(named_volumes), "")
 }
 
+test "so it is on the most crowded first morning of the numbered tales" {
+  set_time_limit(120s)
+  expect replayed(:numbered(154), "").now().company().size == 6
+  check_every_name(each(Screen.all), :numbered(154), "")
+}
+
 test "in a crowd, each name is in view, and leads to that person's things" {
   set_time_limit(120s)
   expect replayed(:last_coach, crowd_in_last_coach).now().company().size == 9
