@@ -89,6 +89,7 @@ fn Bookmarks.has_moves_in(self, volume: Volume) -> Bool {
 pub fn Bookmarks.tale_in(self, volume: Volume) -> Tale {
   claim result.now().owner_of(:house) is :widow | :you
   claim first_turn <= result.now().turn <= snow_turn
+  claim result.now().do_troubles_pass == (volume is :numbered(_))
 
   var tale = deal(volume)
   for move in @moves_in(volume) { _ = tale.play(move) }

@@ -15,6 +15,7 @@ const widows_treasures: List<Thing> = [:pony, :clock, :watch]
 pub fn deal(volume: Volume) -> Tale {
   claim result.now().your_thing() == :hoop and result.now().owner_of(:house) == :widow
   claim result.now().turn == first_turn
+  claim result.now().do_troubles_pass == (volume is :numbered(_))
 
   var rng = random.new(volume.seed())
   errand = rng.choice(troubles_of(:widow)) else panic("the widow has troubles")

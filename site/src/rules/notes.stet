@@ -3,6 +3,7 @@ import ./bargain
 import ./people { Person }
 import ./scene { Scene }
 import ./sightings { last_meeting }
+import ./tale { Tale }
 import ./things { Quality, Thing }
 
 // You can see from afar that somebody has made a swap, though not what was swapped. That ends their
@@ -46,6 +47,33 @@ pub fn note_on(scenes: [Scene], person: Person) -> Note? {
   has_passed = passing is some(turn) and turn <= scenes[scenes.size - 1].turn
   need = if has_swapped_since or has_passed { none } else { then.need_of(person) }
   Note { turn: then.turn, need, passing, things, has_swapped_since, has_passed }
+}
+
+// However long ago you met, a need that a note gives is one that they have now, and it will pass
+// when the note says.
+pub proof fn note_is_current(tale: Tale, person: Person) {
+  claim if note_on(tale.scenes, person) is some(note) and note.need is not none {
+    note.need == tale.now().need_of(person) and note.passing == tale.now().passing_of(person)
+  }
+
+  note = note_on(tale.scenes, person) else return
+  met = last_meeting(tale.scenes, person) else return
+  if note.need is not none { trouble_stays(tale, person, met, tale.scenes.size - 1) }
+}
+
+proof fn trouble_stays(tale: Tale, person: Person, met: Int, last: Int) {
+  require 0 <= met <= last < tale.scenes.size
+
+  spec then = tale.scenes[met]
+
+  require then.trouble_of(person) is not none
+  require every i in met..=last { tale.scenes[i].things_of(person) == then.things_of(person) }
+  require if then.passing_of(person) is some(turn) { tale.scenes[last].turn < turn }
+
+  claim tale.scenes[last].trouble_of(person) == then.trouble_of(person)
+  claim tale.scenes[last].passing_of(person) == then.passing_of(person)
+
+  if last > met { trouble_stays(tale, person, met, last - 1) }
 }
 
 // Whether, going by the note, they'd give you either of their things for this.

@@ -52,7 +52,10 @@ pub fn Scene.need_of(self, person: Person) -> Quality? {
 // The turn on which their trouble will pass, unless a swap ends it first. It's none if they have no
 // trouble, or one that never passes.
 pub fn Scene.passing_of(self, person: Person) -> Size? {
-  if not @do_troubles_pass or person == :widow or @trouble_of(person) is none { return none }
+  claim (result is not none)
+    == (@do_troubles_pass and rovers.has(person) and @need_of(person) is not none)
+
+  if not @do_troubles_pass or person is :you | :widow or @trouble_of(person) is none { return none }
   @figures[Int(person)].since + turns_to_pass
 }
 
@@ -146,6 +149,40 @@ pub spec fn is_fair(before: Scene, after: Scene) -> Bool {
   }
 }
 
+// A trouble stays, and so does the turn on which it's to pass, until a swap ends it or that turn
+// comes. One that takes its place, even if it's the same, has nine turns from then.
+pub spec fn runs_its_course(before: Scene, after: Scene, person: Person) -> Bool {
+  is_due =
+    before.passing_of(person) is some(turn) and before.turn < after.turn and turn <= after.turn
+  is_ended = is_due or after.things_of(person) != before.things_of(person)
+  if before.trouble_of(person) is none or is_ended {
+    is_afresh(after, person)
+  } else {
+    is_as_it_was(before, after, person)
+  }
+}
+
+spec fn is_afresh(scene: Scene, person: Person) -> Bool {
+  if scene.passing_of(person) is some(turn) { turn == scene.turn + 9 }
+}
+
+spec fn is_as_it_was(before: Scene, after: Scene, person: Person) -> Bool {
+  after.trouble_of(person) == before.trouble_of(person)
+    and after.passing_of(person) == before.passing_of(person)
+}
+
+// Nothing has changed but this person's trouble, which has just come if they have one.
+spec fn is_only_new_trouble(before: Scene, after: Scene, person: Person) -> Bool {
+  after.turn == before.turn
+    and identical(after.hands, before.hands)
+    and after.do_troubles_pass == before.do_troubles_pass
+    and is_afresh(after, person)
+    and every other: Person {
+      after.place_of(other) == before.place_of(other)
+        and ((other == person and person != :you) or is_as_it_was(before, after, other))
+    }
+}
+
 // Makes the swap and returns true, or else leaves everything as it was.
 pub fn Scene.swap(edit self, one: Hand, other: Hand) -> Bool {
   claim result == (old self).can_swap(one, other)
@@ -159,6 +196,8 @@ pub fn Scene.swap(edit self, one: Hand, other: Hand) -> Bool {
   }
 
   claim is_fair(old self, self)
+  claim @do_troubles_pass == old @do_troubles_pass
+  claim every person: Person { runs_its_course(old self, self, person) }
 
   // It takes no time, and nobody moves.
   claim @turn == old @turn
@@ -168,11 +207,18 @@ pub fn Scene.swap(edit self, one: Hand, other: Hand) -> Bool {
   @hands.exchange(one, other)
   @settle(one, @hands.at(other))
   @settle(other, @hands.at(one))
+  prove every person: Person {
+    (@things_of(person) != (old self).things_of(person))
+      == (person == holder(one) or person == holder(other))
+  }
+
   true
 }
 
 // The thing that has just come into this hand ends its holder's trouble, and may start another.
 fn Scene.settle(edit self, hand: Hand, given: Thing) {
+  claim is_only_new_trouble(old self, self, holder(hand))
+
   if hand == your_hand { return }
   person = holder(hand)
   next = sequel(person, @hands.at(hand), @things_of(person))
@@ -192,16 +238,34 @@ pub fn Scene.walk(edit self, destination: Place) {
     person == :you or (old self).place_of(person).can_reach(@place_of(person))
   }
 
+  claim @do_troubles_pass == old @do_troubles_pass
+  claim every person: Person { runs_its_course(old self, self, person) }
+
   is_travelling = destination != @place_of(:you)
   @turn += 1
   @figures[Int(Person.you)].place = destination
-  for person in rovers {
+  for at, person in rovers {
     invariant @turn == old @turn + 1 and identical(@hands, old @hands)
-    invariant @place_of(:you) == destination
+    invariant @place_of(:you) == destination and @do_troubles_pass == old @do_troubles_pass
+    invariant every other: Person {
+      other == :you or @place_of(other) == (old self).place_of(other)
+    }
 
+    invariant every other: Person {
+      if rovers[..at].has(other) {
+        runs_its_course(old self, self, other)
+      } else {
+        is_as_it_was(old self, self, other)
+      }
+    }
+
+    prove not rovers[..at].has(person)
     has_passed = @passing_of(person) is some(turn) and turn <= @turn
     if has_passed or @trouble_of(person) is none { @bring_trouble(person) }
   }
+
+  spec troubled = self
+  prove every person: Person { runs_its_course(old self, troubled, person) }
 
   // Whoever has the hoop goes first, so that others can follow it.
   bearer = @owner_of(:hoop)
@@ -211,6 +275,7 @@ pub fn Scene.walk(edit self, destination: Place) {
   prove not order.has(:you) and not order.has(:widow)
   for at, person in order {
     invariant @place_of(:you) == destination
+    invariant every other: Person { is_as_it_was(troubled, self, other) }
 
     invariant every other: Person {
       other == :you or order[..at].has(other) or @place_of(other) == (old self).place_of(other)
@@ -222,6 +287,9 @@ pub fn Scene.walk(edit self, destination: Place) {
 }
 
 fn Scene.bring_trouble(edit self, person: Person) {
+  proved require person != :you
+  claim is_only_new_trouble(old self, self, person)
+
   owned = @things_of(person)
   edit figure = @figures[Int(person)]
   passed = figure.trouble
@@ -237,6 +305,9 @@ fn Scene.move_on(edit self, person: Person) {
   claim every other: Person {
     other == person or @place_of(other) == (old self).place_of(other)
   }
+
+  claim @do_troubles_pass == old @do_troubles_pass
+  claim every other: Person { is_as_it_was(old self, self, other) }
 
   stops = @figures[Int(person)].stops + 1
   goal = if @could_get_hoop(person) { @place_of(@owner_of(:hoop)) } else { person.place_at(stops) }

@@ -4,7 +4,7 @@ import ./calendar { day_of, days_to_snow, first_turn, snow_turn }
 import ./hands { Hand, hand_count, hands_of, holder, your_hand }
 import ./people { Person, rovers }
 import ./places { Place, roads }
-import ./scene { Scene, is_fair }
+import ./scene { Scene, is_fair, runs_its_course }
 import ./things { Thing }
 
 // To wait, go to where you already are. A swap names what you ask for, since you own one thing.
@@ -19,8 +19,10 @@ pub type Tale { pub readonly scenes: List<Scene> }
   claim every i in 1..@scenes.size { is_fair(@scenes[i - 1], @scenes[i]) }
   claim every i in 1..@scenes.size { is_in_your_bounds(@scenes[i - 1], @scenes[i]) }
   claim every i in 1..@scenes.size { keeps_to_the_roads(@scenes[i - 1], @scenes[i]) }
+  claim every i in 1..@scenes.size { troubles_keep_time(@scenes[i - 1], @scenes[i]) }
   // The past never changes, so nobody forgets what they've seen.
   claim every method { (old @scenes).is_prefix_of(@scenes) }
+  claim every method { @now().do_troubles_pass == (old self).now().do_troubles_pass }
 
 // The widow trades only with you, and so does anybody who's in your sight. What you get is never
 // more than two coins dearer than what you give, except that the hoop can buy the house.
@@ -39,6 +41,10 @@ spec fn keeps_to_the_roads(before: Scene, after: Scene) -> Bool {
     (from, to) = (before.place_of(person), after.place_of(person))
     from == to or (person != :widow and after.turn > before.turn and from.has_road_to(to))
   }
+}
+
+spec fn troubles_keep_time(before: Scene, after: Scene) -> Bool {
+  every person: Person { runs_its_course(before, after, person) }
 }
 
 pub fn Tale.new(take opening: Scene) -> Tale { Tale { scenes: [opening] } }

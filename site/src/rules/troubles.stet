@@ -126,9 +126,16 @@ pub fn next_trouble(
   had: [Trouble] = [],
   passed: Trouble? = none,
 ) -> Trouble? {
+  claim if passed is not none and result == passed {
+    every trouble in troubles_of(person) {
+      trouble == passed or any thing in owned { thing.best == trouble.need }
+    }
+  }
+
   troubles = troubles_of(person)
-  List
-    .filled_by(troubles.size, i => troubles[(turn + i) % troubles.size])
+  in_turn = List.filled_by(troubles.size, i => troubles[(turn + i) % troubles.size])
+  prove every trouble in troubles { in_turn.has(trouble) }
+  in_turn
     .filter(trouble => not owned.any(thing => thing.best == trouble.need))
     .min_by(trouble => (trouble == passed, had.count(it => it == trouble), trouble.own_help(owned)))
 }
