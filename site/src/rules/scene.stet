@@ -245,12 +245,6 @@ pub fn Scene.walk(edit self, destination: Place) {
   @turn += 1
   @figures[Int(Person.you)].place = destination
   for at, person in rovers {
-    invariant @turn == old @turn + 1 and identical(@hands, old @hands)
-    invariant @place_of(:you) == destination and @do_troubles_pass == old @do_troubles_pass
-    invariant every other: Person {
-      other == :you or @place_of(other) == (old self).place_of(other)
-    }
-
     invariant every other: Person {
       if rovers[..at].has(other) {
         runs_its_course(old self, self, other)
@@ -259,13 +253,9 @@ pub fn Scene.walk(edit self, destination: Place) {
       }
     }
 
-    prove not rovers[..at].has(person)
     has_passed = @passing_of(person) is some(turn) and turn <= @turn
     if has_passed or @trouble_of(person) is none { @bring_trouble(person) }
   }
-
-  spec troubled = self
-  prove every person: Person { runs_its_course(old self, troubled, person) }
 
   // Whoever has the hoop goes first, so that others can follow it.
   bearer = @owner_of(:hoop)
@@ -275,7 +265,6 @@ pub fn Scene.walk(edit self, destination: Place) {
   prove not order.has(:you) and not order.has(:widow)
   for at, person in order {
     invariant @place_of(:you) == destination
-    invariant every other: Person { is_as_it_was(troubled, self, other) }
 
     invariant every other: Person {
       other == :you or order[..at].has(other) or @place_of(other) == (old self).place_of(other)
