@@ -49,8 +49,9 @@ pub view HowToPlay(on.close) {
       <dd>
         "A trouble that no swap has ended passes nine turns, or three days, after it came, even if it came with a thing. "
         "Those that people have when you set out count from day 1, morning. The widow's never pass. "
-        "The next comes at once, before anybody walks or trades, and nothing changes hands. "
-        "The same one returns, for nine turns more, only if no other can come."
+        "The next comes at once, before anybody walks or trades. That's no swap, and nothing changes hands. "
+        "People get the trouble that they've had least often, counting those that passed. "
+        "The same one returns at once, for nine turns more, only if no other can come."
       </dd>
       <dd>
         "A person's card says when their trouble passes, or that it lasts until the snow, and the notebook says the same of the one that you saw. "
