@@ -5,7 +5,7 @@ A trading game in a small countryside. You have a child's hoop, and fourteen day
 It's a page of HTML and SVG, written in Stet. Stet's pages are experimental, and this one has been tried only in Chromium.
 
     stet run --watch    # serves it at http://127.0.0.1:8080, and needs Node 22.15 or later
-    stet test           # runs the tests
+    stet test           # runs the tests, and with --scripts also times the built site
     stet prove          # proves the claims
     stet release        # writes the site to site/dist
 
@@ -48,27 +48,34 @@ So do these.
 - **What you own** changes only by your own swap, which never gains you more than two coins, except that the hoop can buy the house. Nothing else can, and no villager but the widow ever has it. (`tale.stet`, `deal.stet`, `bookmarks.stet`)
 - **Everybody keeps to the roads,** one a turn, and the widow stays at home. She trades only with you, and so does anybody who's in your sight. Until you have the house or the fourteen days are over, you can always wait or take any road from where you are. That takes one turn, and a swap takes none. (`tale.stet`)
 - **A route that the hint's search finds** has only moves that can be made, and ends with the house. The proof plays each move from the scene before it. That a tale's earlier scenes make no difference, and that it finds a route at all, are only tested. (`route.stet`)
-- **A change to one tale's saved moves leaves the other seven alone.** A move is saved exactly when it can be made, a step back drops just the last, and turning to another tale drops none. A game is changed only if it's still the one that was shown. The proof ends at the bookmarks. That the page names the game that it showed, and the browser's storage, are only tested. (`bookmarks.stet`)
-- **A save that has a game in it** is read just as earlier releases read it. (`bookmarks.stet`)
+- **A change to one tale's saved moves leaves all the others alone.** A move is saved exactly when it can be made, a step back drops just the last, and turning to another tale drops none. A game is changed only if it's still the one that was shown. The proof ends at the bookmarks. That the page names the game that it showed, and the browser's storage, are only tested. (`bookmarks.stet`)
+- **A save that has a game in it** is read as plain JSON, as in earlier releases. (`bookmarks.stet`)
 - **A tale is begun again only after a yes** to a question, whichever button led to it. That the question names the right tale is only tested. (`app.stet`)
-- **A note in the notebook** has what that person owned when you last met, and what they needed unless they've swapped since. (`notes.stet`)
+- **A note in the notebook** has what that person owned when you last met, and what they needed unless they've swapped since or that trouble has passed. A need that it gives is one that they have now, and is due to pass when the note says. That the notebook and the map draw the note is only tested. (`notes.stet`)
+- **A trouble stays until a swap ends it or its turn to pass comes,** and that turn doesn't move. Whatever takes its place has nine turns from then. Only a numbered tale's troubles pass, and never the widow's. That the first ones count from day 1, and which trouble comes next, are only tested. (`scene.stet`, `tale.stet`, `deal.stet`)
+- **The numbered tales in play** are exactly those that have moves or are open, in order, and a new tale is the lowest that has no moves. That the shelf draws this, and reads a typed number rightly, is only tested. (`bookmarks.stet`)
 - **The closing page's list of handovers** is in order, has every change of hands just once, and has none that didn't happen. (`travels.stet`)
 
 ### Only tested
 
 No proof covers what the page draws.
 
-- **Directions, the pin, the row of names and the people's cards** are read back before every move of a won game and a lost one, in all eight tales, and compared with plain models. The notebook is read back like that in two tales, and all 27 things' travels on two closing pages.
-- **At 390 by 800 and 1366 by 768,** every name is in view with nothing scrolled, and choosing it uncovers that person's things. That's measured in Chromium, on all eight first mornings and in a crowd of nine, the largest that random games found.
+- **Directions, the pin, the row of names and the people's cards** are read back before every move of a won game and a lost one, in all eight named tales and two numbered ones, and compared with plain models. The notebook and the map's badges are read back like that in four tales, and all 27 things' travels on three closing pages.
+- **Which trouble comes, and when,** is compared with a plain model at every turn of random games, in named and numbered tales.
+- **Each of the 999 numbered tales can be won by following the hints** from its first morning. A test plays them all.
+- **A link** opens its tale once, keeps every move, and doesn't hide a damaged save. It holds if a killed browser's last moves come back just after the page opens.
+- **The shelf opens within a second** with 200 tales played to the snow. `test/built_site.py` times that in Chromium, where it took about 0.15 s, and 0.5 s with all 999.
+- **The pin's words** are 12 pixels high at 390 by 800, and on the map in all ten places.
+- **At 390 by 800 and 1366 by 768,** every name is in view with nothing scrolled, and choosing it uncovers that person's things. That's measured in Chromium, on all eight named first mornings, the most crowded numbered one, and in a crowd of nine, the largest that random games of the eight found.
 - **The hint** is wholly in view at those two sizes with nothing scrolled, and covers no button and none of the map. That's measured for each kind of hint, and in that crowd.
 - **The route that the page keeps still works.** That's a `tested claim` in `game.stet`, which tests check after each event, and a release doesn't. Tests also check that a hint and a refusal go when you leave a game.
 - **No single press forgets more than one move.** A test presses every button of the journey, the shelf and both closing pages.
-- **Saved games still lead where they did.** `old_saves.tests` replays two games of each tale against what the first release made of them.
+- **Saved games still lead where they did.** `old_saves.tests` replays two games of each named tale, and of two numbered ones, against what their first release made of them.
 - **Saved games outlast a browser that's killed,** as they're in Stet's `:unsent` storage. Games that earlier releases saved in `:local` are carried over at the first save, and that copy then stays as it was. No test kills a real browser.
-- **A save that can't be read** brings the alert "Your saved games couldn't be read.", until a change is saved. Meanwhile you play from the start, or from an earlier release's games if there are any. The damaged text is kept, under "bookmarks.unread" or where that release left it. A test drops each letter of a save in turn. No real screen reader has been tried.
+- **A save that can't be read** brings the alert "Your saved games couldn't be read.", until a change of yours is saved. Meanwhile you play from the start, or from an earlier release's games if there are any. The damaged text is kept, under "bookmarks.unread" or where that release left it. A test drops each letter of a save in turn. No real screen reader has been tried.
 - **Two tabs** share the saved games, even if one has slept through a change.
 - Villagers do find swaps to make, do take a gold offer, and never ask for a thing back. One trouble leads to the next.
-- Each of the eight tales can be won by following the hints, with the hoop having at least five owners on the way. In 144 wandering games, the hint never gives up one move short of a way that it can find.
+- Each of the eight named tales can be won by following the hints, with the hoop having at least five owners on the way. In 144 wandering games, the hint never gives up one move short of a way that it can find.
 - The other words and drawings, the keyboard, and the layout on a phone are tested by examples.
 
 ## Limits
@@ -76,7 +83,8 @@ No proof covers what the page draws.
 - **The hint may miss a way.** Its search can't try every way, so it widens twice and then gives up.
 - **Two tabs that save within a few milliseconds may lose a move,** since a browser has no lock on its storage.
 - **Each click on "Wait here" or on a far place is a move,** so a double click is two. "Step back" undoes them, one at a time.
-- **Damage that still spells a move isn't noticed,** as when "rope" becomes "pony". The save is read, and any move that can't be made is skipped.
+- **Damage that still spells a move isn't noticed,** as when "rope" becomes "pony", or Tale 17 becomes Tale 7. The save is read, and any move that can't be made is skipped.
+- **An earlier release can't read a save that has a numbered tale in it.** After a rollback, or in a tab left open from before, it says that the save couldn't be read, and at its next move puts the text under "bookmarks.unread".
 
 ## What the brief left open
 
@@ -86,15 +94,18 @@ No proof covers what the page draws.
 - Villagers trade with each other only out of your sight, and never ask a neighbour for a thing back. They walk fixed rounds, but leave them to follow the hoop if they could swap for it.
 - The widow stays at home and trades only with you. In every tale, running her errand makes her want the hoop.
 - There's no luck once a tale is dealt, and you can trade your way into a dead end. A hint's route always works.
-- Only moves are saved. A change to the rules, the tables or the seeds changes what saved moves lead to, and the seeds then need picking again. `old_saves.tests` fails if that changes one of its games.
+- A number is plain digits, so "+17" and "17.0" are refused. A link is read as a typed number is, and the refusal of a bad one stays until your next move or reload.
+- The opening words send you off to find a taker whenever nobody on the Green would swap.
+- Only moves are saved. A change to the rules, the tables or the seeds changes what saved moves lead to, and the seeds then need picking again, and the 999 winning again. `old_saves.tests` fails if that changes one of its games.
 - Tabs share which tale is open. A move, a step back or beginning again goes to the tale that you were shown or asked about, and opens it again if another tab had left it. If that tale has moved on since, nothing is changed, and the page catches up and says so.
 
 ## The code
 
 Under site/src, `rules/` has the game itself and nearly all the claims, and `game.stet` has the page's state. `views/` draws the journey and `ending/` the closing page. `art/` has the drawings, and `words/` what people say.
 
-It uses Stet's look, icons, dialogs, tabs, tooltips, data table, and zoomable frame for the tapestry. It leaves out three parts that might have fitted:
+It uses Stet's look, icons, dialogs, tabs, tooltips, data table, and zoomable frame for the tapestry. It leaves out four parts that might have fitted:
 
 - extra/undo keeps whole copies in memory, where a step back here just drops the last saved move, and so works after a reload.
 - Toasts go away after a time, where a refusal or a hint should stay until the next move.
 - extra/zoomable isn't on the map, since a click there takes a road, and a double click to zoom would spend a turn.
+- A long list's `row_height` isn't on the shelf, which has two columns, and is quick enough with every tale drawn.
