@@ -9,14 +9,19 @@ It's a page of HTML and SVG, written in Stet. Stet's pages are experimental, and
     stet prove          # proves the claims
     stet release        # writes the site to site/dist
 
+## An open question
+
+**What should somebody say who gave a thing away, and has seen it since?** The ticket "Let people say who they gave it to" has them tell of the swap in place of their sighting. But the brief says that directions reflect where the speaker last saw the thing, and the swap alone would send you down an older trail. So they say both: "I gave Marl the wheelbarrow at the Mill 2 days ago, for the kite. Marl had the wheelbarrow at the Ferry yesterday morning." In the sample games, about two in three of those who tell of a swap have seen the thing since. To have the swap alone, the brief's rule would have to change.
+
 ## How to play
 
 - **To see who is here,** read the row of names. Those who would swap for your thing have the word "swap". Choosing a name shows that person's things, and isn't a move.
 - **To make an offer,** click a thing that somebody here owns. The gold ones will be accepted.
 - **To walk,** click a place on the map, or a road under it. A road or a wait takes a third of a day.
 - **To get directions,** pick a thing in "Ask after". Each person says where they last saw it, and the freshest word is pinned on the map.
+- **Somebody who has swapped that thing away** tells of the latest time that they did, unless it's here: "I gave Odo the hoop in the Orchard at noon, for the anvil." If their last sighting would name another owner, place or time, they add it. The pin and the line under "Ask after" go by sightings alone.
 - The notebook has what each person needed and owned when you last met, and where everybody is. "Step back" undoes a move, and "Hint" suggests one.
-- There are eight named tales and 999 numbered ones, and the browser keeps your place in each. "Begin this tale again" and "Try this tale again" both ask before they forget your moves.
+- There are eight named tales and 999 numbered ones, and the browser keeps your place in each. The open tale's title is always at the top of the page. "Begin this tale again" and "Try this tale again" both ask before they forget your moves.
 - **To open a numbered tale,** type its number on the shelf, or press "A new tale" for the lowest that has no moves. The shelf lists each that has moves or is open. "Next tale" leads through the eight, then from Tale 1 to Tale 999, and round again.
 - **To send a numbered tale to a friend,** press "Copy link", on the shelf or the closing page. The link ends as in "?tale=17". It opens that tale at their own place, forgets no moves, and acts only once.
 
@@ -28,7 +33,7 @@ Each numbered tale is dealt from its number, as the eight are from their seeds. 
 - The next comes in that same turn, before anybody walks or trades. It's chosen as any other is, with the one that passed counted as had. The same one returns at once only if no other can come, and then has nine turns afresh.
 - Passing moves no thing, and isn't shown as a swap.
 - A card says when the trouble passes, or "Lasts until the snow" if that's after day 14. The notebook says the same of the trouble that you saw.
-- Once that has passed, the notebook says "has passed", and the map gives no need for that person until you meet again, even if the same trouble has returned. If they've also swapped, it says "has swapped since".
+- Once that has passed, the notebook says "trouble has passed", and the map gives no need for that person until you meet again, even if the same trouble has returned. If they've also swapped, it says "has swapped since".
 
 ## The rules that it keeps
 
