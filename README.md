@@ -11,7 +11,7 @@ It's a page of HTML and SVG, written in Stet. Stet's pages are experimental, and
 
 ## An open question
 
-**What should somebody say who gave a thing away, and has seen it since?** The ticket "Let people say who they gave it to" has them tell of the swap in place of their sighting. But the brief says that directions reflect where the speaker last saw the thing, and the swap alone would send you down an older trail. So they say both: "I gave Marl the wheelbarrow at the Mill 2 days ago, for the kite. Marl had the wheelbarrow at the Ferry yesterday morning." In the sample games, about two in three of those who tell of a swap have seen the thing since. To have the swap alone, the brief's rule would have to change.
+**What should somebody say who gave a thing away, and has seen it since?** The ticket "Let people say who they gave it to" has them tell of the swap in place of their sighting. But the brief says that directions reflect where the speaker last saw the thing, and the swap alone would send you down an older trail. So they say both: "I gave Marl the wheelbarrow at the Mill yesterday noon, for the kite. Marl had the wheelbarrow at the Ferry this morning." In the sample games, about two in three of those who tell of a swap have seen the thing since. To have the swap alone, the brief's rule would have to change.
 
 ## How to play
 

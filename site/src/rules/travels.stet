@@ -3,6 +3,7 @@ import ./hands { Hand, hand_count, holder }
 import ./people { Person }
 import ./places { Place }
 import ./scene { Scene }
+import ./tale { Tale }
 import ./things { Thing }
 import ./troubles { Trouble }
 
@@ -85,6 +86,11 @@ pub fn handovers(scenes: [Scene]) -> List<Handover> {
   }
 
   found
+}
+
+// The latest swap in which this person gave the thing away, or none if they never have.
+pub fn last_parting(tale: Tale, giver: Person, thing: Thing) -> Handover? {
+  handovers(tale.scenes).last_where(it => it.from == giver and it.thing == thing)
 }
 
 // The places that a thing was carried through, in order.

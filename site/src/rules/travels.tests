@@ -1,3 +1,4 @@
+import ./old_saves { replayed }
 import ./staging { Part, stage }
 import ./tale { Tale }
 
@@ -27,6 +28,17 @@ test "each swap is two handovers, and a walk is none" {
     solved: some(:lost_cog),
     ..,
   }
+}
+
+test "somebody who has parted with a thing twice last did so in the later swap" {
+  expect last_parting(replayed(:coast_road, "scooter >market lantern"), :baker, :cheese) is none
+
+  // Tibbs gives you the cheese, gets it back for his boat, and gives it to Dolly.
+  once = "scooter >market lantern cheese >market boat"
+  expect last_parting(replayed(:coast_road, once), :baker, :cheese)
+    is some(Handover { turn: 7, place: :market, price: :lantern, to: :you, .. })
+  expect last_parting(replayed(:coast_road, "{once} >larkrise"), :baker, :cheese)
+    is some(Handover { turn: 9, place: :forge, price: :clock, to: :landlady, .. })
 }
 
 test "a thing goes where you carry it, and then where its new owner does" {

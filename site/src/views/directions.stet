@@ -6,6 +6,7 @@ import ../game
 import ../rules/people { Person }
 import ../rules/sightings { last_sighting }
 import ../rules/things { Thing }
+import ../rules/travels { last_parting }
 import ../words/sentences { directions, hearsay, time_since }
 
 const things_by_name: List<Thing> = Thing.all.sorted_by(thing => thing.label)
@@ -28,8 +29,9 @@ pub view Enquiry() {
 pub view Directions(speaker: Person) {
   if game.sought is some(thing) {
     seen = last_sighting(game.tale.scenes, speaker, thing)
+    parting = last_parting(game.tale, speaker, thing)
     <p class="directions">
-      <Icon name={icons.map_pin}/> "“{directions(seen, thing, game.now.turn)}”"
+      <Icon name={icons.map_pin}/> "“{directions(seen, parting, thing, game.now.turn)}”"
     </p>
   }
 }

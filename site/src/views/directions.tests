@@ -3,9 +3,12 @@ import ../rules/old_saves { lost_game, replayed, sample_volumes, won_game }
 import ../rules/people { villagers }
 import ../rules/places { Place }
 import ../rules/scene { Scene }
-import ./looking { encloses, open_on }
+import ./looking { encloses, four_at_the_cross, open_on }
 import ./onlooker { Memory, Minds, ago, minds_after, play_through }
-import ./playing { please_the_widow, swap_for, trade_up_to_the_boat, walk_to }
+import ./playing {
+  bring_back_the_hoop, open_numbered, please_the_widow, swap_for, trade_up_to_the_boat, wait_here,
+  walk_to,
+}
 
 with test_tabs
 
@@ -81,6 +84,91 @@ test "solving the widow's trouble makes her want the hoop" {
   expect tab.texts(css(".refusal")) == ["“And what good would the gold watch do me?”"]
 }
 
+fn ask_after(tab: BrowserTab, thing: Thing) {
+  tab.type(css(".enquiry select"), "the {thing.label}")
+}
+
+fn said_by(tab: BrowserTab, speaker: Person) -> Text {
+  tab.texts(css("#villager-{speaker.name} .directions")).join("").replace("“", "").replace("”", "")
+}
+
+test "whoever gave a thing away says so, while an onlooker and the pin only say where it was" {
+  tab = open_tab("/")
+  swap_for(tab, :scooter)
+  for place in [Place.chapel, Place.fold] { walk_to(tab, place) }
+  ask_after(tab, :hoop)
+  expect said_by(tab, :parson) == "I gave Odo the hoop in the Orchard at noon, for the anvil."
+  expect said_by(tab, :teacher) == "Odo had the hoop in the Orchard at noon."
+  expect tab.texts(css(".hearsay"))
+    == ["Odo had the hoop in the Orchard at noon, says Parson Quill."]
+  expect tab.texts(css("#pin-orchard")) == ["at noon"]
+  expect tab.texts(css("#villager-parson .gossip")) == ["Gave Odo the hoop for the anvil at noon."]
+  tab.click("Rules")
+  expect tab.has_text(css(".how-to-play"), "anybody who has swapped it away tells you who took it")
+}
+
+test "asking takes no time and saves nothing, and the answers are the same after a reload" {
+  tab = open_tab("/")
+  swap_for(tab, :scooter)
+  wait_here(tab, 1)
+  for place in [Place.inn, Place.ferry] { walk_to(tab, place) }
+  saved = tab.stored(:unsent, "bookmarks")
+  for _ in 0..2 {
+    ask_after(tab, :hoop)
+    expect said_by(tab, :presser)
+      == "I gave Hetty the hoop on the Green yesterday evening, for the pumpkin."
+    expect said_by(tab, :miller) == "You had the hoop on the Green 2 days ago."
+    expect said_by(tab, :rower) == "The hoop? I've not seen it about."
+    expect tab.is_visible("Day 2, morning") and tab.stored(:unsent, "bookmarks") == saved
+    tab.reload()
+  }
+}
+
+test "nobody tells of a swap while the thing is here" {
+  tab = open_tab("/")
+  swap_for(tab, :scooter)
+  ask_after(tab, :scooter)
+  expect said_by(tab, :parson) == "Why, you have the scooter yourself."
+  ask_after(tab, :hoop)
+  expect said_by(tab, :parson) == "The hoop? I have it here."
+}
+
+test "people tell of a swap that they made with you, and so does the widow" {
+  tab = open_tab("/")
+  please_the_widow(tab)
+  walk_to(tab, :market)
+  ask_after(tab, :boat)
+  expect said_by(tab, :baker)
+    == "I gave you the rowing boat at Market Cross yesterday evening, for the cheese."
+
+  later = open_tab("/", browser: "later")
+  bring_back_the_hoop(later)
+  ask_after(later, :watch)
+  expect said_by(later, :widow)
+    == "I gave you the gold watch at Larkrise 2 days ago, for the rowing boat."
+}
+
+test "people tell of their swaps in a numbered tale too" {
+  tab = open_numbered(9)
+  wait_here(tab, 8)
+  ask_after(tab, :sock)
+  expect said_by(tab, :miller)
+    == "I gave Zuzu the odd sock in the Orchard yesterday noon, for the beehive."
+  expect said_by(tab, :teacher) == "The odd sock? I've not seen it about."
+}
+
+test "somebody who has seen a thing since they gave it away also says where they last saw it" {
+  tab = open_on(:laptop, "{four_at_the_cross} clock bicycle rope >green")
+  ask_after(tab, :barrow)
+  expect said_by(tab, :miller)
+    == "I gave Marl the wheelbarrow at the Mill yesterday noon, for the kite. Marl had the wheelbarrow at the Ferry this morning."
+
+  // Dolly watched you pass it on, in that same turn.
+  ask_after(tab, :bicycle)
+  expect said_by(tab, :landlady)
+    == "I gave you the bicycle at Market Cross at noon, for the tall clock. Dr Finch had the bicycle at Market Cross at noon."
+}
+
 fn had(memory: Memory, thing: Thing, now: Int) -> Text {
   "{memory.owner.called} had the {thing.label} {memory.place.within} {ago(memory.turn, now)}"
 }
@@ -93,11 +181,16 @@ fn answer(minds: Minds, now: Scene, speaker: Person, thing: Thing) -> Text {
     return "{memory.owner.called} has the {thing.label}, right here."
   }
 
-  "{had(memory, thing, now.turn)}."
+  sighted = "{had(memory, thing, now.turn)}."
+  trade = minds.gave.get((speaker, thing)) else return sighted
+  name = if trade.taker == :you { "you" } else { trade.taker.called }
+  what = "the {thing.label} {trade.place.within} {ago(trade.turn, now.turn)}"
+  gave = "I gave {name} {what}, for the {trade.got.label}."
+  if sighted == "{trade.taker.called} had {what}." { gave } else { "{gave} {sighted}" }
 }
 
 fn check_asking_after(tab: BrowserTab, minds: Minds, now: Scene, thing: Thing) {
-  tab.type(css(".enquiry select"), "the {thing.label}")
+  ask_after(tab, thing)
   for speaker in now.company() {
     expect tab.texts(css("#villager-{speaker.name} .directions"))
       == ["“{answer(minds, now, speaker, thing)}”"]
@@ -140,6 +233,10 @@ test "in every tale, from the first day to the last, everybody speaks from their
         check_asking_after(tab, minds, now, thing)
         differing.add(speaker)
       }
+
+      // And somebody is asked after a thing that they've given away.
+      given = things.first_where(it => now.company().any(person => minds.gave.has((person, it))))
+      if given is some(thing) { check_asking_after(tab, minds, now, thing) }
     })
   }
 

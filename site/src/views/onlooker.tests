@@ -13,9 +13,13 @@ import ./playing { open_tale, swap_for, walk_to }
 
 pub data Memory { witness: Person, moment: Int, turn: Int, place: Place, owner: Person }
 
+pub data Trade { turn: Int, place: Place, taker: Person, got: Thing }
+
 pub data Minds {
   // Where each person last saw each thing.
   seen: Map<(Person, Thing), Memory> = Map(),
+  // The swap in which each person last gave each thing away.
+  gave: Map<(Person, Thing), Trade> = Map(),
   // The freshest that you've seen or been told of each thing.
   heard: Map<Thing, Memory> = Map(),
 }
@@ -29,6 +33,13 @@ pub fn minds_after(scenes: [Scene]) -> Minds {
         for thing in scene.things_of(owner) {
           minds.seen[(witness, thing)] = Memory { witness, moment, turn: scene.turn, place, owner }
         }
+      }
+
+      (had, has) = (scenes[max(moment - 1, 0)].things_of(witness), scene.things_of(witness))
+      for given in had.filter(thing => not has.has(thing)) {
+        got = has.first_where(thing => not had.has(thing)) else panic("a swap goes both ways")
+        taker = scene.owner_of(given)
+        minds.gave[(witness, given)] = Trade { turn: scene.turn, place, taker, got }
       }
     }
 

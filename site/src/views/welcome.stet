@@ -59,7 +59,8 @@ pub view HowToPlay(on.close) {
       </dd>
       <dt>"Directions go stale"</dt>
       <dd>
-        "Ask after a thing, and each person tells you where they last saw it. It may have moved on since."
+        "Ask after a thing, and each person tells you where they last saw it. It may have moved on since. "
+        "If it isn't here, anybody who has swapped it away tells you who took it, where, when and for what."
       </dd>
       <dt>"If you're stuck"</dt>
       <dd>

@@ -61,13 +61,26 @@ pub fn time_of_passing(turn: Size) -> Text {
   "Passes on day {day_of(turn)}, {watch_of(turn).name}"
 }
 
-// What somebody says when they're asked after a thing. It has nothing to go on but their sighting.
-pub fn directions(sighting: Sighting?, thing: Thing, now: Size) -> Text {
+// What somebody says when they're asked after a thing. It has nothing to go on but their sighting,
+// and the swap in which they parted with it.
+pub fn directions(sighting: Sighting?, parting: Handover?, thing: Thing, now: Size) -> Text {
   seen = sighting else return "The {thing.label}? I've not seen it about."
-  if seen.turn < now { return "{account(seen, thing, now)}." }
+  if seen.turn < now { return trail(seen, parting, thing, now) }
   if seen.owner == :you { return "Why, you have {the(thing)} yourself." }
   if seen.owner == seen.witness { return "The {thing.label}? I have it here." }
   "{seen.owner.called} has {the(thing)}, right here."
+}
+
+// Directions have to say where the speaker last saw the thing, so a swap takes the place of their
+// sighting only if it names the same owner, place and time.
+fn trail(seen: Sighting, parting: Handover?, thing: Thing, now: Size) -> Text {
+  sighted = "{account(seen, thing, now)}."
+  swap = parting else return sighted
+  when = time_since(swap.turn, now)
+  gave = "I gave {name_of(swap.to)} {the(thing)} {swap.place.within} {when}, for {the(swap.price)}."
+  says_it_all =
+    seen.owner == swap.to and seen.place == swap.place and time_since(seen.turn, now) == when
+  if says_it_all { gave } else { "{gave} {sighted}" }
 }
 
 // The best that you've heard of a thing, and from whom.

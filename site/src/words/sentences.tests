@@ -1,4 +1,5 @@
 import ../rules/calendar { snow_turn }
+import ../rules/places { Place }
 import ../rules/troubles { Trouble }
 
 test "every cure has one place for the thing" {
@@ -25,6 +26,34 @@ test "an old sighting has its true age, up to the longest that a tale allows" {
       if nights >= 2 { expect time_since(turn, now) == "{nights} days ago" }
     }
   }
+}
+
+// The parson gave Odo the hoop in the Orchard on turn 7, which is noon on day 1.
+fn parsons_answer(owner: Person, place: Place, turn: Size, now: Size) -> Text {
+  swap = Handover {
+    moment: 11,
+    turn: 7,
+    place: :orchard,
+    thing: :hoop,
+    price: :anvil,
+    from: :parson,
+    to: :presser,
+    solved: none,
+  }
+
+  directions(Sighting { witness: :parson, moment: 12, turn, place, owner }, swap, :hoop, now)
+}
+
+test "a sighting follows a swap just when it names another owner, place or time" {
+  gave = "I gave Odo the hoop in the Orchard 2 days ago, for the anvil."
+  expect parsons_answer(:presser, :orchard, 7, 12) == gave
+  expect parsons_answer(:presser, :orchard, 8, 12) == gave
+  expect parsons_answer(:smith, :orchard, 7, 12)
+    == "{gave} Hetty had the hoop in the Orchard 2 days ago."
+  expect parsons_answer(:presser, :mill, 8, 12) == "{gave} Odo had the hoop at the Mill 2 days ago."
+  expect parsons_answer(:presser, :orchard, 9, 12)
+    == "{gave} Odo had the hoop in the Orchard yesterday morning."
+  expect parsons_answer(:presser, :orchard, 7, 7) == "Odo has the hoop, right here."
 }
 
 // You set out on turn 6, and the snow falls on turn 48.
