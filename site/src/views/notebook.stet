@@ -79,7 +79,7 @@ view Needs(note: Note) {
   } else if note.has_swapped_since {
     <small>"has swapped since"</small>
   } else if note.has_passed {
-    <small>"has passed"</small>
+    <small>"trouble has passed"</small>
   } else {
     <small>"was content"</small>
   }

@@ -77,10 +77,11 @@ test "once the trouble that you saw has passed, the notebook says so, and the ma
 
   wait_here(tab, 1)
   tab.click("Notebook")
-  expect noted_need(tab, :parson) == ["has passed"] and noted_need(tab, :presser) == ["has passed"]
+  expect noted_need(tab, :parson) == ["trouble has passed"]
+    and noted_need(tab, :presser) == ["trouble has passed"]
   expect tab.count(css(":is(#walker-parson, #walker-presser) :is(.bubble, .bargaining)")) == 0
   expect tab.texts(css("tbody tr", showing: "Parson Quill"))[0]
-    .ends_with("has passed gold watch 7 coins tin whistle 1 coin")
+    .ends_with("trouble has passed gold watch 7 coins tin whistle 1 coin")
   expect noted_need(tab, :miller) == ["hollow Passes on day 5, noon"]
   expect noted_need(tab, :doctor) == ["has swapped since"]
 }
@@ -108,7 +109,7 @@ fn entry(tale: Tale, person: Person) -> (Text, Text)? {
   until = then.passing_of(person).map(turn => " {passes(turn)}") else ""
   (cell, remark) = match then.trouble_of(person)?.need {
     _ if has_swapped => (Text("has swapped since"), Text(", but has swapped since"))
-    _ if has_passed => ("has passed", ", and a trouble that has passed")
+    _ if has_passed => ("trouble has passed", ", and a trouble that has passed")
     none => ("was content", "")
     some(:keepsake) => ("her hoop", ", and needs the hoop")
     some(need) => ("{need.name}{until}", ", and needs something {need.name}")

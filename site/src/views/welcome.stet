@@ -55,7 +55,7 @@ pub view HowToPlay(on.close) {
       </dd>
       <dd>
         "A person's card says when their trouble passes, or that it lasts until the snow, and the notebook says the same of the one that you saw. "
-        "Once that's over, the notebook says “has passed”, or “has swapped since” if they have, and the map gives no need for them until you meet again."
+        "Once that's over, the notebook says “trouble has passed”, or “has swapped since” if they have, and the map gives no need for them until you meet again."
       </dd>
       <dt>"Directions go stale"</dt>
       <dd>
