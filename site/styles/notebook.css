@@ -1,6 +1,7 @@
 /* The table of people that you've met. */
 
-.notebook { border: 1px solid var(--rule); border-radius: 10px; background: var(--leaf) }
+/* A data table's frame would otherwise stand out past both sides of the panel. */
+.notebook { margin-inline: 0; padding-inline: 0; border: 1px solid var(--rule); border-radius: 10px; background: var(--leaf) }
 .notebook :is(td, th) { padding: 6px 8px; border-color: var(--rule); background: none; vertical-align: middle }
 :is(.notebook, .unmet) small { display: block; color: var(--faded-ink); font-size: 0.8rem; line-height: 1.15; white-space: normal }
 .notebook .passing { margin-top: 2px }

@@ -2,6 +2,7 @@ import test_tabs { BrowserTab, css, open_tab, role }
 import ../rules/old_saves { lost_game, won_game }
 import ../rules/shelf { Volume }
 import ../rules/tale { Tale }
+import ./looking { Screen, open_on }
 import ./onlooker { ago, passes, play_through }
 import ./playing { open_numbered, swap_for, wait_here, walk_to }
 
@@ -84,6 +85,19 @@ test "once the trouble that you saw has passed, the notebook says so, and the ma
     .ends_with("trouble has passed gold watch 7 coins tin whistle 1 coin")
   expect noted_need(tab, :miller) == ["hollow Passes on day 5, noon"]
   expect noted_need(tab, :doctor) == ["has swapped since"]
+}
+
+test "the notebook fits its panel, and nothing in it scrolls sideways" {
+  set_time_limit(120s)
+  screen = each(Screen.all)
+
+  // By the end of the tour you've met everybody, so it has the longest names and things.
+  game = each(" >green".repeat(9), lost_game(:numbered(9)).words().list()[..40].join(" "))
+  tab = open_on(screen, game, volume: :numbered(9))
+  tab.click("Notebook")
+  expect not tab.overflows_horizontally(css("html, .leaf, .notebook"))
+  (panel, notebook) = (tab.bounding_box(css(".leaf")), tab.bounding_box(css(".notebook")))
+  expect panel.x <= notebook.x and notebook.x + notebook.width <= panel.x + panel.width
 }
 
 // The moment at which you were last with them.
