@@ -281,7 +281,7 @@ test "games that were saved by the first release are still won, in the same tale
   tab = open_blank_tab()
   tab.store(:local, "bookmarks", saved_text(:empty_handed, volume => won_game(volume)))
   tab.visit("/")
-  expect tab.texts(css(".masthead .forecast")) == ["Never Go Empty-Handed"]
+  expect tab.texts(css(".tale-title")) == ["Never Go Empty-Handed"]
   tab.click("Tales")
   expect tab.texts(css(".volume")) == [
     "The Road to the Coast Won on day 4",
@@ -312,7 +312,7 @@ test "the next tale leads from Tale 999 through the eight, and then to Tale 1" {
   tab = open_saved(saved_text(:numbered(999), volume => won_game(volume)))
   for volume in named_volumes {
     tab.click("Next tale")
-    expect tab.texts(css(".masthead .forecast")) == [volume.title()]
+    expect tab.texts(css(".tale-title")) == [volume.title()]
   }
 
   tab.click("Next tale")

@@ -5,8 +5,12 @@ h1, h2, h3, p, ul, ol { margin: 0 }
 
 .book { max-width: 1560px; margin: 0 auto; padding: 0 20px 16px }
 
-.masthead { display: flex; flex-wrap: wrap; align-items: center; gap: 6px 20px; padding: 10px 0 }
-.masthead h1 { font-size: 1.65rem; font-style: italic; color: var(--red); letter-spacing: 0 }
+.masthead { display: flex; flex-wrap: wrap; align-items: center; gap: 6px 20px; padding: 5px 0 }
+.masthead h1 { font-size: 1.5rem; font-style: italic; color: var(--red); letter-spacing: 0; line-height: 24px }
+
+/* The tale's title is under the game's, since a long one beside it would push the buttons down. */
+.masthead hgroup { display: block }
+.masthead .tale-title { margin: 0; color: var(--ink); font-size: 0.95rem; font-style: italic; line-height: 18px }
 
 .tools { display: flex; gap: 2px; margin-left: auto }
 .tools button { padding-inline: 8px; color: var(--ink) }

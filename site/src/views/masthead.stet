@@ -11,12 +11,11 @@ pub view Masthead() {
   var is_reading_rules = false
 
   <header class="masthead">
-    <h1>"A Hoop for a House"</h1>
-    if game.tale.ending() is none {
-      <Almanac/>
-    } else {
-      <p class="forecast">{game.bookmarks.open.title()}</p>
-    }
+    <hgroup>
+      <h1>"A Hoop for a House"</h1>
+      <p class="tale-title">{game.bookmarks.open.title()}</p>
+    </hgroup>
+    if game.tale.ending() is none { <Almanac/> }
     <div class="tools">
       if game.tale.ending() is none { <MagpieButton/> }
       <button class="ghost" disabled={not game.has_begun} on.click={game.step_back()}>

@@ -1,11 +1,39 @@
 import test_tabs { BrowserTab, TabStorageArea, css, open_tab, role }
 import ../rules/old_saves { saved_text, won_game }
-import ./looking { Screen, is_in_view }
-import ./playing { open_tale, swap_for }
+import ../rules/shelf { named_volumes }
+import ./looking { Screen, is_in_view, open_on }
+import ./playing { open_numbered, open_tale, swap_for, wait_here }
 
 with test_tabs
 
 const what_and_when = css(".date, .satchel h2")
+
+test "the open tale's title shows before and after a move, and changes with the tale" {
+  tab = open_tab("/")
+  expect tab.texts(css(".tale-title")) == ["The Road to the Coast"]
+  swap_for(tab, :scooter)
+  expect tab.texts(css(".tale-title")) == ["The Road to the Coast"]
+  open_tale(tab, :numbered(17))
+  expect tab.texts(css(".tale-title")) == ["Tale 17"]
+}
+
+test "the title is in view at the top of the page, with the notebook open" {
+  screen = each(Screen.all)
+  tab = open_numbered(9)
+  tab.resize(screen.width, screen.height)
+  wait_here(tab, 9)
+  tab.click("Notebook")
+  expect tab.texts(css(".masthead .tale-title")) == ["Tale 9"]
+  expect is_in_view(tab, screen, ".tale-title")
+}
+
+test "the longest title takes no more room than the shortest" {
+  screen = each(Screen.all)
+  longest = named_volumes.max_by(volume => volume.title().size) else panic("there are eight")
+  short = open_on(screen, ">green", volume: :numbered(9)).bounding_box(css(".map"))
+  tab = open_on(screen, ">green", volume: longest)
+  expect is_in_view(tab, screen, ".tale-title") and tab.bounding_box(css(".map")) == short
+}
 
 // It has to be an alert, for a screen reader to say it.
 fn says_unreadable(tab: BrowserTab) -> Bool {
