@@ -17,12 +17,25 @@ pub type Tale { pub readonly scenes: List<Scene> }
   claim @scenes.size >= 1
   // Nothing has ever changed hands unfairly, whether you were there or not.
   claim every i in 1..@scenes.size { is_fair(@scenes[i - 1], @scenes[i]) }
+  claim every i in 1..@scenes.size { swaps_go_both_ways(@scenes[i - 1], @scenes[i]) }
   claim every i in 1..@scenes.size { is_in_your_bounds(@scenes[i - 1], @scenes[i]) }
   claim every i in 1..@scenes.size { keeps_to_the_roads(@scenes[i - 1], @scenes[i]) }
   claim every i in 1..@scenes.size { troubles_keep_time(@scenes[i - 1], @scenes[i]) }
   // The past never changes, so nobody forgets what they've seen.
   claim every method { (old @scenes).is_prefix_of(@scenes) }
   claim every method { @now().do_troubles_pass == (old self).now().do_troubles_pass }
+
+// A thing leaves a hand only for that of somebody else in the same place, and what they held takes
+// its place.
+spec fn swaps_go_both_ways(before: Scene, after: Scene) -> Bool {
+  every hand in 0..hand_count {
+    other = before.hands.holding(after.hands.at(hand))
+    other == hand
+      or (holder(other) != holder(hand)
+        and after.are_together(holder(other), holder(hand))
+        and after.hands.at(other) == before.hands.at(hand))
+  }
+}
 
 // The widow trades only with you, and so does anybody who's in your sight. What you get is never
 // more than two coins dearer than what you give, except that the hoop can buy the house.

@@ -88,8 +88,31 @@ pub fn handovers(scenes: [Scene]) -> List<Handover> {
   found
 }
 
+// The two were in that place at that time, and each came away with the thing that the other had.
+spec fn was_swapped(swap: Handover, scenes: [Scene]) -> Bool {
+  if not 1 <= swap.moment < scenes.size { return false }
+  (before, after) = (scenes[swap.moment - 1], scenes[swap.moment])
+  swap.from != swap.to
+    and (before.owner_of(swap.thing), after.owner_of(swap.thing)) == (swap.from, swap.to)
+    and (before.owner_of(swap.price), after.owner_of(swap.price)) == (swap.to, swap.from)
+    and (after.place_of(swap.from), after.place_of(swap.to)) == (swap.place, swap.place)
+    and after.turn == swap.turn
+}
+
 // The latest swap in which this person gave the thing away, or none if they never have.
 pub fn last_parting(tale: Tale, giver: Person, thing: Thing) -> Handover? {
+  claim if result is some(swap) {
+    swap.from == giver and swap.thing == thing and was_swapped(swap, tale.scenes)
+  }
+
+  // If the thing has ever left them, there's a swap to tell of, and it hasn't left them since.
+  claim every moment in 1..tale.scenes.size {
+    (before, after) = (tale.scenes[moment - 1], tale.scenes[moment])
+    if before.owner_of(thing) == giver and after.owner_of(thing) != giver {
+      result is some(swap) and moment <= swap.moment
+    }
+  }
+
   handovers(tale.scenes).last_where(it => it.from == giver and it.thing == thing)
 }
 

@@ -74,6 +74,9 @@ pub fn directions(sighting: Sighting?, parting: Handover?, thing: Thing, now: Si
 // Directions have to say where the speaker last saw the thing, so a swap takes the place of their
 // sighting only if it names the same owner, place and time.
 fn trail(seen: Sighting, parting: Handover?, thing: Thing, now: Size) -> Text {
+  // Whatever else they say, you hear where and when they last saw it.
+  claim result.contains("{the(thing)} {seen.place.within} {time_since(seen.turn, now)}")
+
   sighted = "{account(seen, thing, now)}."
   swap = parting else return sighted
   when = time_since(swap.turn, now)
