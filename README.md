@@ -47,6 +47,7 @@ The brief's three rules hold for any sequence of moves.
 
 So do these.
 
+- **A swap that somebody tells of** really happened. The two people were in that place at that time, and each came away with the other's thing. It's the latest in which the speaker gave that thing away, and there's none only if they never have. The words that tell of it still give the place and time of their last sighting. That the page asks the right person, and the rest of the wording, are only tested. (`travels.stet`, `tale.stet`, `sentences.stet`)
 - **The pin** was true when it was seen, comes from you or from somebody that you've been with since, and is the freshest such word. (`sightings.stet`)
 - **A sighting's age,** as in "6 days ago", is right however old it is. (`sentences.stet`, `calendar.stet`)
 - **The people who are here** are exactly the villagers in your place, and one counts as willing just when an offer for one of their things would go through. That the row of names draws this is only tested. (`scene.stet`, `tale.stet`)
@@ -65,13 +66,15 @@ So do these.
 
 No proof covers what the page draws.
 
-- **Directions, the pin, the row of names and the people's cards** are read back before every move of a won game and a lost one, in all eight named tales and two numbered ones, and compared with plain models. The notebook and the map's badges are read back like that in four tales, and all 27 things' travels on three closing pages.
+- **Directions, the swaps that people tell of, the pin, the row of names and the people's cards** are read back before every move of a won game and a lost one, in all eight named tales and two numbered ones, and compared with plain models. The notebook and the map's badges are read back like that in four tales, and all 27 things' travels on three closing pages.
 - **Which trouble comes, and when,** is compared with a plain model at every turn of random games, in named and numbered tales.
 - **Each of the 999 numbered tales can be won by following the hints** from its first morning. A test plays them all.
 - **A link** opens its tale once, keeps every move, and doesn't hide a damaged save. It holds if a killed browser's last moves come back just after the page opens.
 - **The shelf opens within a second** with 200 tales played to the snow. `test/built_site.py` times that in Chromium, where it took about 0.15 s, and 0.5 s with all 999.
 - **The pin's words** are 12 pixels high at 390 by 800, and on the map in all ten places.
 - **At 390 by 800 and 1366 by 768,** every name is in view with nothing scrolled, and choosing it uncovers that person's things. That's measured in Chromium, on all eight named first mornings, the most crowded numbered one, and in a crowd of nine, the largest that random games of the eight found.
+- **The tale's title** is in view at those two sizes, and the longest takes no more room than the shortest. **The notebook** fits its panel there, even when you've met everybody.
+- **Asking** takes no time and changes nothing that's saved.
 - **The hint** is wholly in view at those two sizes with nothing scrolled, and covers no button and none of the map. That's measured for each kind of hint, and in that crowd.
 - **The route that the page keeps still works.** That's a `tested claim` in `game.stet`, which tests check after each event, and a release doesn't. Tests also check that a hint and a refusal go when you leave a game.
 - **No single press forgets more than one move.** A test presses every button of the journey, the shelf and both closing pages.
