@@ -39,32 +39,32 @@ Each numbered tale is dealt from its number, as the eight are from their seeds. 
 
 ### Proved
 
+The proofs cover the game's rules, and not the page. That the page asks about the right person, thing and tale, that it words and draws the answer truly, and that the browser keeps a save, are only tested, except where a rule below says more.
+
 The brief's three rules hold for any sequence of moves.
 
-1. **Every thing has exactly one owner, and trading never makes or destroys one.** A swap exchanges two things and leaves the rest alone, and walking moves none. The opening deal is checked each time that it's made. (`hands.stet`, `scene.stet`)
+1. **Every thing has exactly one owner, and trading never makes or destroys one.** A swap exchanges two things and leaves the rest alone, and nothing changes hands in any other way. The opening deal is checked each time that it's made. (`hands.stet`, `scene.stet`, `tale.stet`)
 2. **A villager accepts a swap only if it serves their present need better than what they give up.** That covers every swap in a tale, whether you were there or not, and the two people are always in the same place. The tables of what each trouble needs and each thing is good for are taken as given. (`bargain.stet`, `things.stet`, `tale.stet`)
-3. **Directions say where the speaker last saw the thing.** They were there, it was there with the owner that they name, and they haven't seen it since. They have nothing to say only if they've never seen it, and no move changes the past. The proof ends at the sighting. That the page asks the right person, and words their answer truly, is only tested. (`sightings.stet`, `tale.stet`)
+3. **Directions say where the speaker last saw the thing.** They were there, it was there with the owner that they name, and they haven't seen it since. They have nothing to say only if they've never seen it. No later move changes what they saw. (`sightings.stet`, `tale.stet`)
 
 So do these.
 
-- **A swap that somebody tells of** really happened. The two people were in that place at that time, and each came away with the other's thing. It's the latest in which the speaker gave that thing away, and there's none only if they never have. The words that tell of it still give the place and time of their last sighting. That the page asks the right person, and the rest of the wording, are only tested. (`travels.stet`, `tale.stet`, `sentences.stet`)
-- **The pin** was true when it was seen, comes from you or from somebody that you've been with since, and is the freshest such word. (`sightings.stet`)
-- **A sighting's age,** as in "6 days ago", is right however old it is. (`sentences.stet`, `calendar.stet`)
-- **The people who are here** are exactly the villagers in your place, and one counts as willing just when an offer for one of their things would go through. That the row of names draws this is only tested. (`scene.stet`, `tale.stet`)
-- **What you own** changes only by your own swap, which never gains you more than two coins, except that the hoop can buy the house. Nothing else can, and no villager but the widow ever has it. (`tale.stet`, `deal.stet`, `bookmarks.stet`)
-- **Everybody keeps to the roads,** one a turn, and the widow stays at home. She trades only with you, and so does anybody who's in your sight. Until you have the house or the fourteen days are over, you can always wait or take any road from where you are. That takes one turn, and a swap takes none. (`tale.stet`)
-- **A route that the hint's search finds** has only moves that can be made, and ends with the house. The proof plays each move from the scene before it. That a tale's earlier scenes make no difference, and that it finds a route at all, are only tested. (`route.stet`)
-- **A change to one tale's saved moves leaves all the others alone.** A move is saved exactly when it can be made, a step back drops just the last, and turning to another tale drops none. A game is changed only if it's still the one that was shown. The proof ends at the bookmarks. That the page names the game that it showed, and the browser's storage, are only tested. (`bookmarks.stet`)
-- **A save that has a game in it** is read as plain JSON, as in earlier releases. (`bookmarks.stet`)
-- **A tale is begun again only after a yes** to a question, whichever button led to it. That the question names the right tale is only tested. (`app.stet`)
-- **A note in the notebook** has what that person owned when you last met, and what they needed unless they've swapped since or that trouble has passed. A need that it gives is one that they have now, and is due to pass when the note says. That the notebook and the map draw the note is only tested. (`notes.stet`)
-- **A trouble stays until a swap ends it or its turn to pass comes,** and that turn doesn't move. Whatever takes its place has nine turns from then. Only a numbered tale's troubles pass, and never the widow's. That the first ones count from day 1, and which trouble comes next, are only tested. (`scene.stet`, `tale.stet`, `deal.stet`)
-- **The numbered tales in play** are exactly those that have moves or are open, in order, and a new tale is the lowest that has no moves. That the shelf draws this, and reads a typed number rightly, is only tested. (`bookmarks.stet`)
-- **The closing page's list of handovers** is in order, has every change of hands just once, and has none that didn't happen. (`travels.stet`)
+- **A swap that somebody tells of really happened.** The two people were in that place at that time, and each came away with the other's thing. Anybody who has given a thing away has such a swap to tell of, and it's their latest. The words that tell of it also say where and when they last saw the thing. (`travels.stet`, `tale.stet`, `sentences.stet`)
+- **The pin** is the freshest true sighting by you, or by somebody that you've been with since they saw it. (`sightings.stet`)
+- **A sighting's age,** as in "6 days ago", is worded rightly however old it is. (`sentences.stet`, `calendar.stet`)
+- **The people who are here** are exactly the villagers in your place. One is marked "swap" just when an offer for one of their things would go through. (`scene.stet`, `tale.stet`)
+- **What you own** changes only by your own swap, which never gains you more than two coins, unless it's for the house. Only the hoop buys the house, and no villager but the widow ever has it. (`tale.stet`, `deal.stet`, `bookmarks.stet`)
+- **Everybody keeps to the roads,** one a turn, and the widow stays at home. She trades only with you, and so does anybody who's in the same place as you. Until you have the house or the fourteen days are over, you can always wait or take any road from where you are. That takes one turn, and a swap takes none. (`tale.stet`)
+- **A route that the hint finds ends with the house,** when it's played as the search plays it. That it plays the same in your game, and that the hint finds a route at all, are only tested. (`route.stet`)
+- **A change to one tale's saved moves leaves all the others alone.** A move is saved exactly when it can be made, a step back drops just the last, and turning to another tale drops none. If the tale has moved on in another tab since you saw it, its moves are left alone. That the game you see is the one that your saved moves lead to is only tested. (`bookmarks.stet`)
+- **The extra check for a damaged save** never turns away a readable one that has a game in it. That an earlier release's saves can still be read, and play the same, is only tested. (`bookmarks.stet`)
+- **A tale is begun again only after a yes** to a question, whichever button led to it. That no button forgets a game in some other way is only tested. (`app.stet`)
+- **A note in the notebook** has what that person owned when you last met. It also has what they needed, unless they've swapped since or that trouble has passed. So a need that it gives is one that they still have, and is due to pass when the note says. (`notes.stet`)
+- **A trouble stays until its owner swaps or it's due to pass,** and the turn when it's due never moves. Only a numbered tale's troubles pass, and never the widow's. There, each new one is due nine turns after it came. That a swap does end a trouble, that the first ones count from day 1, and which comes next and when, are only tested. (`scene.stet`, `tale.stet`, `deal.stet`)
+- **The shelf's numbered tales** are exactly those that have moves or are open, in order, and "A new tale" is the lowest that has no moves. Reading a number that you type is only tested. (`bookmarks.stet`)
+- **The list of swaps behind the closing page** is in order, has every change of hands just once, and has none that didn't happen. The map's threads and the tapestry are only tested. (`travels.stet`)
 
 ### Only tested
-
-No proof covers what the page draws.
 
 - **Directions, the swaps that people tell of, the pin, the row of names and the people's cards** are read back before every move of a won game and a lost one, in all eight named tales and two numbered ones, and compared with plain models. The notebook and the map's badges are read back like that in four tales, and all 27 things' travels on three closing pages.
 - **Which trouble comes, and when,** is compared with a plain model at every turn of random games, in named and numbered tales.
