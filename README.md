@@ -9,17 +9,13 @@ It's a page of HTML and SVG, written in Stet. Stet's pages are experimental, and
     stet prove          # proves the claims
     stet release        # writes the site to site/dist
 
-## An open question
-
-**What should somebody say who gave a thing away, and has seen it since?** The ticket "Let people say who they gave it to" has them tell of the swap in place of their sighting. But the brief says that directions reflect where the speaker last saw the thing, and the swap alone would send you down an older trail. So they say both: "I gave Marl the wheelbarrow at the Mill yesterday noon, for the kite. Marl had the wheelbarrow at the Ferry this morning." In the sample games, about two in three of those who tell of a swap have seen the thing since. To have the swap alone, the brief's rule would have to change.
-
 ## How to play
 
 - **To see who is here,** read the row of names. Those who would swap for your thing have the word "swap". Choosing a name shows that person's things, and isn't a move.
 - **To make an offer,** click a thing that somebody here owns. The gold ones will be accepted.
 - **To walk,** click a place on the map, or a road under it. A road or a wait takes a third of a day.
 - **To get directions,** pick a thing in "Ask after". Each person says where they last saw it, and the freshest word is pinned on the map.
-- **Somebody who has swapped that thing away** tells of the latest time that they did, unless it's here: "I gave Odo the hoop in the Orchard at noon, for the anvil." If their last sighting would name another owner, place or time, they add it. The pin and the line under "Ask after" go by sightings alone.
+- **Somebody who has swapped that thing away** tells of the latest time that they did, unless it's here: "I gave Odo the hoop in the Orchard at noon, for the anvil." If they've seen it since, with another owner or at another place or time, they tell both: "I gave Marl the wheelbarrow at the Mill yesterday noon, for the kite. Marl had the wheelbarrow at the Ferry this morning." The pin and the line under "Ask after" go by sightings alone.
 - The notebook has what each person needed and owned when you last met, and where everybody is. "Step back" undoes a move, and "Hint" suggests one.
 - There are eight named tales and 999 numbered ones, and the browser keeps your place in each. The open tale's title is always at the top of the page. "Begin this tale again" and "Try this tale again" both ask before they forget your moves.
 - **To open a numbered tale,** type its number on the shelf, or press "A new tale" for the lowest that has no moves. The shelf lists each that has moves or is open. "Next tale" leads through the eight, then from Tale 1 to Tale 999, and round again.
