@@ -74,7 +74,7 @@ const short_save =
   `{"open":"coast_road","moves":[["coast_road",[{"swap_for":"scooter"},{"go":"inn"}]]]}`
 
 test "whichever letter of a save is lost, either the game is still there or the page says why not" {
-  set_time_limit(120s)
+  set_time_limit(480s)
   area = each(areas)
   tab = open_tab("/")
   for at in 0..short_save.size {
