@@ -16,7 +16,7 @@ pub type Bookmarks {
   moves: Map<Volume, List<Move>> = Map(),
 }
   // Whatever you do in one tale, you keep your place in all the others.
-  claim every method {
+  claim every method except [bring_back] {
     every volume: Volume {
       volume == @open or @moves_in(volume) == (old self).moves_in(volume)
     }
@@ -141,6 +141,101 @@ pub fn Bookmarks.begin_again(edit self, shown: Game) -> Bool {
   if not @return_to(shown) { return false }
   @moves[@open] = []
   true
+}
+
+// Each game in `earlier` that has moves takes its tale's place. Nothing changes if one of those
+// tales has moved on since the player was `shown` it.
+pub fn Bookmarks.bring_back(edit self, earlier: Bookmarks, shown: Bookmarks) -> Bool {
+  claim @open == old @open
+  claim result == every volume: Volume {
+    earlier.moves_in(volume).is_empty() or (old self).moves_in(volume) == shown.moves_in(volume)
+  }
+
+  claim every volume: Volume {
+    if result and not earlier.moves_in(volume).is_empty() {
+      @moves_in(volume) == earlier.moves_in(volume)
+    } else {
+      @moves_in(volume) == (old self).moves_in(volume)
+    }
+  }
+
+  // Nobody loses a move in a tale that they couldn't have been warned of.
+  claim every volume: Volume {
+    @moves_in(volume).starts_with((old self).moves_in(volume))
+      or shown.tales_lost_to(earlier).has(volume)
+  }
+
+  volumes = earlier.tales_begun()
+  if volumes.any(volume => @moves_in(volume) != shown.moves_in(volume)) { return false }
+  for volume in volumes { @moves[volume] = earlier.moves_in(volume) }
+  true
+}
+
+pub fn Bookmarks.tales_begun(self) -> List<Volume> {
+  claim every volume: Volume { result.has(volume) == not @moves_in(volume).is_empty() }
+
+  @moves.keys().filter(volume => @has_moves_in(volume))
+}
+
+// The tales in which moves would be forgotten, if the games in `earlier` were brought back. A game
+// that goes on from the present one forgets nothing.
+pub fn Bookmarks.tales_lost_to(self, earlier: Bookmarks) -> List<Volume> {
+  claim every volume: Volume {
+    result.has(volume)
+      == (not earlier.moves_in(volume).is_empty()
+        and not earlier.moves_in(volume).starts_with(@moves_in(volume)))
+  }
+
+  earlier.tales_begun()
+    .filter(volume => not earlier.moves_in(volume).starts_with(@moves_in(volume)))
+}
+
+// The games of several saves, with one for each tale that any of them has begun.
+pub fn gather(saves: [Bookmarks]) -> Bookmarks {
+  claim every volume: Volume {
+    if result.moves_in(volume).is_empty() {
+      every save in saves { save.moves_in(volume).is_empty() }
+    } else {
+      any save in saves { save.moves_in(volume) == result.moves_in(volume) }
+    }
+  }
+
+  volumes = saves.flat_map(save => save.tales_begun())
+  prove every save in saves {
+    every volume: Volume { save.moves_in(volume).is_empty() or volumes.has(volume) }
+  }
+
+  var gathered = Bookmarks()
+  for at, begun in volumes {
+    invariant every volume: Volume {
+      if volumes[..at].has(volume) {
+        gathered.moves_in(volume) == best_game(saves, volume)
+      } else {
+        gathered.moves_in(volume).is_empty()
+      }
+    }
+
+    gathered.moves[begun] = best_game(saves, begun)
+  }
+
+  gathered
+}
+
+// A game that was won if there is one, and the longest of those that are left.
+fn best_game(saves: [Bookmarks], volume: Volume) -> List<Move> {
+  claim if result.is_empty() {
+    every save in saves { save.moves_in(volume).is_empty() }
+  } else {
+    any save in saves { save.moves_in(volume) == result }
+  }
+
+  begun = saves.filter(save => save.has_moves_in(volume))
+  best = begun.max_by(save => save.progress_in(volume)) else return []
+  best.moves_in(volume)
+}
+
+fn Bookmarks.progress_in(self, volume: Volume) -> (Bool, Size) {
+  (@tale_in(volume).ending() == :housed, @moves_in(volume).size)
 }
 
 // Opens the game's tale, and says whether that's still as it was shown.

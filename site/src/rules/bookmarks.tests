@@ -1,3 +1,4 @@
+import ./old_saves { lost_game, moves_of, saved_text_of, won_game }
 import ./route { moves_from }
 import ./shelf { named_volumes }
 
@@ -47,4 +48,28 @@ test "each tale is just as it would be if it were kept whole, and played alone" 
     expect volumes.map(it => bookmarks.moves_in(it).size) == copies.map(it => it.size - 1)
     expect bookmarks.tale_in(volume) == copies[pick].last()
   }
+}
+
+fn coast_road_save(game: Str) -> Bookmarks {
+  json.decode<Bookmarks>(saved_text_of([:coast_road], :coast_road, _ => game))
+}
+
+test "of two games of one tale, a won one is gathered, or else the longer, whichever came first" {
+  (better, worse) = each(
+    (Text(won_game(:coast_road)), lost_game(:coast_road)),
+    (Text(won_game(:coast_road)), Text(">green")),
+    (Text("scooter >market"), Text(">green")),
+    (Text(">green"), Text("")),
+  )
+  saves = [coast_road_save(better), coast_road_save(worse)]
+  expect gather(saves).moves_in(:coast_road) == moves_of(better)
+  expect gather(saves.reversed()).moves_in(:coast_road) == moves_of(better)
+}
+
+test "a game isn't brought back over one that has moved on since it was shown" {
+  (earlier, shown) = (coast_road_save("scooter >market"), coast_road_save(">green"))
+  var bookmarks = coast_road_save(">green >inn")
+  expect not bookmarks.bring_back(earlier, shown) and bookmarks == coast_road_save(">green >inn")
+  bookmarks = copy shown
+  expect bookmarks.bring_back(earlier, shown) and bookmarks == earlier
 }
