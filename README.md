@@ -9,6 +9,10 @@ It's a page of HTML and SVG, written in Stet. Stet's pages are experimental, and
     stet prove          # proves the claims
     stet release        # writes the site to site/dist
 
+## An open question
+
+**Which game should come back, if several of one tale were put aside?** That happens after a second rollback. The ticket has each take its tale's place, and the button then go, but a tale has only one place. So it goes to a game that was won, or else to the longest. The question names that tale and says so, and on a yes the others are forgotten.
+
 ## How to play
 
 - **To see who is here,** read the row of names. Those who would swap for your thing have the word "swap". Choosing a name shows that person's things, and isn't a move.
@@ -20,6 +24,7 @@ It's a page of HTML and SVG, written in Stet. Stet's pages are experimental, and
 - There are eight named tales and 999 numbered ones, and the browser keeps your place in each. The open tale's title is always at the top of the page. "Begin this tale again" and "Try this tale again" both ask before they forget your moves.
 - **To open a numbered tale,** type its number on the shelf, or press "A new tale" for the lowest that has no moves. The shelf lists each that has moves or is open. "Next tale" leads through the eight, then from Tale 1 to Tale 999, and round again.
 - **To send a numbered tale to a friend,** press "Copy link", on the shelf or the closing page. The link ends as in "?tale=17". It opens that tale at their own place, forgets no moves, and acts only once.
+- **To get back games that an earlier release put aside,** press "Bring back earlier games", which the shelf has while there are any that this release can read. It asks first, naming each tale whose present moves would be forgotten. On a yes, each of those games that has moves takes its tale's place, the other tales keep theirs, and the same tale stays open.
 
 ### Troubles pass, in numbered tales
 
@@ -52,9 +57,10 @@ So do these.
 - **What you own** changes only by your own swap, which never gains you more than two coins, unless it's for the house. Only the hoop buys the house, and no villager but the widow ever has it. (`tale.stet`, `deal.stet`, `bookmarks.stet`)
 - **Everybody keeps to the roads,** one a turn, and the widow stays at home. She trades only with you, and so does anybody who's in the same place as you. Until you have the house or the fourteen days are over, you can always wait or take any road from where you are. That takes one turn, and a swap takes none. (`tale.stet`)
 - **A route that the hint finds ends with the house,** when it's played as the search plays it. That it plays the same in your game, and that the hint finds a route at all, are only tested. (`route.stet`)
-- **A change to one tale's saved moves leaves all the others alone.** A move is saved exactly when it can be made, a step back drops just the last, and turning to another tale drops none. If the tale has moved on in another tab since you saw it, its moves are left alone. That the game you see is the one that your saved moves lead to is only tested. (`bookmarks.stet`)
+- **A move, a step back or beginning again leaves all the other tales alone.** A move is saved exactly when it can be made, a step back drops just the last, and turning to another tale drops none. If the tale has moved on in another tab since you saw it, its moves are left alone. That the game you see is the one that your saved moves lead to is only tested. (`bookmarks.stet`)
 - **The extra check for a damaged save** never turns away a readable one that has a game in it. That an earlier release's saves can still be read, and play the same, is only tested. (`bookmarks.stet`)
-- **A tale is begun again only after a yes** to a question, whichever button led to it. That no button forgets a game in some other way is only tested. (`app.stet`)
+- **A game that's brought back has exactly the moves that were put aside.** Every tale that has a game in the saves that were found gets one, the others keep their moves, and the same tale stays open. Nothing changes if one of those tales has moved on since you were asked. Present moves are lost only in the tales that are listed for the question. Finding the saves, wording the question, choosing between two games of one tale, and clearing the saves away afterwards are only tested. (`bookmarks.stet`)
+- **A tale is begun again, or games are brought back, only after a yes** to a question, whichever button led to it. That no button forgets a game in some other way is only tested. (`app.stet`)
 - **A note in the notebook** has what that person owned when you last met. It also has what they needed, unless they've swapped since or that trouble has passed. So a need that it gives is one that they still have, and is due to pass when the note says. (`notes.stet`)
 - **A trouble stays until its owner swaps or it's due to pass,** and the turn when it's due never moves. Only a numbered tale's troubles pass, and never the widow's. There, each new one is due nine turns after it came. That a swap does end a trouble, that the first ones count from day 1, and which comes next and when, are only tested. (`scene.stet`, `tale.stet`, `deal.stet`)
 - **The shelf's numbered tales** are exactly those that have moves or are open, in order, and "A new tale" is the lowest that has no moves. Reading a number that you type is only tested. (`bookmarks.stet`)
@@ -77,6 +83,7 @@ So do these.
 - **Saved games still lead where they did.** `old_saves.tests` replays two games of each named tale, and of two numbered ones, against what their first release made of them.
 - **Saved games outlast a browser that's killed,** as they're in Stet's `:unsent` storage. Games that earlier releases saved in `:local` are carried over at the first save, and that copy then stays as it was. No test kills a real browser.
 - **A save that can't be read** brings the alert "Your saved games couldn't be read.", until a change of yours is saved. Meanwhile you play from the start, or from an earlier release's games if there are any. The damaged text is kept, under "bookmarks.unread" or where that release left it. A test drops each letter of a save in turn. No real screen reader has been tried.
+- **Bringing games back** is tried on drawn saves, with up to three texts put aside, and while another tab plays on. The texts are kept until the games are really saved.
 - **Two tabs** share the saved games, even if one has slept through a change.
 - Villagers do find swaps to make, do take a gold offer, and never ask for a thing back. One trouble leads to the next.
 - Each of the eight named tales can be won by following the hints, with the hoop having at least five owners on the way. In 144 wandering games, the hint never gives up one move short of a way that it can find.
@@ -88,7 +95,8 @@ So do these.
 - **Two tabs that save within a few milliseconds may lose a move,** since a browser has no lock on its storage.
 - **Each click on "Wait here" or on a far place is a move,** so a double click is two. "Step back" undoes them, one at a time.
 - **Damage that still spells a move isn't noticed,** as when "rope" becomes "pony", or Tale 17 becomes Tale 7. The save is read, and any move that can't be made is skipped.
-- **An earlier release can't read a save that has a numbered tale in it.** After a rollback, or in a tab left open from before, it says that the save couldn't be read, and at its next move puts the text under "bookmarks.unread".
+- **An earlier release can't read a save that has a numbered tale in it.** After a rollback, or in a tab left open from before, it says that the save couldn't be read, and at its next move puts the text aside, under "bookmarks.unread". This release can bring those games back.
+- **Put-aside text that this release can't read either gets no button,** as when a save is cut short. It's kept, but the page can't get any game out of it.
 
 ## What the brief left open
 
@@ -101,6 +109,7 @@ So do these.
 - A number is plain digits, so "+17" and "17.0" are refused. A link is read as a typed number is, and the refusal of a bad one stays until your next move or reload.
 - The opening words send you off to find a taker whenever nobody on the Green would swap.
 - Only moves are saved. A change to the rules, the tables or the seeds changes what saved moves lead to, and the seeds then need picking again, and the 999 winning again. `old_saves.tests` fails if that changes one of its games.
+- A game that's brought back forgets no moves if it goes on from the present one, so the question doesn't name that tale.
 - Tabs share which tale is open. A move, a step back or beginning again goes to the tale that you were shown or asked about, and opens it again if another tab had left it. If that tale has moved on since, nothing is changed, and the page catches up and says so.
 
 ## The code

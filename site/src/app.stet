@@ -12,6 +12,8 @@ import ./views/side { Side }
 // Whichever button leads to it, a game is forgotten only after a yes to a question.
 claim before game.begin_again { dialog.confirm returned true }
 claim never uses Bookmarks.begin_again except [game.begin_again]
+claim before game.bring_back { dialog.confirm returned true }
+claim never uses Bookmarks.bring_back except [game.bring_back]
 
 view Page() {
   <div class="book light">

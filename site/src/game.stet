@@ -3,7 +3,7 @@ import browser
 import router
 import storage
 import widgets/dialog
-import ./rules/bookmarks { Bookmarks, Game, read_bookmarks }
+import ./rules/bookmarks { Bookmarks, Game, gather, read_bookmarks }
 import ./rules/hands { your_hand }
 import ./rules/people { Person }
 import ./rules/places { Place }
@@ -13,9 +13,12 @@ import ./rules/sightings { freshest_word }
 import ./rules/tale { Move }
 import ./rules/things { Thing }
 import ./rules/travels
-import ./words/sentences { reply }
+import ./words/sentences { reply, warning_of_loss }
 
 const recovery_time = 3s
+
+// Before a release saves over text that it can't read, it copies that to a key that begins so.
+pub const put_aside_prefix = "bookmarks.unread"
 
 pub data Refusal { person: Person, words: Text }
 
@@ -142,6 +145,45 @@ fn begin_again(game: Game) {
   hush()
   @was_out_of_date = not was_up_to_date
   @sought = none
+}
+
+data PutAside { key: Text, save: Bookmarks }
+
+// The saves that an earlier release couldn't read, if this one can and they have a game in them.
+fn put_aside() -> List<PutAside> {
+  Storage.keys(:unsent).filter(key => key.starts_with(put_aside_prefix)).filter_map(key => {
+    save = try read_put_aside(key)
+    if save.tales_begun().is_empty() { none } else { some(PutAside { key, save }) }
+  })
+}
+
+fn read_put_aside(key: Str) -> Bookmarks? { read_bookmarks(try Storage.get(:unsent, key)) }
+
+pub fn has_games_put_aside() -> Bool { not put_aside().is_empty() }
+
+// Returns whether the answer was yes.
+pub fn ask_to_bring_back() -> Bool {
+  (found, asked_about) = (put_aside(), copy @bookmarks)
+  if found.is_empty() { return false }
+  earlier = gather(found.map(it => it.save))
+  passed_over = found.flat_map(it => it.save.tales_lost_to(earlier))
+  detail = warning_of_loss(asked_about.tales_lost_to(earlier), passed_over)
+  is_agreed = await dialog.confirm("Bring back earlier games?", detail: detail, accept: "Bring back")
+  if is_agreed { bring_back(found, earlier, asked_about) }
+  is_agreed
+}
+
+fn bring_back(found: [PutAside], earlier: Bookmarks, asked_about: Bookmarks) {
+  was_up_to_date = @saved.change(it => it.bring_back(earlier, asked_about))
+  hush()
+  @was_out_of_date = not was_up_to_date
+
+  // Until they're really saved, what was put aside is the only copy of the games.
+  if not was_up_to_date or @saved.has_failed { return }
+  for it in found {
+    // While the question was up, the key may have been freed and used again.
+    if read_put_aside(it.key) == it.save { _ = Storage.set(:unsent, it.key, none) }
+  }
 }
 
 pub fn open(volume: Volume) {

@@ -15,6 +15,7 @@ dialog footer { display: flex; flex-wrap: wrap; justify-content: end; gap: 8px; 
 .volume[aria-current="true"] { border-color: var(--red); background: var(--pale-gold) }
 .volume .picture { width: 38px; height: 38px }
 .volume small { display: block; color: var(--faded-ink) }
+.bring-back { margin-top: 12px; border-color: #c9971a; background: var(--pale-gold) }
 .library .copy-link { margin-right: auto }
 
 .by-number { display: flex; flex-flow: row wrap; align-items: center; gap: 8px; margin-top: 12px }

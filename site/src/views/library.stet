@@ -6,6 +6,7 @@ import ../rules/calendar { day_of }
 import ../rules/shelf { Volume, named_volumes, read_numbered }
 import ../words/sentences { no_such_tale }
 import ./link { CopyLink }
+import ./put_aside { BringBack }
 
 pub view Library(on.close) {
   fn open(volume: Volume) {
@@ -20,6 +21,7 @@ pub view Library(on.close) {
   <dialog.Dialog aria-label="Tales" class="library" on.close={on.close()}>
     <h2>"Tales"</h2>
     <p>"Each has the same countryside, with different things in different hands."</p>
+    <BringBack on.out_of_date={on.close()}/>
     <NumberForm on.pick={open(value)}/>
     <Spines volumes={named_volumes} on.pick={open(value)}/>
     <Spines

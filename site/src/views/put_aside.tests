@@ -3,7 +3,7 @@ import test_tabs { BrowserTab, css, open_tab }
 import ../rules/bookmarks { Bookmarks }
 import ../rules/old_saves { moves_of, saved_text_of, won_game }
 import ../rules/shelf { Volume }
-import ./playing { open_saved, swap_for }
+import ./playing { open_saved, open_tale, swap_for }
 
 with test_tabs
 
@@ -68,6 +68,94 @@ test "there's no button for nothing, or for text that can't be read, which is ke
   expect tab.is_visible("Your saved games couldn't be read.")
   for button in ["Wait here", "Tales"] { tab.click(button) }
   expect not tab.is_visible(offer) and tab.stored(:unsent, "bookmarks.unread") == damaged
+}
+
+test "the question names every tale that loses moves, or says that none does" {
+  (present, second, words) = each(
+    ("", "", "None of your present moves will be forgotten."),
+    (">green", "", "None of your present moves will be forgotten."),
+    (
+      ">inn",
+      "",
+      "Your present moves in “A Wind off the Sea”, “First Frost” and “Tale 17” will be forgotten.",
+    ),
+    (
+      "",
+      ">inn",
+      "None of your present moves will be forgotten. More than one game of “First Frost” was put aside, and only the one that got furthest will be kept.",
+    ),
+  )
+  three: List<Volume> = [:sea_wind, :first_frost, :numbered(17)]
+  tab = open_saved(saved_text_of(three, :coast_road, _ => present))
+  tab.store(:unsent, key_of(0), saved_text_of(three, :coast_road, _ => ">green >green"))
+  for nth in 1..3 {
+    tab.store(:unsent, key_of(nth), saved_text_of([:first_frost], :numbered(1), _ => second))
+  }
+
+  for button in ["Tales", offer] { tab.click(button) }
+  expect tab.is_visible(words)
+}
+
+test "the games stay put aside until they're really saved" {
+  tab = open_after_rollback()
+  tab.set_storage_full(true)
+  for _ in 0..2 {
+    for button in [offer, "Bring back"] { tab.click(button) }
+    expect tab.stored(:unsent, "bookmarks.unread") == won_and_tale_17()
+  }
+
+  tab.set_storage_full(false)
+  for button in [offer, "Bring back"] { tab.click(button) }
+  tab.reload()
+  tab.click("Tales")
+  expect begun(tab) == all_three and not tab.is_visible(offer)
+}
+
+test "games are brought back over a damaged save, which is put aside in its turn" {
+  tab = open_saved("\{nonsense")
+  tab.store(:unsent, "bookmarks.unread", won_and_tale_17())
+  for button in ["Tales", offer, "Bring back"] { tab.click(button) }
+  expect begun(tab) == [all_three[0], all_three[2]] and not tab.is_visible(offer)
+  expect tab.stored(:unsent, key_of(1)) == "\{nonsense"
+}
+
+test "a tale that another tab begins while the question is up isn't forgotten" {
+  (tab, other) = (open_after_rollback(), open_tab("/"))
+  tab.click(offer)
+  open_tale(other, :numbered(17))
+  other.click("Walk to The Inn")
+  before = all_stored(tab)
+  tab.click("Bring back")
+  expect all_stored(tab) == before and tab.count(css("dialog")) == 0
+  expect tab.is_visible("This tale had moved on in another tab, so nothing was changed.")
+  for button in ["Tales", offer] { tab.click(button) }
+  expect tab.has_text(question, "“The Road to the Coast” and “Tale 17”")
+}
+
+test "a tale that wasn't put aside keeps a move that's made while the question is up" {
+  (tab, other) = (open_after_rollback(), open_tab("/"))
+  tab.click(offer)
+  open_tale(other, :sea_wind)
+  for button in ["Wait here", "Tales"] { other.click(button) }
+  expect other.is_visible(offer)
+  tab.click("Bring back")
+  expect begun(other).size == 4 and not other.is_visible(offer)
+  expect tab.texts(css(".tale-title")) == ["A Wind off the Sea"]
+}
+
+test "text that's put aside while the question is up is left for another question" {
+  tab = open_after_rollback()
+  tab.click(offer)
+  (key, newer) = (key_of(each(0, 1)), saved_text_of([:numbered(18)], :coast_road, _ => ">inn"))
+  tab.store(:unsent, key, newer)
+  tab.click("Bring back")
+  expect tab.stored(:unsent, key) == newer and tab.is_visible(offer)
+}
+
+test "the keyboard keeps its place on the shelf when the button goes" {
+  tab = open_after_rollback()
+  for button in [offer, "Bring back"] { tab.press_in(button, "enter") }
+  expect tab.is_focused(css("#volume-coast_road"))
 }
 
 const volumes: List<Volume> = [:coast_road, :first_frost, :numbered(17), :numbered(251)]

@@ -4,7 +4,7 @@ import ../rules/calendar { day_of, days_to_snow, watch_of }
 import ../rules/notes { Note }
 import ../rules/people { Person }
 import ../rules/scene { Scene }
-import ../rules/shelf { last_number }
+import ../rules/shelf { Volume, last_number }
 import ../rules/sightings { Sighting }
 import ../rules/tale { Move }
 import ../rules/things { Quality, Thing }
@@ -115,6 +115,26 @@ pub fn recollection(person: Person, last_met: Note?, now: Size) -> Text {
 
 fn something(need: Quality) -> Text {
   if need == :keepsake { "the hoop" } else { "something {need.name}" }
+}
+
+// What bringing back earlier games would cost: the present moves in some tales, and in others a
+// second game that was put aside.
+pub fn warning_of_loss(present: [Volume], passed_over: [Volume]) -> Text {
+  warning: Text = if present.is_empty() {
+    "None of your present moves will be forgotten."
+  } else {
+    "Your present moves in {titles(present)} will be forgotten."
+  }
+
+  if passed_over.is_empty() { return warning }
+  "{warning} More than one game of {titles(passed_over)} was put aside, and only the one that got furthest will be kept."
+}
+
+fn titles(volumes: [Volume]) -> Text {
+  var quoted = List<Text>()
+  for volume in Set.of(volumes) { quoted.push("“{volume.title()}”") }
+  last = quoted.pop() else panic("there's no tale to name")
+  if quoted.is_empty() { last } else { "{quoted.join(", ")} and {last}" }
 }
 
 pub fn advice(next_move: Move?, scene: Scene) -> Text {
