@@ -9,6 +9,9 @@ pub table Screen | width: Int | height: Int {
   laptop         | 1366       | 768
 }
 
+// Any other screen, by its width and height.
+pub type Viewport = (Int, Int)
+
 // Ends at Market Cross, with Dolly, Tibbs, Jory and Dr Finch.
 pub const four_at_the_cross = "scooter >market lantern cheese >market boat >larkrise watch >market"
 
@@ -18,18 +21,33 @@ pub const crowd_in_last_coach =
 
 // The game is loaded, since playing it by clicks would scroll the page.
 pub fn open_on(screen: Screen, game: Str, volume: Volume = :coast_road) -> BrowserTab {
+  open_at((screen.width, screen.height), game, volume: volume)
+}
+
+pub fn open_at(viewport: Viewport, game: Str, volume: Volume = :coast_road) -> BrowserTab {
   tab = open_saved(saved_text(volume, _ => game))
-  tab.resize(screen.width, screen.height)
+  tab.resize(viewport.0, viewport.1)
   tab
 }
 
 // Whether every match is wholly in the window, and clear of the parts that can lie over others.
 pub fn is_in_view(tab: BrowserTab, screen: Screen, selector: Str) -> Bool {
-  window = BoundingBox { x: 0.0, y: 0.0, width: F64(screen.width), height: F64(screen.height) }
+  shows_whole(tab, (screen.width, screen.height), selector)
+}
+
+pub fn shows_whole(tab: BrowserTab, viewport: Viewport, selector: Str) -> Bool {
+  window = BoundingBox { x: 0.0, y: 0.0, width: F64(viewport.0), height: F64(viewport.1) }
   covers = tab.bounding_boxes(css(":is(.roads, .magpie):not({selector})"))
   tab.bounding_boxes(css(selector)).all(box => {
     encloses(window, box) and not covers.any(cover => cover.overlaps(box))
   })
+}
+
+// On a wide screen, the panel also cuts off whatever has scrolled out of it.
+pub fn shows_in_panel(tab: BrowserTab, viewport: Viewport, selector: Str) -> Bool {
+  panel = tab.bounding_box(css(".leaf"))
+  shows_whole(tab, viewport, selector)
+    and tab.bounding_boxes(css(selector)).all(box => encloses(panel, box))
 }
 
 pub fn encloses(outer: BoundingBox, inner: BoundingBox) -> Bool {
