@@ -16,7 +16,7 @@ It's a page of HTML and SVG, written in Stet. Stet's pages are experimental, and
 ## How to play
 
 - **To see who is here,** read the row of names. Those who would swap for your thing have the word "swap". Choosing a name shows that person's things, and isn't a move.
-- **To make an offer,** click a thing that somebody here owns. The gold ones will be accepted.
+- **To make an offer,** click a thing that somebody here owns. The gold ones will be accepted. If you're refused, the answer and the thing are brought into view, and it isn't a move.
 - **To walk,** click a place on the map, or a road under it. A road or a wait takes a third of a day.
 - **To get directions,** pick a thing in "Ask after". Each person says where they last saw it, and the freshest word is pinned on the map.
 - **Somebody who has swapped that thing away** tells of the latest time that they did, unless it's here: "I gave Odo the hoop in the Orchard at noon, for the anvil." If they've seen it since, with another owner or at another place or time, they tell both: "I gave Marl the wheelbarrow at the Mill yesterday noon, for the kite. Marl had the wheelbarrow at the Ferry this morning." The pin and the line under "Ask after" go by sightings alone.
@@ -75,6 +75,7 @@ So do these.
 - **The shelf opens within a second** with 200 tales played to the snow. `test/built_site.py` times that in Chromium, where it took about 0.15 s, and 0.5 s with all 999.
 - **The pin's words** are 12 pixels high at 390 by 800, and on the map in all ten places.
 - **At 390 by 800 and 1366 by 768,** every name is in view with nothing scrolled, and choosing it uncovers that person's things. That's measured in Chromium, on all eight named first mornings, the most crowded numbered one, and in a crowd of nine, the largest that random games of the eight found.
+- **A refusal and the thing that you asked for** are wholly in view and uncovered. That's measured for everybody in two crowds, by pointer and keyboard, at five sizes from 320 by 568 to 1366 by 768.
 - **The tale's title** is in view at those two sizes, and the longest takes no more room than the shortest. **The notebook** fits its panel there, even when you've met everybody.
 - **Asking** takes no time and changes nothing that's saved.
 - **The hint** is wholly in view at those two sizes with nothing scrolled, and covers no button and none of the map. That's measured for each kind of hint, and in that crowd.

@@ -18,7 +18,7 @@
   background: var(--leaf);
 }
 
-.villager, .wares { scroll-margin-block: 12px }
+.villager, .stall { scroll-margin-block: 12px }
 .villager:focus-visible { outline-offset: -2px }
 .villager header { display: flex; gap: 10px }
 .villager .face { width: 56px; height: 56px }

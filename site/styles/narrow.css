@@ -15,11 +15,14 @@
   .perch:not(:has(.magpie)) { margin-bottom: -10px }
 
   .errand { margin-top: 0 }
-  .leaf { flex: none; overflow: visible }
+  .leaf { flex: none; min-height: 0; overflow: visible }
   .following { contain: none }
 
   /* A card that's scrolled to stops clear of the hint above and the roads below. */
-  .villager, .wares { scroll-margin-block: 104px 116px }
+  .villager, .stall { scroll-margin-block: 104px 116px }
+
+  /* The roads don't rise at the page's end, where they'd meet the second half of a double click. */
+  .book:has(.roads) { padding-bottom: 0 }
 
   .roads {
     position: sticky;

@@ -50,7 +50,9 @@ h1, h2, h3, p, ul, ol { margin: 0 }
 .side { display: flex; flex-direction: column; gap: 8px; height: calc(100dvh - 75px); min-height: 460px }
 .side [role="tablist"] { flex: none; border-color: var(--rule); font-size: 1.1rem }
 .side [role="tab"][aria-selected="true"] { color: var(--red); font-weight: 700 }
-.leaf { display: grid; flex: 1; grid-auto-rows: max-content; gap: 10px; padding: 0; min-height: 0; overflow-y: auto; scrollbar-width: thin }
+
+/* However much is above it, the panel has room for somebody's things and their refusal. */
+.leaf { display: grid; flex: 1; grid-auto-rows: max-content; gap: 10px; padding: 0; min-height: 160px; overflow-y: auto; scrollbar-width: thin }
 
 :where(button:not(.plain, .primary, .ghost, [role="tab"], th *)) { border: 1px solid var(--rule); background: var(--leaf); color: var(--ink) }
 :where(button:not(.plain, .primary, :disabled, [role="tab"])):hover { background: var(--pale-gold) }

@@ -23,8 +23,11 @@ pub view Company() {
 pub fn show_card(person: Person) {
   Window.focus("villager-{person.name}")
   Window.scroll_into_view("villager-{person.name}")
-  Window.scroll_into_view("wares-{person.name}")
+  show_stall(person)
 }
+
+// A person's stall has their things, and their answer if they've refused you.
+fn show_stall(person: Person) { Window.scroll_into_view("stall-{person.name}") }
 
 view Villager(person: Person) {
   live trouble = game.now.trouble_of(person)
@@ -42,15 +45,17 @@ view Villager(person: Person) {
       </div>
     </header>
     if @trouble is some(known) { <Appraisal person={person} need={known.need}/> }
-    <div class="wares" id="wares-{person.name}">
-      for hand in hands_of(person) { <Ware hand={hand}/> }
+    <div class="stall" id="stall-{person.name}">
+      <div class="wares">
+        for hand in hands_of(person) { <Ware hand={hand}/> }
+      </div>
+      <div role="status">
+        if game.refusal is some(refusal) and refusal.person == person {
+          <p class="refusal">"“{refusal.words}”"</p>
+        }
+      </div>
     </div>
     <Directions speaker={person}/>
-    <div role="status">
-      if game.refusal is some(refusal) and refusal.person == person {
-        <p class="refusal">"“{refusal.words}”"</p>
-      }
-    </div>
   </article>
 }
 
@@ -97,11 +102,16 @@ view Appraisal(person: Person, need: Quality) {
 view Ware(hand: Hand) {
   live thing = game.now.hands.at(hand)
 
+  fn offer() {
+    game.offer_for(@thing)
+    if game.refusal is some(refusal) { show_stall(refusal.person) }
+  }
+
   <button
     id="ware-{@thing.name}"
     class="plain ware"
     class.within-reach={game.now.can_swap(your_hand, hand)}
-    on.click={if event.click_count <= 1 { game.offer_for(@thing) }}
+    on.click={if event.click_count <= 1 { offer() }}
   >
     <Picture thing={@thing}/>
     <span>

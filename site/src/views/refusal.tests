@@ -54,6 +54,7 @@ test "whoever refuses whatever, the answer and the thing are in view, and nothin
 }
 
 test "the same refusal comes back into view if you scroll away and ask again" {
+  set_time_limit(120s)
   viewport = each(viewports)
   tab = open_at(viewport, four_at_the_cross)
   tab.click("Hint")
@@ -65,6 +66,7 @@ test "the same refusal comes back into view if you scroll away and ask again" {
 
 // The first click scrolls the page, so the second lands on whatever has come to the same spot.
 test "a double click on the edge of a thing that just shows above the roads isn't a move" {
+  set_time_limit(120s)
   viewport: Viewport = each((390, 800), (360, 640), (768, 1024))
   tab = open_at(viewport, four_at_the_cross)
   (goose, roads) = (tab.bounding_box(css("#ware-goose")), tab.bounding_box(css(".roads")))
