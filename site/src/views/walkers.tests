@@ -1,5 +1,7 @@
 import test_tabs { BrowserTab, css, open_blank_tab }
-import ./looking { four_at_the_cross, is_in_view, open_on }
+import ../rules/people { Person }
+import ../rules/shelf { Volume }
+import ./looking { Screen, crowd_in_last_coach, four_at_the_cross, is_in_view, open_on }
 
 with test_tabs
 
@@ -30,4 +32,25 @@ test "a click on Parson Quill's face says what you remember of him" {
   expect tab.texts(words) == [
     "Parson Quill, the preacher. Had the ladder and the hoop yesterday morning, but has swapped since.",
   ]
+}
+
+test "every face and badge gives its tooltip's words, wholly in view, and none is a move" {
+  set_time_limit(240s)
+  (screen, volume, game) = each(
+    (Screen.phone, Volume.coast_road, four_at_the_cross),
+    (Screen.laptop, Volume.last_coach, crowd_in_last_coach),
+  )
+  tab = open_on(screen, game, volume: volume)
+  before = tab.stored(:unsent, "bookmarks")
+  for person in Person.all {
+    tip = tab.attribute(css("#walker-{person.name}"), "data-tip") else panic("it has no tooltip")
+    for part in [face_of(person), css("#walker-{person.name} .bubble")] {
+      if tab.count(part) == 0 { continue }
+      tab.click(part)
+      expect tab.stored(:unsent, "bookmarks") == before
+      expect tab.texts(words) == [tip] and is_in_view(tab, screen, ".recollection")
+      tab.click(css("h1"))
+      expect tab.count(words) == 0
+    }
+  }
 }
