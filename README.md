@@ -18,6 +18,7 @@ It's a page of HTML and SVG, written in Stet. Stet's pages are experimental, and
 - **To see who is here,** read the row of names. Those who would swap for your thing have the word "swap". Choosing a name shows that person's things, and isn't a move.
 - **To make an offer,** click a thing that somebody here owns. The gold ones will be accepted. If you're refused, the answer and the thing are brought into view, and it isn't a move.
 - **To walk,** click a place on the map, or a road under it. A road or a wait takes a third of a day.
+- **To see who somebody on the map is,** rest the mouse on their face, or tap or click it or its badge. That's never a move. The words go at your next move, or when you press elsewhere or press a key.
 - **To get directions,** pick a thing in "Ask after". Each person says where they last saw it, and the freshest word is pinned on the map.
 - **Somebody who has swapped that thing away** tells of the latest time that they did, unless it's here: "I gave Odo the hoop in the Orchard at noon, for the anvil." If they've seen it since, with another owner or at another place or time, they tell both: "I gave Marl the wheelbarrow at the Mill yesterday noon, for the kite. Marl had the wheelbarrow at the Ferry this morning." The pin and the line under "Ask after" go by sightings alone.
 - The notebook has what each person needed and owned when you last met, and where everybody is. "Step back" undoes a move, and "Hint" suggests one.
@@ -77,6 +78,7 @@ So do these.
 - **At 390 by 800 and 1366 by 768,** every name is in view with nothing scrolled, and choosing it uncovers that person's things. That's measured in Chromium, on all eight named first mornings, the most crowded numbered one, and in a crowd of nine, the largest that random games of the eight found.
 - **A refusal and the thing that you asked for** are wholly in view and uncovered. That's measured for everybody in two crowds, by pointer and keyboard, at five sizes from 320 by 568 to 1366 by 768.
 - **The tale's title** is in view at those two sizes, and the longest takes no more room than the shortest. **The notebook** fits its panel there, even when you've met everybody.
+- **A face or a badge** gives its tooltip's words when it's pressed, wholly in view, and changes nothing that's saved. A test presses all fourteen, at those two sizes.
 - **Asking** takes no time and changes nothing that's saved.
 - **The hint** is wholly in view at those two sizes with nothing scrolled, and covers no button and none of the map. That's measured for each kind of hint, and in that crowd.
 - **The route that the page keeps still works.** That's a `tested claim` in `game.stet`, which tests check after each event, and a release doesn't. Tests also check that a hint and a refusal go when you leave a game.
@@ -117,9 +119,10 @@ So do these.
 
 Under site/src, `rules/` has the game itself and nearly all the claims, and `game.stet` has the page's state. `views/` draws the journey and `ending/` the closing page. `art/` has the drawings, and `words/` what people say.
 
-It uses Stet's look, icons, dialogs, tabs, tooltips, data table, and zoomable frame for the tapestry. It leaves out four parts that might have fitted:
+It uses Stet's look, icons, dialogs, tabs, tooltips, floating panel, data table, and zoomable frame for the tapestry. It leaves out five parts that might have fitted:
 
 - extra/undo keeps whole copies in memory, where a step back here just drops the last saved move, and so works after a reload.
 - Toasts go away after a time, where a refusal or a hint should stay until the next move.
+- A popover from widgets/menus comes with its own button, which can't be a face in the map's SVG. So a pressed face's words are in the floating panel that popovers are drawn in.
 - extra/zoomable isn't on the map, since a click there takes a road, and a double click to zoom would spend a turn.
 - A long list's `row_height` isn't on the shelf, which has two columns, and is quick enough with every tale drawn.

@@ -57,6 +57,9 @@ pub live is_save_unreadable = @saved.is_unreadable
 // The answer to your last offer, if that was turned down and you haven't moved since.
 pub var refusal: Refusal? = none
 
+// The person whose face you pressed on the map, until you move or press elsewhere.
+pub var looked_at: Person? = none
+
 // The thing that you're asking after.
 pub var sought: Thing? = none
 
@@ -86,6 +89,7 @@ tested claim @route.is_empty() or leads_to_house(@tale, @route)
 // Clears whatever was said about a scene that's no longer the present one.
 fn hush() {
   @refusal = none
+  @looked_at = none
   @route = []
   @is_magpie_speaking = false
   @was_out_of_date = false
@@ -114,6 +118,13 @@ pub fn offer_for(thing: Thing) {
   if verdict == :accepts { return play(:swap_for(thing)) }
   words = reply(verdict, @now.your_thing(), thing)
   @refusal = Refusal { person: @now.owner_of(thing), words }
+}
+
+pub fn look_at(person: Person?) {
+  // Looking at somebody is never a move.
+  claim never uses Storage.set
+
+  @looked_at = person
 }
 
 pub fn seek(thing: Thing?) { @sought = thing }

@@ -6,7 +6,7 @@ import ../rules/calendar { watch_of }
 import ../rules/people { Person }
 import ../rules/places { Place }
 import ./directions { Pin }
-import ./walkers { Walker }
+import ./walkers { Recollection, Walker }
 
 pub view CountryMap() {
   <svg
@@ -25,6 +25,7 @@ pub view CountryMap() {
     for person in Person.all.reversed() { <Walker person={person}/> }
     <Pin/>
   </svg>
+  if game.looked_at is some(person) { <Recollection key={person} person={person}/> }
 }
 
 // For the keyboard, the same roads are buttons under the map.

@@ -45,7 +45,7 @@ pub view Notebook() {
   <Strangers people={villagers.filter(person => not @met.any(entry => entry.person == person))}/>
 }
 
-// The map names them too, but only for a mouse.
+// The map names them too, but not for a keyboard.
 view Strangers(people: [Person]) {
   if people.is_empty() { return }
   <p class="strangers">"You have {people.size.with_noun("person", "people")} still to meet."</p>

@@ -1,5 +1,6 @@
 // The people on the map, each with what you know of their trouble.
 import icons { Icon }
+import widgets/floating
 import ../art/atlas { Point, crowd_point }
 import ../art/pictures { Emblem }
 import ../art/portraits { Portrait }
@@ -25,9 +26,12 @@ pub view Walker(person: Person) {
     id="walker-{person.name}"
     class="walker"
     role="presentation"
-    data-tip={recollection(person, @note, game.now.turn)}
+    // Once a press has brought the words up, a tooltip would give them twice.
+    data-tip={
+      if game.looked_at == person { none } else { some(recollection(person, @note, game.now.turn)) }
+    }
     style.translate="{@point.x}px {@point.y}px"
-    on.click={game.head_for(game.now.place_of(person))}
+    on.click={game.look_at(person)}
   >
     if person == :you {
       <circle class="halo" r="28"/>
@@ -44,6 +48,28 @@ pub view Walker(person: Person) {
       <NeedBubble note={known}/>
     }
   </g>
+}
+
+// A tooltip goes at a press, and a finger can't rest on a face, so these are its words for a press.
+pub view Recollection(person: Person) {
+  task go_at_a_press_elsewhere {
+    await Window.wait_for_press_outside("#walker-{person.name}, #recollection")
+    game.look_at(none)
+  }
+
+  task go_at_a_key {
+    while not await Window.wait_for_input(true) {}
+    game.look_at(none)
+  }
+
+  <floating.Panel
+    id="recollection"
+    anchor={:element("#walker-{person.name}")}
+    placement={floating.Placement { align: :center }}
+    popup_class="recollection"
+  >
+    <p role="status">{recollection(person, note_on(game.tale.scenes, person), game.now.turn)}</p>
+  </floating.Panel>
 }
 
 view NeedBubble(note: Note) {

@@ -1,4 +1,4 @@
-import test_tabs { BrowserTab, css, open_blank_tab }
+import test_tabs { BrowserTab, css, open_blank_tab, open_tab, wait }
 import ../rules/people { Person }
 import ../rules/shelf { Volume }
 import ./looking { Screen, crowd_in_last_coach, four_at_the_cross, is_in_view, open_on }
@@ -53,4 +53,45 @@ test "every face and badge gives its tooltip's words, wholly in view, and none i
       expect tab.count(words) == 0
     }
   }
+}
+
+test "the words go at a move, however it's made, or at a press elsewhere" {
+  set_time_limit(120s)
+  (tab, other) = (open_on(:laptop, "scooter"), open_tab("/"))
+  for way in ["another tab", "Wait here", "Step back", "Hint", "escape", "enter"] {
+    tab.click(face_of(:widow))
+    expect tab.count(words) == 1
+    match way {
+      "another tab" => other.click("Wait here")
+      "escape" => tab.press("escape")
+      "enter" => tab.press_in("Rules", "enter")
+      else => tab.click(way)
+    }
+
+    expect tab.count(words) == 0
+  }
+
+  expect tab.has_text(css(".how-to-play"), "Tap or click a face, or its badge")
+}
+
+test "the words stay for the same face and for themselves, and give way to another face's" {
+  set_time_limit(120s)
+  tab = open_on(:laptop, "")
+  for button in ["Hint", css("#ware-ladder")] { tab.click(button) }
+  tab.double_click(face_of(:widow))
+  tab.click(words)
+  tab.hover(face_of(:widow))
+  wait(1s)
+  expect tab.texts(css(".floating-panel"))
+    == ["Widow Thorne, the lady of Larkrise. You haven't met."]
+  tab.click(face_of(:rower))
+  expect tab.texts(css(".floating-panel")) == ["Marl, the ferrywoman. You haven't met."]
+  expect tab.is_disabled("Step back") and tab.count(css(".magpie, .refusal")) == 2
+
+  // Resting the mouse on a face still works too.
+  tab.click(css("h1"))
+  tab.hover(face_of(:widow))
+  wait(1s)
+  expect tab.texts(css(".floating-panel"))
+    == ["Widow Thorne, the lady of Larkrise. You haven't met."]
 }

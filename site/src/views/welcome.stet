@@ -43,7 +43,8 @@ pub view HowToPlay(on.close) {
       <dt>"Everybody else trades too"</dt>
       <dd>
         "On the map, a gold ring marks people who have just swapped behind your back. "
-        "A badge shows a need that you know of, and is gold if they'd take what you have."
+        "A badge shows a need that you know of, and is gold if they'd take what you have. "
+        "Tap or click a face, or its badge, to see who it is and what you know of them, which isn't a move."
       </dd>
       <dt>"In numbered tales, troubles pass"</dt>
       <dd>
