@@ -1,8 +1,10 @@
-import test_tabs { BrowserTab, css, open_tab }
+import test_tabs { BrowserTab, css, open_blank_tab, open_tab }
 import ../rules/old_saves { sample_volumes, saved_text }
 import ../rules/shelf { Volume }
 import ../rules/things { Thing }
-import ./looking { Screen, crowd_in_last_coach, four_at_the_cross, is_in_view, open_on }
+import ./looking {
+  Screen, Viewport, crowd_in_last_coach, four_at_the_cross, is_in_view, open_on, shows_whole,
+}
 import ./playing { open_saved, open_tale, swap_for }
 
 with test_tabs
@@ -162,4 +164,37 @@ test "in a window that's too short for it and the map, the hint is still above t
   tab.click("Hint")
   magpie = tab.bounding_box(css(".magpie"))
   expect 0.0 <= magpie.y and magpie.y + magpie.height <= tab.bounding_box(css(".roads")).y
+}
+
+fn open_by_touch(viewport: Viewport, address: Str) -> BrowserTab {
+  tab = open_blank_tab()
+  tab.add_touch_screen()
+  tab.resize(viewport.0, viewport.1)
+  tab.visit(address)
+  tab
+}
+
+test "on a short phone, the first hint leaves the names and the roads in view" {
+  set_time_limit(120s)
+  tab = open_by_touch((390, 664), "/")
+  tab.tap("Hint")
+  expect tab.has_text(css(".magpie"), "Swap with Parson Quill for the scooter.")
+  for part in [".magpie", "#roll-parson", "#roll-teacher", ".roads"] {
+    expect shows_whole(tab, (390, 664), part)
+  }
+
+  tab.tap(css("#roll-parson"))
+  expect shows_whole(tab, (390, 664), "#ware-ladder, #ware-scooter")
+}
+
+test "under an alert, Tale 154's first hint leaves the map and all six names in view" {
+  set_time_limit(120s)
+  tab = open_by_touch((390, 800), "/?tale=154")
+  tab.visit("/?tale=1000")
+  tab.tap("Hint")
+  expect tab.has_text(css(".magpie"), "Swap with Dr Finch for the kite.")
+  expect tab.count(css(".roll button")) == 6
+  for part in [".masthead", ".bad-link", ".magpie", ".map", ".roll button"] {
+    expect is_in_view(tab, :phone, part)
+  }
 }
