@@ -1,9 +1,10 @@
-import test_tabs { BrowserTab, css, open_blank_tab, open_tab }
+import test_tabs { BoundingBox, BrowserTab, css, open_blank_tab, open_tab }
 import ../rules/old_saves { sample_volumes, saved_text }
 import ../rules/shelf { Volume }
 import ../rules/things { Thing }
 import ./looking {
-  Screen, Viewport, crowd_in_last_coach, four_at_the_cross, is_in_view, open_on, shows_whole,
+  Screen, Viewport, crowd_in_last_coach, encloses, four_at_the_cross, is_in_view, open_on,
+  shows_whole,
 }
 import ./playing { open_saved, open_tale, swap_for }
 
@@ -196,5 +197,60 @@ test "under an alert, Tale 154's first hint leaves the map and all six names in 
   expect tab.count(css(".roll button")) == 6
   for part in [".masthead", ".bad-link", ".magpie", ".map", ".roll button"] {
     expect is_in_view(tab, :phone, part)
+  }
+}
+
+// Phones, tablets and laptops, and both sides of each width at which the layout changes.
+const viewports: List<Viewport> = [
+  (360, 640), (390, 664), (390, 800), (430, 932), (599, 640), (599, 800), (600, 640), (600, 800),
+  (768, 1024), (999, 640), (999, 800), (1000, 640), (1366, 768),
+]
+
+type Alerts = no_alert | bad_link | bad_link_and_damage | out_of_date
+
+fn open_with_alerts(alerts: Alerts, volume: Volume, game: Str) -> BrowserTab {
+  text = saved_text(volume, _ => game)
+  tab = open_saved(if alerts == :out_of_date { saved_text(volume, _ => ">inn") } else { text })
+  if alerts == :out_of_date {
+    tab.store(:unsent, "bookmarks", text, is_heard: false)
+    tab.click("Step back")
+  } else if alerts == :bad_link_and_damage {
+    tab.store(:local, "bookmarks", text, is_heard: false)
+    tab.store(:unsent, "bookmarks", "\{nonsense", is_heard: false)
+  }
+
+  if alerts is :bad_link | :bad_link_and_damage { tab.visit("/?tale=1000") }
+  expect tab.count(css(".bad-link, .unreadable, .out-of-date")) == [0, 1, 2, 1][Int(alerts)]
+  tab
+}
+
+// How many of the names show at this size, and how many of the roads.
+fn count_showing(tab: BrowserTab, viewport: Viewport) -> (Size, Size) {
+  tab.resize(viewport.0, viewport.1)
+  window = BoundingBox { x: 0.0, y: 0.0, width: F64(viewport.0), height: F64(viewport.1) }
+  covers = tab.bounding_boxes(css(".roads, .magpie"))
+  names = tab.bounding_boxes(css(".roll > *"))
+  (
+    names.count(box => encloses(window, box) and not covers.any(it => it.overlaps(box))),
+    tab.bounding_boxes(css(".roads button")).count(box => encloses(window, box)),
+  )
+}
+
+test "on any screen and under any alert, the hint is in view, and hides no name, road or place" {
+  set_time_limit(240s)
+  (volume, game) = each(
+    (Volume.numbered(154), Text("")),
+    (Volume.coast_road, Text(four_at_the_cross)),
+    (Volume.coast_road, " >green".repeat(41)),
+    (Volume.last_coach, Text(crowd_in_last_coach)),
+  )
+  tab = open_with_alerts(each(Alerts.all), volume, game)
+  before = viewports.map(viewport => count_showing(tab, viewport))
+  tab.click("Hint")
+  for nth, viewport in viewports {
+    (names, roads) = count_showing(tab, viewport)
+    expect names >= before[nth].0 and roads >= before[nth].1
+    expect shows_whole(tab, viewport, ".magpie") and tab.bounding_box(css(".masthead")).y == 0.0
+    expect not covers_any(tab, ".map, .roll, .masthead, .bad-link, .unreadable, .out-of-date")
   }
 }
