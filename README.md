@@ -22,6 +22,7 @@ It's a page of HTML and SVG, written in Stet. Stet's pages are experimental, and
 - **To get directions,** pick a thing in "Ask after". Each person says where they last saw it, and the freshest word is pinned on the map.
 - **Somebody who has swapped that thing away** tells of the latest time that they did, unless it's here: "I gave Odo the hoop in the Orchard at noon, for the anvil." If they've seen it since, with another owner or at another place or time, they tell both: "I gave Marl the wheelbarrow at the Mill yesterday noon, for the kite. Marl had the wheelbarrow at the Ferry this morning." The pin and the line under "Ask after" go by sightings alone.
 - The notebook has what each person needed and owned when you last met, and where everybody is. "Step back" undoes a move, and "Hint" suggests one.
+- **In a narrow window, the hint** takes the place of the opening words. Later it comes between the map and the names, and on a short screen the map shrinks to make room until your next move.
 - There are eight named tales and 999 numbered ones, and the browser keeps your place in each. The open tale's title is always at the top of the page. "Begin this tale again" and "Try this tale again" both ask before they forget your moves.
 - **To open a numbered tale,** type its number on the shelf, or press "A new tale" for the lowest that has no moves. The shelf lists each that has moves or is open. "Next tale" leads through the eight, then from Tale 1 to Tale 999, and round again.
 - **To send a numbered tale to a friend,** press "Copy link", on the shelf or the closing page. The link ends as in "?tale=17". It opens that tale at their own place, forgets no moves, and acts only once.
@@ -80,7 +81,7 @@ So do these.
 - **The tale's title** is in view at those two sizes, and the longest takes no more room than the shortest. **The notebook** fits its panel there, even when you've met everybody.
 - **A face or a badge** gives its tooltip's words when it's pressed, wholly in view, and changes nothing that's saved. A test presses all fourteen, at those two sizes.
 - **Asking** takes no time and changes nothing that's saved.
-- **The hint** is wholly in view at those two sizes with nothing scrolled, and covers no button and none of the map. That's measured for each kind of hint, and in that crowd.
+- **The hint** is wholly in view with nothing scrolled, covers none of the map, and hides no name or road that showed before. That's measured in four games, with and without alerts, at thirteen sizes from 360 by 640 to 1366 by 768. At 390 by 800 and 1366 by 768 with no alert, each kind of hint also covers no button and leaves the map as it was, even in that crowd.
 - **The route that the page keeps still works.** That's a `tested claim` in `game.stet`, which tests check after each event, and a release doesn't. Tests also check that a hint and a refusal go when you leave a game.
 - **No single press forgets more than one move.** A test presses every button of the journey, the shelf and both closing pages.
 - **Saved games still lead where they did.** `old_saves.tests` replays two games of each named tale, and of two numbered ones, against what their first release made of them.

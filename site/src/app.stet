@@ -29,7 +29,7 @@ view Page() {
 }
 
 view Journey() {
-  <main class="spread">
+  <main class="spread" style.--company={game.now.company().size}>
     <div class="country">
       <CountryMap/>
       <Roads/>
