@@ -2,7 +2,7 @@ import test_tabs { BrowserTab, css, open_tab, role }
 import ../rules/old_saves { lost_game, won_game }
 import ../rules/shelf { Volume }
 import ../rules/tale { Tale }
-import ./looking { Screen, open_on }
+import ./looking { Screen, Viewport, encloses, four_at_the_cross, open_at, open_on }
 import ./onlooker { ago, passes, play_through }
 import ./playing { open_numbered, swap_for, wait_here, walk_to }
 
@@ -98,6 +98,38 @@ test "the notebook fits its panel, and nothing in it scrolls sideways" {
   expect not tab.overflows_horizontally(css("html, .leaf, .notebook"))
   (panel, notebook) = (tab.bounding_box(css(".leaf")), tab.bounding_box(css(".notebook")))
   expect panel.x <= notebook.x and notebook.x + notebook.width <= panel.x + panel.width
+}
+
+const narrow_phones: List<Viewport> = [(375, 667), (360, 640), (320, 568)]
+
+fn fits_sideways(tab: BrowserTab, viewport: Viewport) -> Bool {
+  not tab.overflows_horizontally(css("html, .leaf, .notebook"))
+    and tab.bounding_boxes(css(".tools button")).all(box => box.x + box.width <= F64(viewport.0))
+}
+
+test "on a narrow phone, the notebook shows the widow's things and Dolly's, with their prices" {
+  set_time_limit(120s)
+  viewport = each(narrow_phones)
+  (volume, game, name, row_ends) = each(
+    (
+      Volume.coast_road,
+      Text(four_at_the_cross),
+      "Widow Thorne",
+      "rowing boat 6 coins house 12 coins",
+    ),
+    (
+      Volume.numbered(9),
+      " >green".repeat(9),
+      "Dolly",
+      "Passes on day 6, evening cheese 4 coins scooter 3 coins",
+    ),
+  )
+  tab = open_at(viewport, game, volume: volume)
+  tab.click("Notebook")
+  expect tab.texts(css("tbody tr", showing: name))[0].ends_with(row_ends)
+  expect fits_sideways(tab, viewport)
+  notebook = tab.bounding_box(css(".notebook"))
+  expect tab.bounding_boxes(css(".notebook .price")).all(box => encloses(notebook, box))
 }
 
 // The moment at which you were last with them.
