@@ -2,7 +2,9 @@ import test_tabs { BrowserTab, css, open_tab, role }
 import ../rules/old_saves { lost_game, won_game }
 import ../rules/shelf { Volume }
 import ../rules/tale { Tale }
-import ./looking { Screen, Viewport, encloses, four_at_the_cross, open_at, open_on }
+import ./looking {
+  Screen, Viewport, crowd_in_last_coach, encloses, four_at_the_cross, open_at, open_on,
+}
 import ./onlooker { ago, passes, play_through }
 import ./playing { open_numbered, swap_for, wait_here, walk_to }
 
@@ -130,6 +132,34 @@ test "on a narrow phone, the notebook shows the widow's things and Dolly's, with
   expect fits_sideways(tab, viewport)
   notebook = tab.bounding_box(css(".notebook"))
   expect tab.bounding_boxes(css(".notebook .price")).all(box => encloses(notebook, box))
+}
+
+// Each part that has words to show, which mustn't spill out of it.
+const journey_parts =
+  ".masthead, .tools button, .errand, .uses, .roll, .villager, .ware, .roads button"
+
+const notebook_parts = ".leaf, .notebook, .notebook :is(td, th), .had, .unmet li"
+
+test "from 320 wide up, nothing in the journey or the notebook spills over or scrolls sideways" {
+  set_time_limit(240s)
+
+  // The crowd has the wheelbarrow, which is the longest word, and by the end of the tour you've met
+  // everybody.
+  (volume, game) = each(
+    (Volume.coast_road, Text("")),
+    (Volume.last_coach, Text(crowd_in_last_coach)),
+    (Volume.coast_road, lost_game(:coast_road).words().list()[..40].join(" ")),
+    (Volume.numbered(9), lost_game(:numbered(9)).words().list()[..40].join(" ")),
+  )
+  tab = open_on(:laptop, game, volume: volume)
+  tab.type("Ask after", "barrow")
+  for parts in [journey_parts, notebook_parts] {
+    if parts == notebook_parts { tab.click("Notebook") }
+    for width in [320, 340, 360, 375, 390, 599, 600, 999, 1000] {
+      tab.resize(width, 640)
+      expect not tab.overflows_horizontally(css("html, {parts}"))
+    }
+  }
 }
 
 // The moment at which you were last with them.
