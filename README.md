@@ -78,7 +78,8 @@ So do these.
 - **The pin's words** are 12 pixels high at 390 by 800, and on the map in all ten places.
 - **At 390 by 800 and 1366 by 768,** every name is in view with nothing scrolled, and choosing it uncovers that person's things. That's measured in Chromium, on all eight named first mornings, the most crowded numbered one, and in a crowd of nine, the largest that random games of the eight found.
 - **A refusal and the thing that you asked for** are wholly in view and uncovered. That's measured for everybody in two crowds, by pointer and keyboard, at five sizes from 320 by 568 to 1366 by 768.
-- **The tale's title** is in view at those two sizes, and the longest takes no more room than the shortest. **The notebook** fits its panel there, even when you've met everybody.
+- **The tale's title** is in view at those two sizes, and the longest takes no more room than the shortest.
+- **From 320 wide up, neither the journey nor the notebook scrolls sideways,** and every name, need, thing and price in the notebook shows whole, even when you've met everybody. That's measured at nine widths.
 - **A face or a badge** gives its tooltip's words when it's pressed, wholly in view, and changes nothing that's saved. A test presses all fourteen, at those two sizes.
 - **Asking** takes no time and changes nothing that's saved.
 - **The hint** is wholly in view with nothing scrolled, covers none of the map, and hides no name or road that showed before. That's measured in four games, with and without alerts, at thirteen sizes from 360 by 640 to 1366 by 768. At 390 by 800 and 1366 by 768 with no alert, each kind of hint also covers no button and leaves the map as it was, even in that crowd.

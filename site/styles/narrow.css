@@ -80,3 +80,15 @@
   .tapestry svg[role="img"] { padding-bottom: 36px }
   .picker { grid-template-columns: repeat(7, minmax(0, 1fr)) }
 }
+
+@media (width < 390px) {
+  /* With any less, a heading's button would stand out of its cell. */
+  .notebook :is(td, th) { padding-inline: 6px }
+}
+
+@media (width < 360px) {
+  .tools { flex-wrap: wrap; gap: 0 }
+  .tools button { padding-inline: 3px }
+  .wares { grid-template-columns: 1fr }
+  .had .picture { display: none }
+}

@@ -6,7 +6,7 @@
 :is(.notebook, .unmet) small { display: block; color: var(--faded-ink); font-size: 0.8rem; line-height: 1.15; white-space: normal }
 .notebook .passing { margin-top: 2px }
 
-.who { display: flex; align-items: center; gap: 8px; line-height: 1.2 }
+.who { display: flex; align-items: center; gap: 8px; line-height: 1.2; white-space: normal }
 .who .face { width: 40px; height: 40px }
 .had { font-size: 0.9rem; white-space: nowrap }
 .had.stale { opacity: 0.6 }
