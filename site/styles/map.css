@@ -37,14 +37,16 @@
 .bargaining { fill: #fff7d6; stroke: #d99a0b; stroke-width: 5; stroke-dasharray: 4 5.1 }
 
 .recollection {
-  max-width: min(18rem, 100vw - 10px);
   padding: 5px 9px;
   border: 1px solid var(--ink);
+  border-radius: 8px;
   background: var(--leaf);
   color: var(--ink);
   font-size: 0.9rem;
   line-height: 1.3;
 }
+
+.recollection p { max-width: 15rem }
 
 .bubble { color: var(--ink) }
 .bubble > circle { fill: #fff; stroke: var(--ink); stroke-width: 1.3 }
