@@ -88,7 +88,7 @@ So do these.
 - **Saved games still lead where they did.** `old_saves.tests` replays two games of each named tale, and of two numbered ones, against what their first release made of them.
 - **Saved games outlast a browser that's killed,** as they're in Stet's `:unsent` storage. Games that earlier releases saved in `:local` are carried over at the first save, and that copy then stays as it was. No test kills a real browser.
 - **A save that can't be read** brings the alert "Your saved games couldn't be read.", until a change of yours is saved. Meanwhile you play from the start, or from an earlier release's games if there are any. The damaged text is kept, under "bookmarks.unread" or where that release left it. A test drops each letter of a save in turn. No real screen reader has been tried.
-- **Bringing games back** is tried on drawn saves, with up to three texts put aside, and while another tab plays on. The texts are kept until the games are really saved.
+- **Bringing games back** is tried on drawn saves, with up to three texts put aside, and while another tab plays on. The texts are kept until the games are really saved. `test/built_site.py` brings back all 999 numbered tales in Chromium.
 - **Two tabs** share the saved games, even if one has slept through a change.
 - Villagers do find swaps to make, do take a gold offer, and never ask for a thing back. One trouble leads to the next.
 - Each of the eight named tales can be won by following the hints, with the hoop having at least five owners on the way. In 144 wandering games, the hint never gives up one move short of a way that it can find.

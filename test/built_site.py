@@ -1,6 +1,6 @@
 #!/usr/bin/env python3
-"""What only the built site in a real browser shows: how soon a full shelf opens, and what
-"Copy link" says when the browser refuses."""
+"""What only the built site in a real browser shows: how soon a full shelf opens and is
+brought back, and what "Copy link" says when the browser refuses."""
 import functools
 import http.server
 import json
@@ -94,12 +94,33 @@ def time_the_shelf(browser, url, played):
     return min(times)
 
 
+def bring_back_the_shelf(browser, url):
+    """The whole save is put aside, and each numbered tale is given one other move instead."""
+    games = [[{"numbered": number}, [{"go": "inn"}]] for number in range(1, 1000)]
+    save = json.dumps({"open": {"numbered": 999}, "moves": games})
+    key = json.dumps(browser.run('Object.keys(localStorage).find(key => key.endsWith("/bookmarks"))'))
+    put_aside = browser.run(f"localStorage[{key} + '.unread'] = localStorage[{key}]")
+    browser.run(f"localStorage[{key}] = {json.dumps(save)}")
+    browser.call("Page.navigate", url=url)
+    browser.wait_for("Day 1, noon")
+
+    times = [browser.press("Tales"), browser.press("Bring back earlier games")]
+    browser.wait_for("“Tale 998” and “Tale 999” will be forgotten.")
+    times.append(browser.press("Bring back"))
+    browser.wait_for("Snowed in")
+    assert json.loads(browser.run(f"localStorage[{key}]")) == json.loads(put_aside)
+    assert browser.run(f"localStorage[{key} + '.unread']") is None
+    browser.press("Close")
+    print(f"With 999 put aside, the shelf, the question and the yes took {times} ms.")
+
+
 def check(browser, url):
     browser.open_tab()
     browser.call("Page.navigate", url=f"{url}/?tale=17")
     browser.wait_for("Tale 17")
     assert time_the_shelf(browser, url, 200) < 1000
     assert time_the_shelf(browser, url, 999) < 5000
+    bring_back_the_shelf(browser, url)
 
     browser.run("navigator.clipboard.writeText = async text => { window.copied = text }")
     browser.press("Copy link")

@@ -179,7 +179,8 @@ pub fn ask_to_bring_back() -> Bool {
   earlier = gather(found.map(it => it.save))
   passed_over = found.flat_map(it => it.save.tales_lost_to(earlier))
   detail = warning_of_loss(asked_about.tales_lost_to(earlier), passed_over)
-  is_agreed = await dialog.confirm("Bring back earlier games?", detail: detail, accept: "Bring back")
+  is_agreed =
+    await dialog.confirm("Bring back earlier games?", detail: detail, accept: "Bring back")
   if is_agreed { bring_back(found, earlier, asked_about) }
   is_agreed
 }

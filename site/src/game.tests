@@ -264,7 +264,9 @@ test "no single press forgets more than one move" {
   volumes = named_volumes + [:numbered(251)]
   text = saved_text_of(volumes, each(Volume.coast_road, Volume.numbered(251)), _ => game)
   tab = open_saved(text)
+  tab.store(:unsent, "bookmarks.unread", saved_text_of(volumes, :coast_road, _ => ">green"))
   if is_at_the_shelf { tab.click("Tales") }
+  expect buttons(tab).has("Bring back earlier games") == is_at_the_shelf
   expect buttons(tab).size >= 10
   for button in buttons(tab) {
     // A tab has the same name as its panel.
