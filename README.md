@@ -9,10 +9,6 @@ It's a page of HTML and SVG, written in Stet. Stet's pages are experimental, and
     stet prove          # proves the claims
     stet release        # writes the site to site/dist
 
-## An open question
-
-**Which game should come back, if several of one tale were put aside?** That happens after a second rollback. The ticket has each take its tale's place, and the button then go, but a tale has only one place. So it goes to a game that was won, or else to the longest. The question names that tale and says so, and on a yes the others are forgotten.
-
 ## How to play
 
 - **To see who is here,** read the row of names. Those who would swap for your thing have the word "swap". Choosing a name shows that person's things, and isn't a move.
@@ -114,6 +110,7 @@ So do these.
 - A number is plain digits, so "+17" and "17.0" are refused. A link is read as a typed number is, and the refusal of a bad one stays until your next move or reload.
 - The opening words send you off to find a taker whenever nobody on the Green would swap.
 - Only moves are saved. A change to the rules, the tables or the seeds changes what saved moves lead to, and the seeds then need picking again, and the 999 winning again. `old_saves.tests` fails if that changes one of its games.
+- Of several put-aside games of one tale, a won one comes back, or else the longest. The question says so, and on a yes the others are forgotten.
 - A game that's brought back forgets no moves if it goes on from the present one, so the question doesn't name that tale.
 - Tabs share which tale is open. A move, a step back or beginning again goes to the tale that you were shown or asked about, and opens it again if another tab had left it. If that tale has moved on since, nothing is changed, and the page catches up and says so.
 
