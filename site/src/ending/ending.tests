@@ -5,7 +5,7 @@ import ../rules/people { Person }
 import ../rules/places { Place }
 import ../rules/scene { Scene }
 import ../rules/shelf { Volume }
-import ../views/playing { bring_back_the_hoop, open_saved, swap_for }
+import ../views/playing { bring_back_the_hoop, open_saved, swap_for, wait_here }
 import ./loom { lane_y }
 
 with test_tabs
@@ -36,6 +36,16 @@ test "the summary counts your swaps and the villagers'" {
   ]
   expect tab.texts(css(".ladder li")).join(", ")
     == "hoop, scooter, lantern, cheese, rowing boat, gold watch, tall clock, bicycle, rope, hoop, house"
+}
+
+test "the summary of a lost game says what you're left with, and counts a single swap" {
+  tab = open_tab("/")
+  swap_for(tab, :scooter)
+  wait_here(tab, 42)
+  expect tab.texts(css(".summary h2, .tally")) == [
+    "The snow has come, and you have only the scooter.",
+    "You made 1 swap, and the villagers made 23 behind your back.",
+  ]
 }
 
 test "the hoop is followed through every hand, and down every road" {

@@ -6,8 +6,8 @@ import ../rules/scene { Scene }
 import ./looking { encloses, four_at_the_cross, open_on }
 import ./onlooker { Memory, Minds, ago, minds_after, play_through }
 import ./playing {
-  bring_back_the_hoop, open_numbered, please_the_widow, swap_for, trade_up_to_the_boat, wait_here,
-  walk_to,
+  bring_back_the_hoop, open_numbered, open_tale, please_the_widow, swap_for, trade_up_to_the_boat,
+  wait_here, walk_to,
 }
 
 with test_tabs
@@ -122,6 +122,21 @@ test "asking takes no time and saves nothing, and the answers are the same after
     expect tab.is_visible("Day 2, morning") and tab.stored(:unsent, "bookmarks") == saved
     tab.reload()
   }
+}
+
+test "you go on asking after a thing when you step back, but not in another tale" {
+  tab = open_tab("/")
+  swap_for(tab, :scooter)
+  walk_to(tab, :market)
+  ask_after(tab, :cow)
+  expect tab.texts(css(".hearsay")) == ["Marl had the cow at the Forge yesterday noon, says Hetty."]
+  tab.click("Hint")
+  expect tab.is_visible(css(".magpie"))
+  tab.click("Step back")
+  expect tab.count(css(".magpie")) == 0 and tab.value(css(".enquiry select")) == "cow"
+  expect tab.texts(css(".hearsay")) == ["You've had no word of the cow."]
+  open_tale(tab, :first_frost)
+  expect tab.value(css(".enquiry select")) == ""
 }
 
 test "nobody tells of a swap while the thing is here" {

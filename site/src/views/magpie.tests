@@ -48,6 +48,11 @@ test "a hint goes once you move, and the next is for where you are" {
   expect hint(tab) == "Swap with Parson Quill for the scooter"
 }
 
+test "the magpie says to wait, when the next move is to stay where you are" {
+  tab = open_saved(saved_text(:coast_road, _ => "scooter >market lantern cheese"))
+  expect hint(tab) == "Wait here a while"
+}
+
 test "the magpie says so when it finds no way" {
   tab = open_tab("/")
   for _ in 0..41 { tab.click("Wait here") }

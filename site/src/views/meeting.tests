@@ -23,6 +23,13 @@ test "the people here say what they need, and what they'd give" {
   ]
 }
 
+test "if nobody is here, the panel says what to do" {
+  tab = open_tab("/")
+  wait_here(tab, 3)
+  expect tab.texts(css(".leaf"))
+    == ["There's nobody here but the crows. Take a road, or wait for somebody to come by."]
+}
+
 test "an offer that's too low is refused, and costs nothing" {
   tab = open_tab("/")
   tab.click(css("#ware-ladder"))

@@ -1,12 +1,12 @@
 import test_tabs { BrowserTab, css, open_tab, role }
-import ../rules/old_saves { lost_game, won_game }
+import ../rules/old_saves { lost_game, saved_text, won_game }
 import ../rules/shelf { Volume }
 import ../rules/tale { Tale }
 import ./looking {
   Screen, Viewport, crowd_in_last_coach, encloses, four_at_the_cross, open_at, open_on,
 }
 import ./onlooker { ago, passes, play_through }
-import ./playing { open_numbered, swap_for, wait_here, walk_to }
+import ./playing { open_numbered, open_saved, swap_for, wait_here, walk_to }
 
 with test_tabs
 
@@ -25,6 +25,38 @@ test "the notebook has what you saw, and not what has happened since" {
   expect tab.texts(css(".strangers")) == ["You have 3 people still to meet."]
   tab.click("Wait here")
   expect tab.count(css(".notebook")) == 0 and tab.is_visible(css("#villager-baker"))
+}
+
+fn names(tab: BrowserTab) -> Text { tab.texts(css("tbody .who b")).join(", ") }
+
+test "the notebook begins with those that you met last, and ends with those still to meet" {
+  tab = open_saved(saved_text(:coast_road, _ => four_at_the_cross))
+  tab.click("Notebook")
+  expect names(tab)
+    == "Dolly, Tibbs, Jory, Dr Finch, Widow Thorne, Hetty, Wren, Zuzu, Parson Quill, Miss Pym, Bram, Odo"
+  expect tab.texts(css(".strangers, .unmet li"))
+    == ["You have 1 person still to meet.", "Marl is at the Inn"]
+}
+
+test "the notebook sorts by name, by each person's dearer thing, and by need" {
+  tab = open_saved(saved_text(:coast_road, _ => four_at_the_cross))
+  for button in ["Notebook", "Who"] { tab.click(button) }
+  expect names(tab)
+    == "Bram, Dolly, Dr Finch, Hetty, Jory, Miss Pym, Odo, Parson Quill, Tibbs, Widow Thorne, Wren, Zuzu"
+  tab.click("Who")
+  expect names(tab)
+    == "Zuzu, Wren, Widow Thorne, Tibbs, Parson Quill, Odo, Miss Pym, Jory, Hetty, Dr Finch, Dolly, Bram"
+
+  tab.click("Had")
+  prices = tab.texts(css("tbody .price")).filter_map(price => price.cut(' ').0.to_int())
+  dearer = prices.chunks(2).map(pair => max(pair[0], pair[1]))
+  expect dearer.size == 12 and dearer == dearer.sorted()
+  expect names(tab).starts_with("Miss Pym") and names(tab).ends_with("Widow Thorne")
+
+  tab.click("Needs")
+  expect names(tab).starts_with("Jory, Widow Thorne, Miss Pym, Dolly, Tibbs, Dr Finch")
+  expect tab.count(css("tbody .need")) == 6
+  expect tab.count(css("tbody tr:nth-of-type(n + 7) .need")) == 0
 }
 
 test "the keyboard can find somebody that you haven't met" {

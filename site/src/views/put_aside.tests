@@ -55,6 +55,19 @@ test "games that an earlier release put aside are brought back, after a question
   expect begun(tab) == all_three and not tab.is_visible(offer)
 }
 
+test "when the open tale's game is brought back, its hint goes, and you go on asking after a thing" {
+  tab = open_saved(saved_text_of([:coast_road], :coast_road, _ => ">inn"))
+  tab.store(:unsent, key_of(0), saved_text_of([:coast_road], :coast_road, _ => "scooter >market"))
+  tab.type("Ask after", "the cow")
+  expect tab.texts(css(".hearsay")) == ["Marl had the cow at the Ferry this morning, says Dolly."]
+  tab.click("Hint")
+  expect tab.is_visible(css(".magpie"))
+  for button in ["Tales", offer, "Bring back", "Close"] { tab.click(button) }
+  expect tab.texts(css(".satchel h2")) == ["You have the scooter 3 coins"]
+  expect tab.count(css(".magpie")) == 0
+  expect tab.texts(css(".hearsay")) == ["Marl had the cow at the Forge yesterday noon, says Hetty."]
+}
+
 test "there's no button for nothing, or for text that can't be read, which is kept" {
   tab = open_tab("/")
   tab.click("Tales")

@@ -1,9 +1,19 @@
-import test_tabs { BrowserTab, css }
+import test_tabs { BrowserTab, css, open_tab }
 import ../rules/old_saves { replayed }
 import ../rules/shelf { Volume }
 import ./looking { Viewport, crowd_in_last_coach, four_at_the_cross, open_at, shows_in_panel }
+import ./playing { bring_back_the_hoop, swap_for }
 
 with test_tabs
+
+test "the widow won't give anything but the house for the hoop" {
+  tab = open_tab("/")
+  bring_back_the_hoop(tab)
+  swap_for(tab, :boat)
+  expect tab.texts(css("#villager-widow .refusal"))
+    == ["“I need the rowing boat where I'm going. It's the house that I can spare.”"]
+  expect tab.texts(css(".date, .satchel h2")) == ["Day 4, morning", "You have the hoop 1 coin"]
+}
 
 type Press = click | enter | double_click
 
