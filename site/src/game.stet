@@ -1,7 +1,6 @@
 // The game in progress, and everything that the player can do to it.
 import browser
 import router
-import storage
 import widgets/dialog
 import ./rules/bookmarks { Bookmarks, Game, gather, read_bookmarks }
 import ./rules/hands { your_hand }
@@ -13,6 +12,7 @@ import ./rules/sightings { freshest_word }
 import ./rules/tale { Move }
 import ./rules/things { Thing }
 import ./rules/travels
+import ./saves/saves
 import ./words/sentences { reply, warning_of_loss }
 
 const recovery_time = 3s
@@ -21,38 +21,6 @@ const recovery_time = 3s
 pub const put_aside_prefix = "bookmarks.unread"
 
 pub data Refusal { person: Person, words: Text }
-
-// Earlier releases saved in :local. Their games stand in until this one first saves.
-live saved_earlier =
-  storage.slot("bookmarks", Bookmarks(), from_text: read_bookmarks, on.outside_change: hush())
-
-// Only :unsent keeps the last minute's moves if the browser is killed.
-live saved = storage.slot(
-  "bookmarks",
-  @saved_earlier.value,
-  from_text: read_bookmarks,
-  area: :unsent,
-  on.outside_change: hush(),
-)
-
-// The slot can't say this, since it also holds a change that it failed to save.
-var has_own_save = is_save_stored()
-
-task look_for_own_save {
-  restart on @saved.found, @saved.has_failed
-
-  @has_own_save = is_save_stored()
-}
-
-fn is_save_stored() -> Bool { Storage.get(:unsent, "bookmarks") is not none }
-
-// Following a link saves a change, over a damaged save that the player hasn't yet been told of.
-var did_link_replace_damage = false
-
-// An earlier release's save is never rewritten, so it counts only while it stands in.
-pub live is_save_unreadable = @saved.is_unreadable
-  or (@saved_earlier.is_unreadable and not @has_own_save)
-  or @did_link_replace_damage
 
 // The answer to your last offer, if that was turned down and you haven't moved since.
 pub var refusal: Refusal? = none
@@ -68,15 +36,12 @@ pub var sought: Thing? = none
 pub var route: List<Move> = []
 pub var is_magpie_speaking = false
 
-// Whether the last change wasn't made, because the game had moved on in another tab.
-pub var was_out_of_date = false
-
 // Whether the page was opened by a link to a tale that there isn't.
 pub var was_link_refused = false
 
-pub live bookmarks = @saved.value
-pub live shown = @bookmarks.game_in(@bookmarks.open)
-pub live tale = @bookmarks.tale_in(@bookmarks.open)
+pub live open_volume = saves.bookmarks.open
+pub live shown = saves.bookmarks.game_in(@open_volume)
+pub live tale = saves.bookmarks.tale_in(@open_volume)
 pub live has_begun = not @shown.moves.is_empty()
 pub live now = @tale.now()
 pub live here = @now.place_of(:you)
@@ -87,24 +52,20 @@ pub live word_of_sought = @sought.map(thing => freshest_word(@tale.scenes, thing
 tested claim @route.is_empty() or leads_to_house(@tale, @route)
 
 // Clears whatever was said about a scene that's no longer the present one.
-fn hush() {
+pub fn hush() {
   @refusal = none
   @looked_at = none
   @route = []
   @is_magpie_speaking = false
-  @was_out_of_date = false
   @was_link_refused = false
-  if not @saved.has_failed { @did_link_replace_damage = false }
 }
 
 pub fn play(move: Move) {
   was_homesick = @now.trouble_of(:widow) == :homesick
   rest_of_route: List<Move> = if @route.first() == move { @route[1..] } else { [] }
   game = @shown
-  was_up_to_date = @saved.change(it => it.play(game, move))
-  hush()
-  @was_out_of_date = not was_up_to_date
-  if was_up_to_date { @route = rest_of_route }
+  saves.change(it => it.play(game, move))
+  if not saves.was_out_of_date { @route = rest_of_route }
   if @now.trouble_of(:widow) == :homesick and not was_homesick { @sought = :hoop }
 }
 
@@ -136,9 +97,7 @@ pub fn ask_the_magpie() {
 
 pub fn step_back() {
   game = @shown
-  was_up_to_date = @saved.change(it => it.step_back(game))
-  hush()
-  @was_out_of_date = not was_up_to_date
+  saves.change(it => it.step_back(game))
 }
 
 // Returns whether the answer was yes.
@@ -152,9 +111,7 @@ pub fn ask_to_begin_again() -> Bool {
 }
 
 fn begin_again(game: Game) {
-  was_up_to_date = @saved.change(it => it.begin_again(game))
-  hush()
-  @was_out_of_date = not was_up_to_date
+  saves.change(it => it.begin_again(game))
   @sought = none
 }
 
@@ -174,7 +131,7 @@ pub fn has_games_put_aside() -> Bool { not put_aside().is_empty() }
 
 // Returns whether the answer was yes.
 pub fn ask_to_bring_back() -> Bool {
-  (found, asked_about) = (put_aside(), copy @bookmarks)
+  (found, asked_about) = (put_aside(), copy saves.bookmarks)
   if found.is_empty() { return false }
   earlier = gather(found.map(it => it.save))
   passed_over = found.flat_map(it => it.save.tales_lost_to(earlier))
@@ -186,12 +143,10 @@ pub fn ask_to_bring_back() -> Bool {
 }
 
 fn bring_back(found: [PutAside], earlier: Bookmarks, asked_about: Bookmarks) {
-  was_up_to_date = @saved.change(it => it.bring_back(earlier, asked_about))
-  hush()
-  @was_out_of_date = not was_up_to_date
+  saves.change(it => it.bring_back(earlier, asked_about))
 
   // Until they're really saved, what was put aside is the only copy of the games.
-  if not was_up_to_date or @saved.has_failed { return }
+  if saves.was_out_of_date or saves.has_failed { return }
   for it in found {
     // While the question was up, the key may have been freed and used again.
     if read_put_aside(it.key) == it.save { _ = Storage.set(:unsent, it.key, none) }
@@ -199,8 +154,7 @@ fn bring_back(found: [PutAside], earlier: Bookmarks, asked_about: Bookmarks) {
 }
 
 pub fn open(volume: Volume) {
-  @saved.change(it => it.turn_to(volume))
-  hush()
+  saves.turn_to(volume)
   @sought = none
 }
 
@@ -213,21 +167,19 @@ task follow_link {
     return
   }
 
-  was_damaged = @is_save_unreadable
-  open(volume)
-  @did_link_replace_damage = was_damaged
+  saves.turn_to_holding_damage_alert(volume)
   await stay_through_recovery(volume)
 }
 
 // If the browser was killed, its last moves come back a moment after the page opens, along with the
 // tale that was open then. Choosing a tale, here or in another tab, changes no moves.
 fn stay_through_recovery(volume: Volume) {
-  var expected = copy @bookmarks
+  var expected = copy saves.bookmarks
   deadline = Clock.monotonic() + recovery_time
-  await until @bookmarks != expected
-  if @bookmarks.open == volume or Clock.monotonic() > deadline { return }
-  expected.turn_to(@bookmarks.open)
-  if @bookmarks != expected { open(volume) }
+  await until saves.bookmarks != expected
+  if saves.bookmarks.open == volume or Clock.monotonic() > deadline { return }
+  expected.turn_to(saves.bookmarks.open)
+  if saves.bookmarks != expected { open(volume) }
 }
 
 // Returns whether the browser copied it.

@@ -40,7 +40,7 @@ view Summary(ending: Ending) {
     <div class="onward">
       <CopyLink/>
       match ending {
-        :housed => <button class="primary" on.click={game.open(game.bookmarks.open.next())}>
+        :housed => <button class="primary" on.click={game.open(game.open_volume.next())}>
           "Next tale"
         </button>
         :snowed_in => <button class="primary" on.click={_ = await game.ask_to_begin_again()}>

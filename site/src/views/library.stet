@@ -4,6 +4,7 @@ import ../art/pictures { Picture }
 import ../game
 import ../rules/calendar { day_of }
 import ../rules/shelf { Volume, named_volumes, read_numbered }
+import ../saves/saves
 import ../words/sentences { no_such_tale }
 import ./link { CopyLink }
 import ./put_aside { BringBack }
@@ -25,7 +26,7 @@ pub view Library(on.close) {
     <NumberForm on.pick={open(value)}/>
     <Spines volumes={named_volumes} on.pick={open(value)}/>
     <Spines
-      volumes={game.bookmarks.numbers_in_play().map(number => Volume.numbered(number))}
+      volumes={saves.bookmarks.numbers_in_play().map(number => Volume.numbered(number))}
       on.pick={open(value)}
     />
     <footer>
@@ -41,7 +42,7 @@ pub view Library(on.close) {
 view NumberForm(on.pick: Volume) {
   var typed = ""
   var is_refused = false
-  live new_number = game.bookmarks.first_new_number()
+  live new_number = saves.bookmarks.first_new_number()
 
   fn open_typed() {
     if read_numbered(@typed) is some(volume) { on.pick(volume) } else { @is_refused = true }
@@ -76,13 +77,13 @@ view Spines(volumes: [Volume], on.pick: Volume) {
 }
 
 view Spine(volume: Volume, on.pick) {
-  live tale = game.bookmarks.tale_in(volume)
+  live tale = saves.bookmarks.tale_in(volume)
   live day = day_of(@tale.now().turn)
 
   <button
     id={if volume is :numbered(number) { "volume-{number}" } else { "volume-{volume.name}" }}
     class="volume"
-    aria-current={volume == game.bookmarks.open}
+    aria-current={volume == game.open_volume}
     // In the field above, the focus would bring up a phone's keyboard.
     autofocus={volume == named_volumes[0]}
     on.click={on.pick()}
@@ -94,7 +95,7 @@ view Spine(volume: Volume, on.pick) {
         match @tale.ending() {
           some(:housed) => "Won on day {@day}"
           some(:snowed_in) => "Snowed in"
-          none => if game.bookmarks.moves_in(volume).is_empty() {
+          none => if saves.bookmarks.moves_in(volume).is_empty() {
             "Not begun"
           } else {
             "At day {@day}"

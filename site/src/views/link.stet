@@ -3,7 +3,7 @@ import ../game
 import ../rules/shelf { Number }
 
 pub view CopyLink() {
-  if game.bookmarks.open is :numbered(number) { <Copier key={number} number={number}/> }
+  if game.open_volume is :numbered(number) { <Copier key={number} number={number}/> }
 }
 
 view Copier(number: Number) {

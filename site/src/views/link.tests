@@ -91,6 +91,15 @@ test "a link doesn't hide a damaged save, which is announced until the next move
   expect tab.stored_keys(area).any(key => tab.stored(area, key) == "\{nonsense")
 }
 
+test "the alert of damage that a link saved over goes when another tab moves" {
+  tab = open_saved("\{nonsense")
+  tab.visit("/?tale=17")
+  other = open_tab("/")
+  expect tab.is_visible(unreadable)
+  wait_here(other, 1)
+  expect tab.is_visible("Day 1, noon") and not tab.is_visible(unreadable)
+}
+
 test "a link opens its tale when nothing can be saved" {
   tab = open_blank_tab()
   tab.set_storage_full(true)

@@ -1,5 +1,6 @@
 import icons { Icon }
 import ../game
+import ../saves/saves
 import ../words/sentences { no_such_tale }
 import ./almanac { Almanac }
 import ./library { Library }
@@ -13,7 +14,7 @@ pub view Masthead() {
   <header class="masthead">
     <hgroup>
       <h1>"A Hoop for a House"</h1>
-      <p class="tale-title">{game.bookmarks.open.title()}</p>
+      <p class="tale-title">{game.open_volume.title()}</p>
     </hgroup>
     if game.tale.ending() is none { <Almanac/> }
     <div class="tools">
@@ -29,12 +30,12 @@ pub view Masthead() {
       </button>
     </div>
   </header>
-  if game.is_save_unreadable {
+  if saves.shows_damage_alert {
     <p class="unreadable" role="alert">"Your saved games couldn't be read."</p>
   }
   if game.was_link_refused { <p class="bad-link" role="alert">{no_such_tale}</p> }
   <div role="status">
-    if game.was_out_of_date {
+    if saves.was_out_of_date {
       <p class="out-of-date">"This tale had moved on in another tab, so nothing was changed."</p>
     }
   </div>

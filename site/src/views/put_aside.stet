@@ -1,6 +1,7 @@
 // The shelf's offer to bring back games that an earlier release put aside.
 import storage
 import ../game
+import ../saves/saves
 
 // The page's notice that another tab has moved on is behind the shelf, so the shelf hears of it.
 pub view BringBack(on.out_of_date) {
@@ -12,7 +13,7 @@ pub view BringBack(on.out_of_date) {
   fn bring_back() {
     is_agreed = await game.ask_to_bring_back()
     look_again()
-    if is_agreed and game.was_out_of_date { await on.out_of_date() }
+    if is_agreed and saves.was_out_of_date { await on.out_of_date() }
     if not @is_offered { Window.focus("volume-coast_road") }
   }
 

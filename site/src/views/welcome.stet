@@ -6,7 +6,7 @@ import ./labels { Need, Price }
 
 pub view Prologue() {
   <section class="prologue">
-    <h2>{game.bookmarks.open.title()}</h2>
+    <h2>{game.open_volume.title()}</h2>
     <p>
       "You own one hoop, found in a hedge, and have {days_to_snow} days until the snow. "
       "They say that Widow Thorne might part with her house. "
