@@ -3,6 +3,7 @@ import widgets/tooltips
 import ./ending/ending { ClosingPage }
 import ./game
 import ./rules/bookmarks { Bookmarks }
+import ./saves/put_aside
 import ./views/errand { Errand }
 import ./views/map { CountryMap }
 import ./views/masthead { Masthead }
@@ -12,8 +13,8 @@ import ./views/side { Side }
 // Whichever button leads to it, a game is forgotten only after a yes to a question.
 claim before game.begin_again { dialog.confirm returned true }
 claim never uses Bookmarks.begin_again except [game.begin_again]
-claim before game.bring_back { dialog.confirm returned true }
-claim never uses Bookmarks.bring_back except [game.bring_back]
+claim before put_aside.bring_back { dialog.confirm returned true }
+claim never uses Bookmarks.bring_back except [put_aside.bring_back]
 
 view Page() {
   <div class="book light">

@@ -1,24 +1,17 @@
 // The game in progress, and everything that the player can do to it.
-import browser
-import router
 import widgets/dialog
-import ./rules/bookmarks { Bookmarks, Game, gather, read_bookmarks }
+import ./rules/bookmarks { Game }
 import ./rules/hands { your_hand }
 import ./rules/people { Person }
 import ./rules/places { Place }
 import ./rules/route { find_route, leads_to_house }
-import ./rules/shelf { Number, Volume, read_numbered }
+import ./rules/shelf { Volume }
 import ./rules/sightings { freshest_word }
 import ./rules/tale { Move }
 import ./rules/things { Thing }
 import ./rules/travels
 import ./saves/saves
-import ./words/sentences { reply, warning_of_loss }
-
-const recovery_time = 3s
-
-// Before a release saves over text that it can't read, it copies that to a key that begins so.
-pub const put_aside_prefix = "bookmarks.unread"
+import ./words/sentences { reply }
 
 pub data Refusal { person: Person, words: Text }
 
@@ -36,9 +29,6 @@ pub var sought: Thing? = none
 pub var route: List<Move> = []
 pub var is_magpie_speaking = false
 
-// Whether the page was opened by a link to a tale that there isn't.
-pub var was_link_refused = false
-
 pub live open_volume = saves.bookmarks.open
 pub live shown = saves.bookmarks.game_in(@open_volume)
 pub live tale = saves.bookmarks.tale_in(@open_volume)
@@ -51,13 +41,13 @@ pub live word_of_sought = @sought.map(thing => freshest_word(@tale.scenes, thing
 // Whatever has happened since a route was found, what's left of it still works from here.
 tested claim @route.is_empty() or leads_to_house(@tale, @route)
 
-// Clears whatever was said about a scene that's no longer the present one.
+// Clears whatever was said about a scene that's no longer the present one. saves.stet calls this
+// after every change, from this tab or another.
 pub fn hush() {
   @refusal = none
   @looked_at = none
   @route = []
   @is_magpie_speaking = false
-  @was_link_refused = false
 }
 
 pub fn play(move: Move) {
@@ -115,76 +105,7 @@ fn begin_again(game: Game) {
   @sought = none
 }
 
-data PutAside { key: Text, save: Bookmarks }
-
-// The saves that an earlier release couldn't read, if this one can and they have a game in them.
-fn put_aside() -> List<PutAside> {
-  Storage.keys(:unsent).filter(key => key.starts_with(put_aside_prefix)).filter_map(key => {
-    save = try read_put_aside(key)
-    if save.tales_begun().is_empty() { none } else { some(PutAside { key, save }) }
-  })
-}
-
-fn read_put_aside(key: Str) -> Bookmarks? { read_bookmarks(try Storage.get(:unsent, key)) }
-
-pub fn has_games_put_aside() -> Bool { not put_aside().is_empty() }
-
-// Returns whether the answer was yes.
-pub fn ask_to_bring_back() -> Bool {
-  (found, asked_about) = (put_aside(), copy saves.bookmarks)
-  if found.is_empty() { return false }
-  earlier = gather(found.map(it => it.save))
-  passed_over = found.flat_map(it => it.save.tales_lost_to(earlier))
-  detail = warning_of_loss(asked_about.tales_lost_to(earlier), passed_over)
-  is_agreed =
-    await dialog.confirm("Bring back earlier games?", detail: detail, accept: "Bring back")
-  if is_agreed { bring_back(found, earlier, asked_about) }
-  is_agreed
-}
-
-fn bring_back(found: [PutAside], earlier: Bookmarks, asked_about: Bookmarks) {
-  saves.change(it => it.bring_back(earlier, asked_about))
-
-  // Until they're really saved, what was put aside is the only copy of the games.
-  if saves.was_out_of_date or saves.has_failed { return }
-  for it in found {
-    // While the question was up, the key may have been freed and used again.
-    if read_put_aside(it.key) == it.save { _ = Storage.set(:unsent, it.key, none) }
-  }
-}
-
 pub fn open(volume: Volume) {
   saves.turn_to(volume)
   @sought = none
 }
-
-// A link acts once, so its number is taken out of the address.
-task follow_link {
-  number = router.query("tale") else return
-  router.replace(Href.on_this_site(own_path()) else "/")
-  volume = read_numbered(number) else {
-    @was_link_refused = true
-    return
-  }
-
-  saves.turn_to_holding_damage_alert(volume)
-  await stay_through_recovery(volume)
-}
-
-// If the browser was killed, its last moves come back a moment after the page opens, along with the
-// tale that was open then. Choosing a tale, here or in another tab, changes no moves.
-fn stay_through_recovery(volume: Volume) {
-  var expected = copy saves.bookmarks
-  deadline = Clock.monotonic() + recovery_time
-  await until saves.bookmarks != expected
-  if saves.bookmarks.open == volume or Clock.monotonic() > deadline { return }
-  expected.turn_to(saves.bookmarks.open)
-  if saves.bookmarks != expected { open(volume) }
-}
-
-// Returns whether the browser copied it.
-pub fn copy_link(number: Number) -> Bool {
-  await Clipboard.write("{window.origin}{own_path()}?tale={number}")
-}
-
-fn own_path() -> Text { router.url.cut('#').0.cut('?').0 }

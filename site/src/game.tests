@@ -1,5 +1,6 @@
 import json
 import test_tabs { BrowserTab, css, open_blank_tab, open_tab, role }
+import ./rules/bookmarks { Bookmarks }
 import ./rules/old_saves { lost_game, moves_of, saved_text, saved_text_of, won_game }
 import ./rules/shelf { named_volumes }
 import ./views/playing {

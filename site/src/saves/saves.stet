@@ -1,6 +1,7 @@
 // The saved games, which the browser keeps and its tabs share. Every change goes through here.
 import storage
 import ../game
+import ../links
 import ../rules/bookmarks { Bookmarks, read_bookmarks }
 import ../rules/shelf { Volume }
 
@@ -45,6 +46,7 @@ pub fn turn_to(volume: Volume) {
 fn after_any_change() {
   @was_out_of_date = false
   release_damage_alert()
+  links.forget_refusal()
   game.hush()
 }
 

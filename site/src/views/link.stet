@@ -1,5 +1,6 @@
 // Sending a numbered tale to a friend.
 import ../game
+import ../links
 import ../rules/shelf { Number }
 
 pub view CopyLink() {
@@ -11,7 +12,7 @@ view Copier(number: Number) {
 
   fn copy_link() {
     @notice = ""
-    is_copied = await game.copy_link(number)
+    is_copied = await links.copy_link(number)
     @notice = if is_copied { "Link copied." } else { "The link couldn't be copied." }
   }
 

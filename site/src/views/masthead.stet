@@ -1,5 +1,6 @@
 import icons { Icon }
 import ../game
+import ../links
 import ../saves/saves
 import ../words/sentences { no_such_tale }
 import ./almanac { Almanac }
@@ -33,7 +34,7 @@ pub view Masthead() {
   if saves.shows_damage_alert {
     <p class="unreadable" role="alert">"Your saved games couldn't be read."</p>
   }
-  if game.was_link_refused { <p class="bad-link" role="alert">{no_such_tale}</p> }
+  if links.was_refused { <p class="bad-link" role="alert">{no_such_tale}</p> }
   <div role="status">
     if saves.was_out_of_date {
       <p class="out-of-date">"This tale had moved on in another tab, so nothing was changed."</p>

@@ -1,7 +1,7 @@
 import test_tabs { BrowserTab, TabStorageArea, css, open_blank_tab, open_tab, role, wait }
-import ../rules/old_saves { saved_text, saved_text_of, won_game }
-import ../rules/shelf { Volume }
-import ./playing { open_numbered, open_saved, open_tale, wait_here }
+import ./rules/old_saves { saved_text, saved_text_of, won_game }
+import ./rules/shelf { Volume }
+import ./views/playing { open_numbered, open_saved, open_tale, wait_here }
 
 with test_tabs
 

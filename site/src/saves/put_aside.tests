@@ -3,7 +3,7 @@ import test_tabs { BrowserTab, css, open_tab }
 import ../rules/bookmarks { Bookmarks }
 import ../rules/old_saves { moves_of, saved_text_of, won_game }
 import ../rules/shelf { Volume }
-import ./playing { open_saved, open_tale, swap_for }
+import ../views/playing { open_saved, open_tale, swap_for }
 
 with test_tabs
 
