@@ -5,11 +5,11 @@ import ./rules/hands { your_hand }
 import ./rules/people { Person }
 import ./rules/places { Place }
 import ./rules/route { find_route, leads_to_house }
-import ./rules/shelf { Volume }
 import ./rules/sightings { freshest_word }
 import ./rules/tale { Move }
 import ./rules/things { Thing }
 import ./rules/travels
+import ./rules/volumes { Volume }
 import ./saves/saves
 import ./words/sentences { reply }
 

@@ -2,7 +2,7 @@ import json
 import test_tabs { BrowserTab, css, open_blank_tab, open_tab, role }
 import ./rules/bookmarks { Bookmarks }
 import ./rules/old_saves { lost_game, moves_of, saved_text, saved_text_of, won_game }
-import ./rules/shelf { named_volumes }
+import ./rules/volumes { named_volumes }
 import ./views/playing {
   bring_back_the_hoop, open_saved, open_tale, swap_for, trade_up_to_the_boat, walk_to,
 }

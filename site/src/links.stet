@@ -2,7 +2,7 @@
 import browser
 import router
 import ./game
-import ./rules/shelf { Number, Volume, read_numbered }
+import ./rules/volumes { Number, Volume, read_numbered }
 import ./saves/saves
 
 const recovery_time = 3s

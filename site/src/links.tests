@@ -1,6 +1,6 @@
 import test_tabs { BrowserTab, TabStorageArea, css, open_blank_tab, open_tab, role, wait }
 import ./rules/old_saves { saved_text, saved_text_of, won_game }
-import ./rules/shelf { Volume }
+import ./rules/volumes { Volume }
 import ./views/playing { open_numbered, open_saved, open_tale, wait_here }
 
 with test_tabs
@@ -135,5 +135,5 @@ test "only a numbered tale has a link, on its shelf and on either closing page" 
   }
 
   tab.click("Tales")
-  expect tab.count(css(".library .copy-link")) == links
+  expect tab.count(css(".shelf .copy-link")) == links
 }

@@ -5,18 +5,18 @@ dialog h2 { color: var(--red); font-size: 1.5rem; font-style: italic }
 dialog footer { display: flex; flex-wrap: wrap; justify-content: end; gap: 8px; margin-top: 16px }
 
 /* However long the shelf or the rules are, their buttons stay in reach. */
-.library, .how-to-play { padding-bottom: 0 }
-:is(.library, .how-to-play) footer { position: sticky; bottom: 0; margin-top: 4px; padding: 12px 0 20px; background: var(--paper) }
+.shelf, .how-to-play { padding-bottom: 0 }
+:is(.shelf, .how-to-play) footer { position: sticky; bottom: 0; margin-top: 4px; padding: 12px 0 20px; background: var(--paper) }
 .volume { scroll-margin-bottom: 130px }
 
-.library { width: 640px }
+.shelf { width: 640px }
 .volumes { display: grid; grid-template-columns: repeat(auto-fit, minmax(250px, 1fr)); gap: 8px; margin-top: 12px }
 .volume { justify-content: start; gap: 10px; padding: 8px 10px; line-height: 1.25; text-align: start }
 .volume[aria-current="true"] { border-color: var(--red); background: var(--pale-gold) }
 .volume .picture { width: 38px; height: 38px }
 .volume small { display: block; color: var(--faded-ink) }
 .bring-back { margin-top: 12px; border-color: #c9971a; background: var(--pale-gold) }
-.library .copy-link { margin-right: auto }
+.shelf .copy-link { margin-right: auto }
 
 .by-number { display: flex; flex-flow: row wrap; align-items: center; gap: 8px; margin-top: 12px }
 .by-number label { display: flex; align-items: center; gap: 8px; white-space: nowrap }

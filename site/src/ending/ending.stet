@@ -4,7 +4,7 @@ import ../game
 import ../rules/calendar { day_of, watch_of }
 import ../rules/tale { Ending }
 import ../rules/things { Thing }
-import ../views/link { CopyLink }
+import ../views/copy_link { CopyLink }
 import ../words/sentences { name_of, outcome, the }
 import ./tapestry { Tapestry }
 import ./threads { ThreadMap }

@@ -4,7 +4,7 @@ import ../rules/old_saves { lost_game, replayed, saved_text, won_game }
 import ../rules/people { Person }
 import ../rules/places { Place }
 import ../rules/scene { Scene }
-import ../rules/shelf { Volume }
+import ../rules/volumes { Volume }
 import ../views/playing { bring_back_the_hoop, open_saved, swap_for, wait_here }
 import ./loom { lane_y }
 

@@ -2,8 +2,8 @@
 import json { Json }
 import ./calendar { first_turn, snow_turn }
 import ./deal { deal }
-import ./shelf { Number, Volume, last_number }
 import ./tale { Move, Tale }
+import ./volumes { Number, Volume, last_number }
 
 // One tale, and the moves that have been made in it.
 pub data Game { volume: Volume, moves: List<Move> }

@@ -1,9 +1,9 @@
 import ./old_saves { lost_game, moves_of, saved_text_of, won_game }
 import ./route { moves_from }
-import ./shelf { named_volumes }
+import ./volumes { named_volumes }
 
 // Tale 251 has the seed of the first named tale.
-const volumes: List<Volume> = named_volumes + [:numbered(1), :numbered(251), :numbered(999)]
+const drawn_volumes: List<Volume> = named_volumes + [:numbered(1), :numbered(251), :numbered(999)]
 
 type Pick = Int where 0 <= it < 11
 type Step = play(choice: u8) | play_anything(Move) | step_back | begin_again | turn_to | reload
@@ -13,9 +13,9 @@ test "each tale is just as it would be if it were kept whole, and played alone" 
   var bookmarks = Bookmarks()
 
   // For each tale, this has the tale as it stood at the start and after every move.
-  var copies = volumes.map(volume => List.filled(1, deal(volume)))
+  var copies = drawn_volumes.map(volume => List.filled(1, deal(volume)))
   for (pick, step) in steps {
-    volume = volumes[pick]
+    volume = drawn_volumes[pick]
     edit kept = copies[pick]
     var tale = copy kept[kept.size - 1]
     moves = moves_from(tale.now())
@@ -45,7 +45,7 @@ test "each tale is just as it would be if it were kept whole, and played alone" 
     }
 
     expect bookmarks.open == volume
-    expect volumes.map(it => bookmarks.moves_in(it).size) == copies.map(it => it.size - 1)
+    expect drawn_volumes.map(it => bookmarks.moves_in(it).size) == copies.map(it => it.size - 1)
     expect bookmarks.tale_in(volume) == copies[pick].last()
   }
 }

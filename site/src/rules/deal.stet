@@ -4,10 +4,10 @@ import ./calendar { first_turn }
 import ./hands { Hands }
 import ./people { Person, round_of }
 import ./scene { Figure, Scene }
-import ./shelf { Volume }
 import ./tale { Tale }
 import ./things { Thing }
 import ./troubles { Trouble, next_trouble, troubles_of }
+import ./volumes { Volume }
 
 // The widow's other possession is at the top of the market, so you have to trade up to reach it.
 const widows_treasures: List<Thing> = [:pony, :clock, :watch]

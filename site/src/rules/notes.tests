@@ -1,8 +1,8 @@
 import ./deal { deal }
 import ./people { villagers }
 import ./route { moves_from }
-import ./shelf { Number, named_volumes }
 import ./tale { Tale }
+import ./volumes { Number, named_volumes }
 
 test "a note that names a need is never out of date" (choices: [u8; 40]) {
   check_notes(deal(each(named_volumes)), choices)

@@ -5,9 +5,9 @@
 import json
 import ./bookmarks { Bookmarks }
 import ./places { Place }
-import ./shelf { Volume, named_volumes }
 import ./tale { Move, Tale }
 import ./things { Thing }
+import ./volumes { Volume, named_volumes }
 
 // The tales that have games below.
 pub const sample_volumes: List<Volume> = named_volumes + [:numbered(9), :numbered(999)]

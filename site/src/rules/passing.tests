@@ -4,11 +4,11 @@ import ./deal { deal }
 import ./people { Person, villagers }
 import ./route { moves_from }
 import ./scene { Scene }
-import ./shelf { Number, named_volumes }
 import ./staging { Part, stage }
 import ./tale { Tale }
 import ./things { Thing }
 import ./troubles { Trouble, troubles_of }
+import ./volumes { Number, named_volumes }
 
 data Worry { trouble: Trouble?, turns_had: Int = 0, past: List<Trouble> = [] }
 

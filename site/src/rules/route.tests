@@ -1,8 +1,8 @@
 import random
 import ./calendar { snow_turn }
 import ./deal { deal }
-import ./shelf { Volume, named_volumes }
 import ./staging { Part, stage }
+import ./volumes { Volume, named_volumes }
 
 test "a route fetches the hoop, and takes the short way to the house" {
   scene = stage(:green, [

@@ -2,7 +2,7 @@ import json
 import test_tabs { BrowserTab, css, open_tab }
 import ../rules/bookmarks { Bookmarks }
 import ../rules/old_saves { moves_of, saved_text_of, won_game }
-import ../rules/shelf { Volume }
+import ../rules/volumes { Volume }
 import ../views/playing { open_saved, open_tale, swap_for }
 
 with test_tabs
@@ -171,7 +171,7 @@ test "the keyboard keeps its place on the shelf when the button goes" {
   expect tab.is_focused(css("#volume-coast_road"))
 }
 
-const volumes: List<Volume> = [:coast_road, :first_frost, :numbered(17), :numbered(251)]
+const drawn_volumes: List<Volume> = [:coast_road, :first_frost, :numbered(17), :numbered(251)]
 
 // Any of these may be ahead of another, behind it or on a different path.
 const games: List<Text> = ["", ">green", ">green >inn", ">market", "scooter >market", ""]
@@ -181,11 +181,15 @@ data Save { open: u8, picks: [u8; 4], is_cut_short: Bool }
 type Saves = List<Save> where it.size <= 3
 
 fn Save.game_in(self, volume: Volume) -> Text {
-  games[@picks[volumes.find(volume) else panic("it's not drawn")] % games.size]
+  games[@picks[drawn_volumes.find(volume) else panic("it's not drawn")] % games.size]
 }
 
 fn Save.whole_text(self) -> Text {
-  saved_text_of(volumes, volumes[@open % volumes.size], volume => @game_in(volume))
+  saved_text_of(
+    drawn_volumes,
+    drawn_volumes[@open % drawn_volumes.size],
+    volume => @game_in(volume),
+  )
 }
 
 fn Save.text(self) -> Text {
@@ -215,7 +219,7 @@ test "whatever was put aside comes back whole, and the question names just the t
   for nth, save in put_aside { tab.store(:unsent, key_of(nth), save.text()) }
   tab.click("Tales")
   readable = put_aside.filter(save => not save.is_cut_short)
-  is_offered = readable.any(save => volumes.any(volume => save.game_in(volume) != ""))
+  is_offered = readable.any(save => drawn_volumes.any(volume => save.game_in(volume) != ""))
   expect tab.is_visible(offer) == is_offered
   if not is_offered { return }
 
@@ -224,8 +228,9 @@ test "whatever was put aside comes back whole, and the question names just the t
   expect all_stored(tab) == before
   asked = tab.texts(question)[0]
   tab.click("Bring back")
-  expect not tab.is_visible(offer) and saved(tab).open == volumes[present.open % volumes.size]
-  for volume in volumes {
+  expect not tab.is_visible(offer)
+    and saved(tab).open == drawn_volumes[present.open % drawn_volumes.size]
+  for volume in drawn_volumes {
     (had, has) = (moves_of(present.game_in(volume)), saved(tab).moves_in(volume))
     earlier = readable.map(save => moves_of(save.game_in(volume))).filter(it => not it.is_empty())
     expect if earlier.is_empty() { has == had } else { earlier.has(has) }

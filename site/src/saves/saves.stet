@@ -3,7 +3,7 @@ import storage
 import ../game
 import ../links
 import ../rules/bookmarks { Bookmarks, read_bookmarks }
-import ../rules/shelf { Volume }
+import ../rules/volumes { Volume }
 
 // The first release saved in :local. Its games stand in until a later release saves.
 live first_release_slot = storage.slot(

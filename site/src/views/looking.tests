@@ -1,7 +1,7 @@
 // What a player can see without scrolling. A test that asks runs in Chromium.
 import test_tabs { BoundingBox, BrowserTab, css }
 import ../rules/old_saves { saved_text }
-import ../rules/shelf { Volume }
+import ../rules/volumes { Volume }
 import ./playing { open_saved }
 
 pub table Screen | width: Int | height: Int {

@@ -1,7 +1,7 @@
 import test_tabs { BoundingBox, BrowserTab, css, open_blank_tab, open_tab }
 import ../rules/old_saves { sample_volumes, saved_text }
-import ../rules/shelf { Volume }
 import ../rules/things { Thing }
+import ../rules/volumes { Volume }
 import ./looking {
   Screen, Viewport, crowd_in_last_coach, encloses, four_at_the_cross, is_in_view, open_on,
   shows_whole,

@@ -4,8 +4,8 @@ import ../links
 import ../saves/saves
 import ../words/sentences { no_such_tale }
 import ./almanac { Almanac }
-import ./library { Library }
 import ./magpie { MagpieButton }
+import ./shelf { Shelf }
 import ./welcome { HowToPlay }
 
 pub view Masthead() {
@@ -41,5 +41,5 @@ pub view Masthead() {
     }
   </div>
   if @is_reading_rules { <HowToPlay on.close={@is_reading_rules = false}/> }
-  if @is_choosing { <Library on.close={@is_choosing = false}/> }
+  if @is_choosing { <Shelf on.close={@is_choosing = false}/> }
 }

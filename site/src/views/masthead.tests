@@ -1,6 +1,6 @@
 import test_tabs { BrowserTab, TabStorageArea, css, open_tab, role }
 import ../rules/old_saves { saved_text, won_game }
-import ../rules/shelf { named_volumes }
+import ../rules/volumes { named_volumes }
 import ./looking { Screen, is_in_view, open_on }
 import ./playing { open_numbered, open_tale, swap_for, wait_here }
 

@@ -1,7 +1,7 @@
 import test_tabs { BrowserTab, css, open_tab, role }
 import ../rules/old_saves { lost_game, saved_text, won_game }
-import ../rules/shelf { Volume }
 import ../rules/tale { Tale }
+import ../rules/volumes { Volume }
 import ./looking {
   Screen, Viewport, crowd_in_last_coach, encloses, four_at_the_cross, open_at, open_on,
 }

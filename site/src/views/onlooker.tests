@@ -6,9 +6,9 @@ import ../rules/old_saves { moves_of }
 import ../rules/people { Person }
 import ../rules/places { Place }
 import ../rules/scene { Scene }
-import ../rules/shelf { Volume }
 import ../rules/tale { Move, Tale }
 import ../rules/things { Thing }
+import ../rules/volumes { Volume }
 import ./playing { open_tale, swap_for, walk_to }
 
 pub data Memory { witness: Person, moment: Int, turn: Int, place: Place, owner: Person }

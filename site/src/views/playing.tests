@@ -2,8 +2,8 @@
 import test_tabs { BrowserTab, css, open_tab }
 import ../rules/old_saves { saved_text_of }
 import ../rules/places { Place }
-import ../rules/shelf { Number, Volume }
 import ../rules/things { Thing }
+import ../rules/volumes { Number, Volume }
 
 pub fn swap_for(tab: BrowserTab, thing: Thing) { tab.click(css("#ware-{thing.name}")) }
 pub fn walk_to(tab: BrowserTab, place: Place) { tab.click("Walk to {place.label}") }

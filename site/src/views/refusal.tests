@@ -1,6 +1,6 @@
 import test_tabs { BrowserTab, css, open_tab }
 import ../rules/old_saves { replayed }
-import ../rules/shelf { Volume }
+import ../rules/volumes { Volume }
 import ./looking { Viewport, crowd_in_last_coach, four_at_the_cross, open_at, shows_in_panel }
 import ./playing { bring_back_the_hoop, swap_for }
 

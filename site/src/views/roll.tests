@@ -1,6 +1,6 @@
 import test_tabs { BrowserTab, css }
 import ../rules/old_saves { replayed }
-import ../rules/shelf { Volume, named_volumes }
+import ../rules/volumes { Volume, named_volumes }
 import ./looking { Screen, crowd_in_last_coach, encloses, four_at_the_cross, is_in_view, open_on }
 import ./playing { swap_for }
 

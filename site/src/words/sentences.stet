@@ -4,11 +4,11 @@ import ../rules/calendar { day_of, days_to_snow, watch_of }
 import ../rules/notes { Note }
 import ../rules/people { Person }
 import ../rules/scene { Scene }
-import ../rules/shelf { Volume, last_number }
 import ../rules/sightings { Sighting }
 import ../rules/tale { Move }
 import ../rules/things { Quality, Thing }
 import ../rules/travels { Handover }
+import ../rules/volumes { Volume, last_number }
 import ./pleas { cure }
 
 pub const no_such_tale: Text = "There is no such tale. They run from 1 to {last_number}."

@@ -108,9 +108,8 @@ test "a long shelf opens with its field and buttons in view, and the rules open 
   tab.click("Tales")
   expect tab.is_focused(css("#volume-coast_road"))
   for button in ["Open", "Copy link"] { tab.click(button) }
-  controls = tab.bounding_boxes(css(".by-number > *, .library footer button"))
-  expect controls.size == 7
-    and controls.all(box => encloses(tab.bounding_box(css(".library")), box))
+  controls = tab.bounding_boxes(css(".by-number > *, .shelf footer button"))
+  expect controls.size == 7 and controls.all(box => encloses(tab.bounding_box(css(".shelf")), box))
   for button in ["Close", "Rules"] { tab.click(button) }
   expect encloses(tab.bounding_box(css(".how-to-play")), tab.bounding_box(css(".how-to-play h2")))
 }

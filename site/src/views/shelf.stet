@@ -3,13 +3,13 @@ import widgets/dialog
 import ../art/pictures { Picture }
 import ../game
 import ../rules/calendar { day_of }
-import ../rules/shelf { Volume, named_volumes, read_numbered }
+import ../rules/volumes { Volume, named_volumes, read_numbered }
 import ../saves/saves
 import ../words/sentences { no_such_tale }
-import ./link { CopyLink }
+import ./copy_link { CopyLink }
 import ./put_aside { BringBack }
 
-pub view Library(on.close) {
+pub view Shelf(on.close) {
   fn open(volume: Volume) {
     game.open(volume)
     on.close()
@@ -19,7 +19,7 @@ pub view Library(on.close) {
     if await game.ask_to_begin_again() { await on.close() }
   }
 
-  <dialog.Dialog aria-label="Tales" class="library" on.close={on.close()}>
+  <dialog.Dialog aria-label="Tales" class="shelf" on.close={on.close()}>
     <h2>"Tales"</h2>
     <p>"Each has the same countryside, with different things in different hands."</p>
     <BringBack on.out_of_date={on.close()}/>

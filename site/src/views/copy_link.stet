@@ -1,7 +1,7 @@
 // Sending a numbered tale to a friend.
 import ../game
 import ../links
-import ../rules/shelf { Number }
+import ../rules/volumes { Number }
 
 pub view CopyLink() {
   if game.open_volume is :numbered(number) { <Copier key={number} number={number}/> }

@@ -1,7 +1,7 @@
 import ./deal { deal }
+import ./people { Person }
 import ./route { find_route, leads_to_house, moves_from }
 import ./things { Thing }
-import ./people { Person }
 import ./travels { handovers }
 
 test "there's a swap up to make on the first morning" {

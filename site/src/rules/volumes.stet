@@ -27,7 +27,7 @@ pub const named_volumes: List<Volume> = [
 ]
 
 // A named tale's seed was picked because there's a swap to make on the first morning, the house can
-// be won, and the hoop travels well. shelf.tests checks all three.
+// be won, and the hoop travels well. volumes.tests checks all three.
 table title_and_seed(volume: Volume) -> (Text, Int) {
   :coast_road        => ("The Road to the Coast", 251)
   :six_grandchildren => ("Six Grandchildren", 49)
