@@ -143,17 +143,18 @@ pub fn Bookmarks.begin_again(edit self, shown: Game) -> Bool {
   true
 }
 
-// Each game in `earlier` that has moves takes its tale's place. Nothing changes if one of those
-// tales has moved on since the player was `shown` it.
-pub fn Bookmarks.bring_back(edit self, earlier: Bookmarks, shown: Bookmarks) -> Bool {
+// Each game in `put_aside` that has moves takes its tale's place. `when_asked` is the whole save as
+// it was when the player was asked, and nothing changes if one of those tales has moved on since.
+pub fn Bookmarks.bring_back(edit self, put_aside: Bookmarks, when_asked: Bookmarks) -> Bool {
   claim @open == old @open
   claim result == every volume: Volume {
-    earlier.moves_in(volume).is_empty() or (old self).moves_in(volume) == shown.moves_in(volume)
+    put_aside.moves_in(volume).is_empty()
+      or (old self).moves_in(volume) == when_asked.moves_in(volume)
   }
 
   claim every volume: Volume {
-    if result and not earlier.moves_in(volume).is_empty() {
-      @moves_in(volume) == earlier.moves_in(volume)
+    if result and not put_aside.moves_in(volume).is_empty() {
+      @moves_in(volume) == put_aside.moves_in(volume)
     } else {
       @moves_in(volume) == (old self).moves_in(volume)
     }
@@ -162,12 +163,12 @@ pub fn Bookmarks.bring_back(edit self, earlier: Bookmarks, shown: Bookmarks) -> 
   // Nobody loses a move in a tale that they couldn't have been warned of.
   claim every volume: Volume {
     @moves_in(volume).starts_with((old self).moves_in(volume))
-      or shown.tales_lost_to(earlier).has(volume)
+      or when_asked.tales_lost_to(put_aside).has(volume)
   }
 
-  volumes = earlier.tales_begun()
-  if volumes.any(volume => @moves_in(volume) != shown.moves_in(volume)) { return false }
-  for volume in volumes { @moves[volume] = earlier.moves_in(volume) }
+  returning = put_aside.tales_begun()
+  if returning.any(volume => @moves_in(volume) != when_asked.moves_in(volume)) { return false }
+  for volume in returning { @moves[volume] = put_aside.moves_in(volume) }
   true
 }
 
@@ -177,17 +178,17 @@ pub fn Bookmarks.tales_begun(self) -> List<Volume> {
   @moves.keys().filter(volume => @has_moves_in(volume))
 }
 
-// The tales in which moves would be forgotten, if the games in `earlier` were brought back. A game
-// that goes on from the present one forgets nothing.
-pub fn Bookmarks.tales_lost_to(self, earlier: Bookmarks) -> List<Volume> {
+// The tales in which moves would be forgotten, if the games in `put_aside` were brought back. A
+// game that goes on from the present one forgets nothing.
+pub fn Bookmarks.tales_lost_to(self, put_aside: Bookmarks) -> List<Volume> {
   claim every volume: Volume {
     result.has(volume)
-      == (not earlier.moves_in(volume).is_empty()
-        and not earlier.moves_in(volume).starts_with(@moves_in(volume)))
+      == (not put_aside.moves_in(volume).is_empty()
+        and not put_aside.moves_in(volume).starts_with(@moves_in(volume)))
   }
 
-  earlier.tales_begun()
-    .filter(volume => not earlier.moves_in(volume).starts_with(@moves_in(volume)))
+  put_aside.tales_begun()
+    .filter(volume => not put_aside.moves_in(volume).starts_with(@moves_in(volume)))
 }
 
 // The games of several saves, with one for each tale that any of them has begun.

@@ -66,10 +66,11 @@ test "of two games of one tale, a won one is gathered, or else the longer, which
   expect gather(saves.reversed()).moves_in(:coast_road) == moves_of(better)
 }
 
-test "a game isn't brought back over one that has moved on since it was shown" {
-  (earlier, shown) = (coast_road_save("scooter >market"), coast_road_save(">green"))
+test "a game isn't brought back over one that has moved on since you were asked" {
+  (put_aside, when_asked) = (coast_road_save("scooter >market"), coast_road_save(">green"))
   var bookmarks = coast_road_save(">green >inn")
-  expect not bookmarks.bring_back(earlier, shown) and bookmarks == coast_road_save(">green >inn")
-  bookmarks = copy shown
-  expect bookmarks.bring_back(earlier, shown) and bookmarks == earlier
+  expect not bookmarks.bring_back(put_aside, when_asked)
+    and bookmarks == coast_road_save(">green >inn")
+  bookmarks = copy when_asked
+  expect bookmarks.bring_back(put_aside, when_asked) and bookmarks == put_aside
 }

@@ -23,19 +23,19 @@ pub fn has_games() -> Bool { not find_all().is_empty() }
 
 // Returns whether the answer was yes.
 pub fn ask_to_bring_back() -> Bool {
-  (found, asked_about) = (find_all(), copy saves.bookmarks)
+  (found, when_asked) = (find_all(), copy saves.bookmarks)
   if found.is_empty() { return false }
-  returning = gather(found.map(it => it.save))
-  passed_over = found.flat_map(it => it.save.tales_lost_to(returning))
-  detail = warning_of_loss(asked_about.tales_lost_to(returning), passed_over)
+  gathered = gather(found.map(it => it.save))
+  passed_over = found.flat_map(it => it.save.tales_lost_to(gathered))
+  detail = warning_of_loss(when_asked.tales_lost_to(gathered), passed_over)
   is_agreed =
     await dialog.confirm("Bring back earlier games?", detail: detail, accept: "Bring back")
-  if is_agreed { bring_back(found, returning, asked_about) }
+  if is_agreed { bring_back(found, gathered, when_asked) }
   is_agreed
 }
 
-fn bring_back(found: [PutAside], returning: Bookmarks, asked_about: Bookmarks) {
-  saves.change(it => it.bring_back(returning, asked_about))
+fn bring_back(found: [PutAside], gathered: Bookmarks, when_asked: Bookmarks) {
+  saves.change(it => it.bring_back(gathered, when_asked))
 
   // Until they're really saved, what was put aside is the only copy of the games.
   if saves.was_out_of_date or saves.has_failed { return }

@@ -232,9 +232,9 @@ test "whatever was put aside comes back whole, and the question names just the t
     and saved(tab).open == drawn_volumes[present.open % drawn_volumes.size]
   for volume in drawn_volumes {
     (had, has) = (moves_of(present.game_in(volume)), saved(tab).moves_in(volume))
-    earlier = readable.map(save => moves_of(save.game_in(volume))).filter(it => not it.is_empty())
-    expect if earlier.is_empty() { has == had } else { earlier.has(has) }
-    is_any_lost = (earlier + [had]).any(moves => not has.starts_with(moves))
+    waiting = readable.map(save => moves_of(save.game_in(volume))).filter(it => not it.is_empty())
+    expect if waiting.is_empty() { has == had } else { waiting.has(has) }
+    is_any_lost = (waiting + [had]).any(moves => not has.starts_with(moves))
     expect asked.contains("“{volume.title()}”") == is_any_lost
   }
 

@@ -1,13 +1,16 @@
 // The shelf of tales, each of which keeps its own place.
+import storage
 import widgets/dialog
 import ../art/pictures { Picture }
 import ../game
 import ../rules/calendar { day_of }
 import ../rules/volumes { Volume, named_volumes, read_numbered }
+import ../saves/put_aside
 import ../saves/saves
 import ../words/sentences { no_such_tale }
 import ./copy_link { CopyLink }
-import ./put_aside { BringBack }
+
+const first_volume: Volume = named_volumes[0]
 
 pub view Shelf(on.close) {
   fn open(volume: Volume) {
@@ -37,6 +40,28 @@ pub view Shelf(on.close) {
       <button class="primary" on.click={on.close()}>"Close"</button>
     </footer>
   </dialog.Dialog>
+}
+
+// The button is there only while some games are put aside. If they aren't brought back because
+// another tab has played on, the page says so behind the shelf, and `on.out_of_date` uncovers that.
+view BringBack(on.out_of_date) {
+  var is_offered = put_aside.has_games()
+  live other_tabs = storage.watch(put_aside.key_prefix, on.outside_change: look_again())
+
+  fn look_again() { @is_offered = put_aside.has_games() }
+
+  fn bring_back() {
+    is_agreed = await put_aside.ask_to_bring_back()
+    look_again()
+    if is_agreed and saves.was_out_of_date { await on.out_of_date() }
+
+    // The focus was on the button, which has gone.
+    if not @is_offered { Window.focus(spine_id(first_volume)) }
+  }
+
+  if @is_offered {
+    <button class="bring-back" on.click={await bring_back()}>"Bring back earlier games"</button>
+  }
 }
 
 view NumberForm(on.pick: Volume) {
@@ -76,16 +101,20 @@ view Spines(volumes: [Volume], on.pick: Volume) {
   </div>
 }
 
+fn spine_id(volume: Volume) -> HtmlName {
+  if volume is :numbered(number) { "volume-{number}" } else { "volume-{volume.name}" }
+}
+
 view Spine(volume: Volume, on.pick) {
   live tale = saves.bookmarks.tale_in(volume)
   live day = day_of(@tale.now().turn)
 
   <button
-    id={if volume is :numbered(number) { "volume-{number}" } else { "volume-{volume.name}" }}
+    id={spine_id(volume)}
     class="volume"
     aria-current={volume == game.open_volume}
     // In the field above, the focus would bring up a phone's keyboard.
-    autofocus={volume == named_volumes[0]}
+    autofocus={volume == first_volume}
     on.click={on.pick()}
   >
     <Picture thing={@tale.now().your_thing()}/>

@@ -117,7 +117,7 @@ fn something(need: Quality) -> Text {
   if need == :keepsake { "the hoop" } else { "something {need.name}" }
 }
 
-// What bringing back earlier games would cost: the present moves in some tales, and in others a
+// What bringing back put-aside games would cost: the present moves in some tales, and in others a
 // second game that was put aside.
 pub fn warning_of_loss(present: [Volume], passed_over: [Volume]) -> Text {
   warning: Text = if present.is_empty() {
