@@ -11,7 +11,7 @@ import ./rules/things { Thing }
 import ./rules/travels
 import ./rules/volumes { Volume }
 import ./saves/saves
-import ./words/sentences { reply }
+import ./words/sentences { refusal_of }
 
 pub data Refusal { person: Person, words: Text }
 
@@ -66,8 +66,7 @@ pub fn head_for(place: Place) {
 
 pub fn offer_for(thing: Thing) {
   verdict = @now.verdict(your_hand, @now.hands.holding(thing))
-  if verdict == :accepts { return play(:swap_for(thing)) }
-  words = reply(verdict, @now.your_thing(), thing)
+  words = refusal_of(verdict, @now.your_thing(), thing) else return play(:swap_for(thing))
   @refusal = Refusal { person: @now.owner_of(thing), words }
 }
 

@@ -1,11 +1,11 @@
 // The last page of a tale, which follows every thing's travels.
 import ../art/pictures { Picture }
 import ../game
-import ../rules/calendar { day_of, watch_of }
+import ../rules/calendar { day_of }
 import ../rules/tale { Ending }
 import ../rules/things { Thing }
 import ../views/copy_link { CopyLink }
-import ../words/sentences { name_of, outcome, the }
+import ../words/sentences { date_of, name_of, outcome, the }
 import ./tapestry { Tapestry }
 import ./threads { ThreadMap }
 
@@ -92,7 +92,7 @@ view Itinerary(thing: Thing) {
     <ol>
       for leg in @legs key leg.moment {
         <li>
-          <small>"Day {day_of(leg.turn)}, {watch_of(leg.turn).name}, {leg.place.within}"</small>
+          <small>"{date_of(leg.turn)}, {leg.place.within}"</small>
           " {leg.from.called} gave it to {name_of(leg.to)} for {the(leg.price)}."
           if outcome(leg) is some(words) { <i>" {words}"</i> }
         </li>

@@ -12,7 +12,7 @@ import ../rules/things { Thing }
 import ./loom {
   columns, lane_height, lane_y, left_edge, right_edge, tapestry_height, tapestry_width, weave,
 }
-import ./threads { hue_of }
+import ./threads { FollowedThread, Thread }
 
 pub view Tapestry(edit followed: Thing) {
   live scenes = game.tale.scenes.filter(scene => scene.turn >= first_turn)
@@ -73,7 +73,7 @@ view Strand(thing: Thing, scenes: [Scene], xs: [Int], on.pick) {
 
   <g id="strand-{thing.name}" class="strand" role="presentation" on.click={on.pick()}>
     <path class="reach" d={weave(scenes, xs, thing)}/>
-    <path class="thread" stroke="hsl({hue_of(thing)} 55% 45%)" d={weave(scenes, xs, thing)}/>
+    <Thread thing={thing} d={weave(scenes, xs, thing)}/>
     <g transform="translate({left_edge - 17} {@first_y})" data-tip={thing.label}>
       <Emblem thing={thing} size={23.0}/>
     </g>
@@ -89,12 +89,7 @@ view FollowedStrand(thing: Thing, scenes: [Scene], xs: [Int]) {
   live swaps = List.filled_by(@ys.size, i => i).filter(i => i > 0 and @ys[i] != @ys[i - 1])
 
   <g class="followed-strand">
-    <path class="casing" d={weave(scenes, xs, thing)}/>
-    <path
-      class="thread followed"
-      stroke="hsl({hue_of(thing)} 65% 42%)"
-      d={weave(scenes, xs, thing)}
-    />
+    <FollowedThread thing={thing} d={weave(scenes, xs, thing)}/>
     for nth, i in @swaps key nth {
       <g class="knot" transform="translate({xs[i]} {@ys[i]})">
         <circle r="12"/>

@@ -4,17 +4,15 @@ import ../art/atlas { Point, crowd_point, map_height, map_width, point_of, road_
 import ../art/pictures { Emblem }
 import ../art/scenery { Scenery }
 import ../game
-import ../rules/calendar { day_of, first_turn, watch_of }
+import ../rules/calendar { first_turn }
 import ../rules/places { Place }
 import ../rules/scene { Scene }
 import ../rules/things { Thing }
 import ../rules/travels { places_visited }
 import ../views/map { Nameplate }
+import ../words/sentences { date_of }
 
 const time_a_turn = 900ms
-
-// Steps of 137 degrees keep the colours apart, and begin with the hoop's red.
-pub fn hue_of(thing: Thing) -> Int { (8 + 137 * Int(thing)) % 360 }
 
 pub view ThreadMap(edit followed: Thing, is_snowing: Bool) {
   var turn: Int = game.now.turn
@@ -41,19 +39,9 @@ pub view ThreadMap(edit followed: Thing, is_snowing: Bool) {
       <Scenery>
         <rect class="wash" width={map_width} height={map_height}/>
         for thing in Thing.all {
-          <path
-            id="thread-{thing.name}"
-            class="thread"
-            stroke="hsl({hue_of(thing)} 55% 45%)"
-            d={course(@scenes, thing)}
-          />
+          <Thread id="thread-{thing.name}" thing={thing} d={course(@scenes, thing)}/>
         }
-        <path class="casing" d={course(@scenes, @followed)}/>
-        <path
-          class="thread followed"
-          stroke="hsl({hue_of(@followed)} 65% 42%)"
-          d={course(@scenes, @followed)}
-        />
+        <FollowedThread thing={@followed} d={course(@scenes, @followed)}/>
       </Scenery>
       for place in Place.all {
         <g transform={point_of(place).as_transform()}><Nameplate place={place}/></g>
@@ -87,10 +75,23 @@ pub view ThreadMap(edit followed: Thing, is_snowing: Bool) {
           @turn = value
         }
       />
-      <span class="date">"Day {day_of(@turn)}, {watch_of(@turn).name}"</span>
+      <span class="date">{date_of(@turn)}</span>
     </figcaption>
   </figure>
 }
+
+// A thing's thread is the same colour here and in the tapestry.
+pub view Thread(thing: Thing, ...path) {
+  <path class="thread" stroke="hsl({hue_of(thing)} 55% 45%)" .../>
+}
+
+pub view FollowedThread(thing: Thing, d: Str) {
+  <path class="casing" d={d}/>
+  <path class="thread followed" stroke="hsl({hue_of(thing)} 65% 42%)" d={d}/>
+}
+
+// Steps of 137 degrees keep the colours apart, and begin with the hoop's red.
+fn hue_of(thing: Thing) -> Int { (8 + 137 * Int(thing)) % 360 }
 
 // Each thread keeps its own distance from the middle of the road, so that they lie side by side.
 fn course(scenes: [Scene], thing: Thing) -> Text {

@@ -1,14 +1,15 @@
 // The day, the time of day, and how long there is until the snow.
 import icons { Icon }
 import ../game
-import ../rules/calendar { day_of, days_to_snow, watch_of }
+import ../rules/calendar { day_of, days_to_snow }
+import ../words/sentences { date_of }
 
 pub view Almanac() {
   live day = day_of(game.now.turn)
   live days_left = days_to_snow - @day
 
   <div class="almanac">
-    <p class="date" role="status">"Day {@day}, {watch_of(game.now.turn).name}"</p>
+    <p class="date" role="status">{date_of(game.now.turn)}</p>
     <div class="days" aria-hidden="true">
       for each_day in 1..=days_to_snow {
         <span class.past={each_day < @day} class.today={each_day == @day}></span>

@@ -26,9 +26,10 @@ pub fn outcome(handover: Handover) -> Text? {
   "{handover.to.called} {cure(solved).replace("*", the(handover.thing))}."
 }
 
-pub fn reply(verdict: Verdict, offered: Thing, asked: Thing) -> Text {
+// What somebody says as they turn an offer down, or none if they accept it.
+pub fn refusal_of(verdict: Verdict, offered: Thing, asked: Thing) -> Text? {
   match verdict {
-    :accepts => "Done!"
+    :accepts => none
     :content => "I want for nothing just now, thank you."
     :no_use => "And what good would {the(offered)} do me?"
     :no_better(own) => "I'm making do with my {own.label}, and {the(offered)} is no better."
@@ -36,6 +37,8 @@ pub fn reply(verdict: Verdict, offered: Thing, asked: Thing) -> Text {
     :packed => "I need {the(asked)} where I'm going. It's the house that I can spare."
   }
 }
+
+pub fn date_of(turn: Size) -> Text { "Day {day_of(turn)}, {watch_of(turn).name}" }
 
 pub fn time_since(turn: Size, now: Size) -> Text {
   // However old a sighting is, its age is the number of nights that have passed.
@@ -58,7 +61,7 @@ pub fn time_since(turn: Size, now: Size) -> Text {
 
 pub fn time_of_passing(turn: Size) -> Text {
   if day_of(turn) > days_to_snow { return "Lasts until the snow" }
-  "Passes on day {day_of(turn)}, {watch_of(turn).name}"
+  "Passes on {date_of(turn).lower_ascii()}"
 }
 
 // What somebody says when they're asked after a thing. It has nothing to go on but their sighting,
