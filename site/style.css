@@ -7,6 +7,7 @@
 @import "./styles/closing.css";
 @import "./styles/dialogs.css";
 @import "./styles/narrow.css";
+@import "./styles/hint.css";
 
 @palette { color: #b5402c; gray: warm }
 
@@ -23,4 +24,5 @@
   --font-heading: var(--font-sans);
   --font-size: 16px;
   --radius: 8px;
+  --card-margin: 12px; /* What's left round a person's card when it's scrolled to. */
 }

@@ -1,5 +1,6 @@
 import widgets/dialog
 import widgets/tooltips
+import ./art/atlas { map_height, map_width }
 import ./ending/ending { ClosingPage }
 import ./game
 import ./rules/bookmarks { Bookmarks }
@@ -17,7 +18,8 @@ claim before put_aside.bring_back { dialog.confirm returned true }
 claim never uses Bookmarks.bring_back except [put_aside.bring_back]
 
 view Page() {
-  <div class="book light">
+  // The style sheets fit the map to the window's height, so they need its shape.
+  <div class="book light" style.--map-ratio="{map_width} / {map_height}">
     <Masthead/>
     if game.tale.ending() is some(ending) {
       <ClosingPage key={game.shown} ending={ending}/>
@@ -30,7 +32,8 @@ view Page() {
 }
 
 view Journey() {
-  <main class="spread" style.--company={game.now.company().size}>
+  // hint.css leaves room for the row of names, which is taller with more people in it.
+  <main class="spread" style.--people-here={game.now.company().size}>
     <div class="country">
       <CountryMap/>
       <Roads/>

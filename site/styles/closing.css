@@ -2,7 +2,7 @@
 
 .closing {
   display: grid;
-  grid-template-columns: minmax(0, max(600px, (100dvh - 230px) * 1000 / 720)) minmax(430px, 1fr);
+  grid-template-columns: minmax(0, max(600px, (100dvh - 230px) * var(--map-ratio))) minmax(430px, 1fr);
   gap: 12px 20px;
 }
 

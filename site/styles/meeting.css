@@ -3,6 +3,7 @@
 .prologue { padding: 2px 4px; line-height: 1.35 }
 .prologue h2 { font-size: 1.15rem; font-style: italic }
 
+/* hint.css has the height of a row of names. */
 .roll { display: flex; flex: none; flex-wrap: wrap; align-items: center; gap: 4px; min-height: 32px }
 .roll p { color: var(--faded-ink); font-style: italic }
 .roll .chip { position: relative; min-height: 32px }
@@ -18,7 +19,7 @@
   background: var(--leaf);
 }
 
-.villager, .stall { scroll-margin-block: 12px }
+.villager, .stall { scroll-margin-block: var(--card-margin) }
 .villager:focus-visible { outline-offset: -2px }
 .villager header { display: flex; gap: 10px }
 .villager .face { width: 56px; height: 56px }

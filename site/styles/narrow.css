@@ -1,44 +1,22 @@
-/* In a narrow window there's one column, and the roads stay in reach at the bottom. */
+/* In a narrow window there's one column, and the roads stay in reach at the bottom. The hint's
+   place in it is in hint.css, which has the heights of the masthead, the names and the roads. */
 
 @media (width < 1240px) {
   .almanac .days { display: none }
 }
 
 @media (width < 1000px) {
-  .spread, .closing { display: flex; flex-direction: column; gap: 10px }
+  .spread, .closing { --stack-gap: 10px; display: flex; flex-direction: column; gap: var(--stack-gap) }
   .country, .side { display: contents }
-  .prologue { order: -3 }
-  .spread .map, .roll { order: -2 }
 
-  /* The hint comes after the map, so as not to move it, and before the names, so that it can't rise
-     over them. It stays between the top and the roads. */
-  .perch { position: sticky; top: 0; bottom: 104px; z-index: 2; order: -2 }
-  .perch:not(:has(.magpie)) { margin-bottom: -10px }
-
-  /* On the first morning it lies in the place of the opening words, and moves nothing at all. */
-  .perch:has(+ .prologue) { order: -3; height: 0; margin-bottom: -10px }
-  .perch:has(.magpie) + .prologue { visibility: hidden }
-
-  /* Later, if the screen is short, the map shrinks until the hint and the names fit above the roads.
-     At its smallest it has given up more than the hint takes, so no name is pushed down. */
-  .spread:has(.magpie):not(:has(.prologue)) .map {
-    --room: calc(100dvh - var(--bars-and-hint) - var(--names) - var(--save-alert, 0px) - var(--other-alert, 0px));
-    align-self: center;
-    max-width: max(var(--room) * 1000 / 720, min(100% - 112px, 320px));
-  }
-
-  /* The most height that each of those takes. */
-  .spread { --bars-and-hint: 218px; --names: calc(36px + var(--company) * 11px) }
-  .book:has(.unreadable) { --save-alert: 41px }
-  .book:has(.bad-link) { --other-alert: 41px }
-  .book:has(.out-of-date) { --other-alert: 64px }
+  /* These go ahead of the rest of the column. */
+  .spread { --above-map: -2; --with-map: -1 }
+  .prologue { order: var(--above-map) }
+  .spread .map, .roll { order: var(--with-map) }
 
   .errand { margin-top: 0 }
   .leaf { flex: none; min-height: 0; overflow: visible }
   .following { contain: none }
-
-  /* A name or a card that's scrolled to stops clear of the hint above and the roads below. */
-  .roll .chip, .villager, .stall { scroll-margin-block: 104px 116px }
 
   /* The roads don't rise at the page's end, where they'd meet the second half of a double click. */
   .book:has(.roads) { padding-bottom: 0 }
@@ -60,7 +38,6 @@
 
 @media (width < 600px) {
   .book { padding: 0 10px }
-  .spread { --bars-and-hint: 298px; --names: calc(32px + var(--company) * 18px) }
   .masthead { gap: 0 12px; padding-bottom: 4px }
   .almanac { width: 100% }
   .tools { justify-content: space-between; width: 100% }

@@ -1,4 +1,5 @@
-/* The frame of the page, and what stands round the map. */
+/* The frame of the page, and what stands round the map. If you change the height of the masthead, an
+   alert or the roads, change it in hint.css too. */
 
 html, body, .book { background: var(--paper); color: var(--ink) }
 h1, h2, h3, p, ul, ol { margin: 0 }
@@ -32,8 +33,9 @@ h1, h2, h3, p, ul, ol { margin: 0 }
 
 /* On a wide screen the map is as large as the window's height allows, and only the people scroll. */
 .spread {
+  --stack-gap: 8px; /* Between the parts that stand one above another, beside the map. */
   display: grid;
-  grid-template-columns: minmax(0, max(600px, (100dvh - 185px) * 1000 / 720)) minmax(430px, 1fr);
+  grid-template-columns: minmax(0, max(600px, (100dvh - 185px) * var(--map-ratio))) minmax(430px, 1fr);
   gap: 16px;
 }
 
@@ -47,7 +49,7 @@ h1, h2, h3, p, ul, ol { margin: 0 }
 .held .picture { display: block; width: 44px; height: 44px }
 .uses { display: flex; flex-wrap: wrap; align-items: center; gap: 4px 5px; margin-top: 4px; color: var(--faded-ink); font-size: 0.9rem }
 
-.side { display: flex; flex-direction: column; gap: 8px; height: calc(100dvh - 75px); min-height: 460px }
+.side { display: flex; flex-direction: column; gap: var(--stack-gap); height: calc(100dvh - 75px); min-height: 460px }
 .side [role="tablist"] { flex: none; border-color: var(--rule); font-size: 1.1rem }
 .side [role="tab"][aria-selected="true"] { color: var(--red); font-weight: 700 }
 
@@ -61,19 +63,3 @@ h1, h2, h3, p, ul, ol { margin: 0 }
 .errand.homesick { background: #f8ddd2; box-shadow: inset 0 0 0 2px var(--red) }
 .errand .face { width: 52px; height: 52px }
 .wanted { display: flex; flex-wrap: wrap; align-items: center; gap: 4px 5px; margin-top: 3px }
-
-/* A screen reader needs the empty perch to be there, so it only gives back the gap after it. */
-.perch:not(:has(.magpie)) { margin-bottom: -8px }
-
-.magpie {
-  display: flex;
-  align-items: center;
-  gap: 8px;
-  padding: 3px 14px 3px 8px;
-  border: 2px solid var(--ink);
-  border-radius: 10px;
-  background: #fff;
-  line-height: 1.25;
-}
-
-.magpie .picture { width: 38px; height: 38px }
