@@ -1,6 +1,6 @@
 import test_tabs { css, open_tab, role }
-import ./views/looking { Screen, open_on }
-import ./views/playing { bring_back_the_hoop, open_numbered, swap_for }
+import ./testing/looking { Screen, open_on }
+import ./testing/playing { bring_back_the_hoop, open_numbered, swap_for }
 
 with test_tabs
 

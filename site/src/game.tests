@@ -1,11 +1,13 @@
 import json
 import test_tabs { BrowserTab, css, open_blank_tab, open_tab, role }
 import ./rules/bookmarks { Bookmarks }
-import ./rules/old_saves { lost_game, moves_of, saved_text, saved_text_of, won_game }
+import ./rules/old_saves { lost_game, won_game }
 import ./rules/volumes { named_volumes }
-import ./views/playing {
+import ./testing/games { moves_of }
+import ./testing/playing {
   bring_back_the_hoop, open_saved, open_tale, swap_for, trade_up_to_the_boat, walk_to,
 }
+import ./testing/save_text { saved_text, saved_text_of }
 
 with test_tabs
 
@@ -132,7 +134,7 @@ test "trying again after the snow doesn't forget a win that another tab has had 
 }
 
 // Games of the first tale, of which any may be ahead of another, behind it or on a different path.
-const games: List<Text> = [
+const rival_games: List<Text> = [
   "", "scooter", "bucket", "scooter >market", Text(won_game(:coast_road)), lost_game(:coast_road),
 ]
 
@@ -148,7 +150,7 @@ const changes: List<List<Text>> = [
 
 test "whatever is pressed in a tab that's out of date, the saved game is kept and shown" {
   set_time_limit(120s)
-  (stale, actual, presses) = (each(games), each(games), each(changes))
+  (stale, actual, presses) = (each(rival_games), each(rival_games), each(changes))
   if stale == actual { return }
   tab = open_saved(saved_text(:coast_road, _ => stale))
   newer = saved_text(:coast_road, _ => actual)
@@ -165,7 +167,7 @@ test "whatever is pressed in a tab that's out of date, the saved game is kept an
 
 test "a tab that hears of another game shows just what a new tab would" {
   set_time_limit(120s)
-  (before, after) = (each(games), each(games))
+  (before, after) = (each(rival_games), each(rival_games))
   tab = open_saved(saved_text(:coast_road, _ => before))
   tab.store(:unsent, "bookmarks", saved_text(:coast_road, _ => after))
   expect tab.screen() == open_tab("/").screen()

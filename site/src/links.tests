@@ -1,7 +1,8 @@
 import test_tabs { BrowserTab, TabStorageArea, css, open_blank_tab, open_tab, role, wait }
-import ./rules/old_saves { saved_text, saved_text_of, won_game }
+import ./rules/old_saves { won_game }
 import ./rules/volumes { Volume }
-import ./views/playing { open_numbered, open_saved, open_tale, wait_here }
+import ./testing/playing { open_numbered, open_saved, open_tale, wait_here }
+import ./testing/save_text { saved_text, saved_text_of }
 
 with test_tabs
 

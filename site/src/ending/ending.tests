@@ -1,11 +1,13 @@
 import test_tabs { BrowserTab, css, open_tab, wait }
-import ../art/atlas { Point, point_of }
-import ../rules/old_saves { lost_game, replayed, saved_text, won_game }
+import ../art/atlas { point_of }
+import ../rules/old_saves { lost_game, won_game }
 import ../rules/people { Person }
 import ../rules/places { Place }
 import ../rules/scene { Scene }
 import ../rules/volumes { Volume }
-import ../views/playing { bring_back_the_hoop, open_saved, swap_for, wait_here }
+import ../testing/games { replayed }
+import ../testing/playing { bring_back_the_hoop, open_saved, swap_for, wait_here }
+import ../testing/save_text { saved_text }
 import ./loom { lane_y }
 
 with test_tabs

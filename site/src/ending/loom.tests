@@ -1,4 +1,4 @@
-import ../rules/staging { Part, stage }
+import ../testing/staging { Part, stage }
 
 test "two threads cross where their things are swapped, and the others run straight" {
   start = stage(:orchard, [Part { person: :miller, owns: [:goose, :anvil], trouble: :lost_cog }])

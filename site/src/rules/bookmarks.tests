@@ -1,5 +1,6 @@
-import ./old_saves { lost_game, moves_of, saved_text_of, won_game }
-import ./route { moves_from }
+import ../testing/games { drawn_move, moves_of }
+import ../testing/save_text { saved_text_of }
+import ./old_saves { lost_game, won_game }
 import ./volumes { named_volumes }
 
 // Tale 251 has the seed of the first named tale.
@@ -18,12 +19,12 @@ test "each tale is just as it would be if it were kept whole, and played alone" 
     volume = drawn_volumes[pick]
     edit kept = copies[pick]
     var tale = copy kept[kept.size - 1]
-    moves = moves_from(tale.now())
     shown = bookmarks.game_in(volume)
     match step {
       :play(choice) => {
-        expect bookmarks.play(shown, moves[choice % moves.size])
-        if tale.play(moves[choice % moves.size]) { kept.push(tale) }
+        move = drawn_move(tale, choice)
+        expect bookmarks.play(shown, move)
+        if tale.play(move) { kept.push(tale) }
       }
       :play_anything(move) => {
         expect bookmarks.play(shown, move)

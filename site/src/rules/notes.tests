@@ -1,27 +1,26 @@
+import ../testing/games { wander }
 import ./deal { deal }
 import ./people { villagers }
-import ./route { moves_from }
 import ./tale { Tale }
 import ./volumes { Number, named_volumes }
 
 test "a note that names a need is never out of date" (choices: [u8; 40]) {
-  check_notes(deal(each(named_volumes)), choices)
+  check_notes(wander(deal(each(named_volumes)), choices))
 }
 
 test "nor is it where troubles pass" (number: Number, choices: [u8; 80]) {
-  check_notes(deal(:numbered(number)), choices)
+  check_notes(wander(deal(:numbered(number)), choices))
 }
 
-fn check_notes(take tale: Tale, choices: [u8]) {
-  for choice in choices {
-    moves = moves_from(tale.now())
-    _ = tale.play(moves[choice % moves.size])
+// Checks the notes as they stood at each scene of the tale.
+fn check_notes(tale: Tale) {
+  for moment, scene in tale.scenes {
     for person in villagers {
-      note = note_on(tale.scenes, person) else continue
+      note = note_on(tale.scenes[..moment + 1], person) else continue
       if note.need is none { continue }
-      expect note.need == tale.now().need_of(person)
-      expect note.passing == tale.now().passing_of(person)
-      expect note.things == tale.now().things_of(person)
+      expect note.need == scene.need_of(person)
+      expect note.passing == scene.passing_of(person)
+      expect note.things == scene.things_of(person)
     }
   }
 }

@@ -2,17 +2,15 @@
 // somewhere new, then a change to the rules, the tables or the seeds has changed players' games
 // too. The answers were recorded from the first release that had each tale. Don't just record them
 // again.
-import json
-import ./bookmarks { Bookmarks }
-import ./places { Place }
-import ./tale { Move, Tale }
+import ../testing/games { replayed }
+import ./tale { Tale }
 import ./things { Thing }
 import ./volumes { Volume, named_volumes }
 
 // The tales that have games below.
 pub const sample_volumes: List<Volume> = named_volumes + [:numbered(9), :numbered(999)]
 
-// A won game of each. ">inn" is a walk to the Inn, and "cow" is a swap for the cow.
+// A won game of each, written as testing/games.tests says.
 pub table won_game(volume: Volume) -> Str {
   :coast_road        => "scooter >market lantern cheese >market boat >larkrise watch >market clock bicycle rope >green >ferry hoop >green >market >larkrise house"
   :six_grandchildren => "kite >ferry ladder fiddle >green >market >larkrise clock >market >chapel spyglass >market bicycle hoop >larkrise house"
@@ -32,47 +30,6 @@ pub fn lost_game(volume: Volume) -> Text {
   opening = won_game(volume).words().list()[..2].join(" ")
   tour = " >green >chapel >larkrise >market >forge >inn >ferry >mill >orchard >fold >orchard"
   opening + tour.repeat(4)
-}
-
-// The text that's in storage. It's written here by hand, so that a change of format is noticed.
-// It has a game for each named tale, and for the one that's open.
-pub fn saved_text(open: Volume, game_of: fn(Volume) -> Text) -> Text {
-  volumes = if open is :numbered(_) { named_volumes + [open] } else { named_volumes }
-  saved_text_of(volumes, open, game_of)
-}
-
-pub fn saved_text_of(volumes: [Volume], open: Volume, game_of: fn(Volume) -> Text) -> Text {
-  games = volumes.map(volume => {
-    moves = game_of(volume).words().list().map(word => {
-      if word.strip_prefix(">") is some(place) {
-        "\{\"go\":\"{place}\"}"
-      } else {
-        "\{\"swap_for\":\"{word}\"}"
-      }
-    })
-
-    "[{saved_name(volume)},[{moves.join(",")}]]"
-  })
-
-  "\{\"open\":{saved_name(open)},\"moves\":[{games.join(",")}]}"
-}
-
-fn saved_name(volume: Volume) -> Text {
-  if volume is :numbered(number) { "\{\"numbered\":{number}}" } else { "\"{volume.name}\"" }
-}
-
-pub fn moves_of(game: Str) -> List<Move> {
-  game.words().list().map(word => {
-    if word.strip_prefix(">") is some(place) {
-      Move.go(Place.from_name(place) else panic("there's no such place"))
-    } else {
-      Move.swap_for(Thing.from_name(word) else panic("there's no such thing"))
-    }
-  })
-}
-
-pub fn replayed(volume: Volume, game: Str) -> Tale {
-  json.decode<Bookmarks>(saved_text(volume, _ => game)).tale_in(volume)
 }
 
 // The last turn, the number of scenes, and a letter for who has each thing at the end: "a" for you,

@@ -1,12 +1,11 @@
 // How troubles pass. The model here is written from README.md's words, so keep it apart from the
 // code that it checks.
+import ../testing/games { wander }
+import ../testing/staging { Part, stage }
 import ./deal { deal }
 import ./people { Person, villagers }
-import ./route { moves_from }
 import ./scene { Scene }
-import ./staging { Part, stage }
 import ./tale { Tale }
-import ./things { Thing }
 import ./troubles { Trouble, troubles_of }
 import ./volumes { Number, named_volumes }
 
@@ -54,12 +53,8 @@ fn check_troubles(scenes: [Scene], person: Person, do_they_pass: Bool) {
   }
 }
 
-fn wander(take tale: Tale, choices: [u8]) -> Tale {
-  for choice in choices {
-    moves = moves_from(tale.now())
-    _ = tale.play(moves[choice % moves.size])
-  }
-
+fn wander_to_the_end(take start: Tale, choices: [u8]) -> Tale {
+  var tale = wander(start, choices)
   while tale.play(:go(tale.now().place_of(:you))) {}
   tale
 }
@@ -68,12 +63,12 @@ test "in a numbered tale, troubles come and pass as a plain model says" (
   number: Number,
   choices: [u8; 80],
 ) {
-  tale = wander(deal(:numbered(number)), choices)
+  tale = wander_to_the_end(deal(:numbered(number)), choices)
   for person in villagers { check_troubles(tale.scenes, person, true) }
 }
 
 test "in a named tale, no trouble passes" (choices: [u8; 80]) {
-  tale = wander(deal(each(named_volumes)), choices)
+  tale = wander_to_the_end(deal(each(named_volumes)), choices)
   for person in villagers { check_troubles(tale.scenes, person, false) }
 }
 

@@ -1,7 +1,8 @@
 import random
+import ../testing/games { wander }
+import ../testing/staging { Part, stage }
 import ./calendar { snow_turn }
 import ./deal { deal }
-import ./staging { Part, stage }
 import ./volumes { Volume, named_volumes }
 
 test "a route fetches the hoop, and takes the short way to the house" {
@@ -30,12 +31,7 @@ test "wherever you wander, a route that's found from there wins that same tale" 
   choices: List<u8>,
 ) {
   set_time_limit(120s)
-  var tale = deal(volume)
-  for choice in choices {
-    moves = moves_from(tale.now())
-    _ = tale.play(moves[choice % moves.size])
-  }
-
+  tale = wander(deal(volume), choices)
   route = find_route(tale.now()) else return
   expect leads_to_house(tale, route)
   if not route.is_empty() { expect not leads_to_house(tale, route[..route.size - 1]) }

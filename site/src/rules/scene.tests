@@ -1,4 +1,4 @@
-import ./staging { Part, stage }
+import ../testing/staging { Part, stage }
 
 fn miller_without_a_cog(you_are: Place) -> Scene {
   stage(you_are, [Part { person: :miller, owns: [:goose, :anvil], trouble: :lost_cog }])

@@ -1,4 +1,4 @@
-import ./staging { Part, stage }
+import ../testing/staging { Part, stage }
 import ./tale { Tale }
 
 test "directions give the last place that a thing was seen, and not where it is" {

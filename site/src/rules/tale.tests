@@ -1,4 +1,4 @@
-import ./staging { Part, stage }
+import ../testing/staging { Part, stage }
 
 // The miller is about to reach the Green, where the teacher has something for his trouble.
 fn two_who_suit_each_other(you_are: Place) -> Tale {

@@ -1,5 +1,5 @@
-import ./old_saves { replayed }
-import ./staging { Part, stage }
+import ../testing/games { replayed }
+import ../testing/staging { Part, stage }
 import ./tale { Tale }
 
 test "each swap is two handovers, and a walk is none" {

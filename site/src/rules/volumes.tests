@@ -1,6 +1,7 @@
+import ../testing/games { wander }
 import ./deal { deal }
 import ./people { Person }
-import ./route { find_route, leads_to_house, moves_from }
+import ./route { find_route, leads_to_house }
 import ./things { Thing }
 import ./travels { handovers }
 
@@ -32,12 +33,7 @@ test "each of the 999 numbered tales can be won by following the hints" {
 test "whatever you do, people keep to the roads and no villager gets the house" (
   choices: [u8; 80],
 ) {
-  var tale = deal(each(named_volumes))
-  for choice in choices {
-    moves = moves_from(tale.now())
-    _ = tale.play(moves[choice % moves.size])
-  }
-
+  tale = wander(deal(each(named_volumes)), choices)
   for i in 1..tale.scenes.size {
     (before, after) = (tale.scenes[i - 1], tale.scenes[i])
     expect Person.all.all(person => before.place_of(person).can_reach(after.place_of(person)))

@@ -1,9 +1,11 @@
 import json
 import test_tabs { BrowserTab, css, open_tab }
 import ../rules/bookmarks { Bookmarks }
-import ../rules/old_saves { moves_of, saved_text_of, won_game }
+import ../rules/old_saves { won_game }
 import ../rules/volumes { Volume }
-import ../views/playing { open_saved, open_tale, swap_for }
+import ../testing/games { moves_of }
+import ../testing/playing { open_saved, open_tale, swap_for }
+import ../testing/save_text { saved_text_of }
 
 with test_tabs
 
@@ -174,14 +176,14 @@ test "the keyboard keeps its place on the shelf when the button goes" {
 const drawn_volumes: List<Volume> = [:coast_road, :first_frost, :numbered(17), :numbered(251)]
 
 // Any of these may be ahead of another, behind it or on a different path.
-const games: List<Text> = ["", ">green", ">green >inn", ">market", "scooter >market", ""]
+const drawn_games: List<Text> = ["", ">green", ">green >inn", ">market", "scooter >market", ""]
 
 // Which tale is open, and which game each has.
 data Save { open: u8, picks: [u8; 4], is_cut_short: Bool }
 type Saves = List<Save> where it.size <= 3
 
 fn Save.game_in(self, volume: Volume) -> Text {
-  games[@picks[drawn_volumes.find(volume) else panic("it's not drawn")] % games.size]
+  drawn_games[@picks[drawn_volumes.find(volume) else panic("it's not drawn")] % drawn_games.size]
 }
 
 fn Save.whole_text(self) -> Text {

@@ -1,5 +1,5 @@
 import test_tabs { css, open_tab }
-import ./playing { wait_here }
+import ../testing/playing { wait_here }
 
 with test_tabs
 

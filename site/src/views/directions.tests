@@ -1,11 +1,12 @@
 import test_tabs { BrowserTab, css, open_tab }
-import ../rules/old_saves { lost_game, replayed, sample_volumes, won_game }
+import ../rules/old_saves { lost_game, sample_volumes, won_game }
 import ../rules/people { villagers }
 import ../rules/places { Place }
 import ../rules/scene { Scene }
-import ./looking { encloses, four_at_the_cross, open_on }
-import ./onlooker { Memory, Minds, ago, minds_after, play_through }
-import ./playing {
+import ../testing/games { four_at_the_cross, replayed }
+import ../testing/looking { encloses, open_on }
+import ../testing/onlooker { Memory, Minds, ago, minds_after, play_through }
+import ../testing/playing {
   bring_back_the_hoop, open_numbered, open_tale, please_the_widow, swap_for, trade_up_to_the_boat,
   wait_here, walk_to,
 }

@@ -1,12 +1,11 @@
 import test_tabs { BoundingBox, BrowserTab, css, open_blank_tab, open_tab }
-import ../rules/old_saves { sample_volumes, saved_text }
+import ../rules/old_saves { sample_volumes }
 import ../rules/things { Thing }
 import ../rules/volumes { Volume }
-import ./looking {
-  Screen, Viewport, crowd_in_last_coach, encloses, four_at_the_cross, is_in_view, open_on,
-  shows_whole,
-}
-import ./playing { open_saved, open_tale, swap_for }
+import ../testing/games { crowd_in_last_coach, four_at_the_cross }
+import ../testing/looking { Screen, Viewport, encloses, is_in_view, open_on, shows_whole }
+import ../testing/playing { open_saved, open_tale, swap_for }
+import ../testing/save_text { saved_text }
 
 with test_tabs
 

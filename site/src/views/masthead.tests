@@ -1,8 +1,9 @@
 import test_tabs { BrowserTab, TabStorageArea, css, open_tab, role }
-import ../rules/old_saves { saved_text, won_game }
+import ../rules/old_saves { won_game }
 import ../rules/volumes { named_volumes }
-import ./looking { Screen, is_in_view, open_on }
-import ./playing { open_numbered, open_tale, swap_for, wait_here }
+import ../testing/looking { Screen, is_in_view, open_on }
+import ../testing/playing { open_numbered, open_tale, swap_for, wait_here }
+import ../testing/save_text { saved_text }
 
 with test_tabs
 

@@ -4,8 +4,8 @@ import ../rules/places { Place }
 import ../rules/scene { Scene }
 import ../rules/tale { Tale }
 import ../rules/things { Thing }
-import ./onlooker { ago, passes, play_through }
-import ./playing { open_numbered, please_the_widow, swap_for, wait_here, walk_to }
+import ../testing/onlooker { ago, passes, play_through }
+import ../testing/playing { open_numbered, please_the_widow, swap_for, wait_here, walk_to }
 
 with test_tabs
 

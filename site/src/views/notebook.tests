@@ -1,12 +1,12 @@
 import test_tabs { BrowserTab, css, open_tab, role }
-import ../rules/old_saves { lost_game, saved_text, won_game }
+import ../rules/old_saves { lost_game, won_game }
 import ../rules/tale { Tale }
 import ../rules/volumes { Volume }
-import ./looking {
-  Screen, Viewport, crowd_in_last_coach, encloses, four_at_the_cross, open_at, open_on,
-}
-import ./onlooker { ago, passes, play_through }
-import ./playing { open_numbered, open_saved, swap_for, wait_here, walk_to }
+import ../testing/games { crowd_in_last_coach, four_at_the_cross }
+import ../testing/looking { Screen, Viewport, encloses, open_at, open_on }
+import ../testing/onlooker { ago, passes, play_through }
+import ../testing/playing { open_numbered, open_saved, swap_for, wait_here, walk_to }
+import ../testing/save_text { saved_text }
 
 with test_tabs
 

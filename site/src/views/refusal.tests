@@ -1,8 +1,8 @@
 import test_tabs { BrowserTab, css, open_tab }
-import ../rules/old_saves { replayed }
 import ../rules/volumes { Volume }
-import ./looking { Viewport, crowd_in_last_coach, four_at_the_cross, open_at, shows_in_panel }
-import ./playing { bring_back_the_hoop, swap_for }
+import ../testing/games { crowd_in_last_coach, four_at_the_cross, replayed }
+import ../testing/looking { Viewport, open_at, shows_in_panel }
+import ../testing/playing { bring_back_the_hoop, swap_for }
 
 with test_tabs
 

@@ -1,8 +1,8 @@
 import test_tabs { BrowserTab, css }
-import ../rules/old_saves { replayed }
 import ../rules/volumes { Volume, named_volumes }
-import ./looking { Screen, crowd_in_last_coach, encloses, four_at_the_cross, is_in_view, open_on }
-import ./playing { swap_for }
+import ../testing/games { crowd_in_last_coach, four_at_the_cross, replayed }
+import ../testing/looking { Screen, encloses, is_in_view, open_on }
+import ../testing/playing { swap_for }
 
 with test_tabs
 

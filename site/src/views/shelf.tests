@@ -1,7 +1,7 @@
 import test_tabs { BrowserTab, css, open_tab, role }
-import ../rules/old_saves { saved_text_of }
-import ./looking { Screen, encloses }
-import ./playing { bring_back_the_hoop, open_saved, open_tale, swap_for, wait_here }
+import ../testing/looking { Screen, encloses }
+import ../testing/playing { bring_back_the_hoop, open_saved, open_tale, swap_for, wait_here }
+import ../testing/save_text { saved_text_of }
 
 with test_tabs
 

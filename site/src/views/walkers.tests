@@ -1,7 +1,8 @@
-import test_tabs { BrowserTab, css, open_blank_tab, open_tab, wait }
+import test_tabs { css, open_blank_tab, open_tab, wait }
 import ../rules/people { Person }
 import ../rules/volumes { Volume }
-import ./looking { Screen, crowd_in_last_coach, four_at_the_cross, is_in_view, open_on }
+import ../testing/games { crowd_in_last_coach, four_at_the_cross }
+import ../testing/looking { Screen, is_in_view, open_on }
 
 with test_tabs
 

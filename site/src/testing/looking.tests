@@ -1,8 +1,8 @@
 // What a player can see without scrolling. A test that asks runs in Chromium.
 import test_tabs { BoundingBox, BrowserTab, css }
-import ../rules/old_saves { saved_text }
 import ../rules/volumes { Volume }
 import ./playing { open_saved }
+import ./save_text { saved_text }
 
 pub table Screen | width: Int | height: Int {
   phone          | 390        | 800
@@ -11,13 +11,6 @@ pub table Screen | width: Int | height: Int {
 
 // Any other screen, by its width and height.
 pub type Viewport = (Int, Int)
-
-// Ends at Market Cross, with Dolly, Tibbs, Jory and Dr Finch.
-pub const four_at_the_cross = "scooter >market lantern cheese >market boat >larkrise watch >market"
-
-// The fullest place in 96,000 random games: nine people, of whom five would swap.
-pub const crowd_in_last_coach =
-  ">orchard goose >green >green >ferry >inn >forge >forge kite >inn >inn >green"
 
 // The game is loaded, since playing it by clicks would scroll the page.
 pub fn open_on(screen: Screen, game: Str, volume: Volume = :coast_road) -> BrowserTab {

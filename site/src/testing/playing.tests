@@ -1,9 +1,9 @@
 // Plays the first tale through the page, for the tests of its later stages.
 import test_tabs { BrowserTab, css, open_tab }
-import ../rules/old_saves { saved_text_of }
 import ../rules/places { Place }
 import ../rules/things { Thing }
 import ../rules/volumes { Number, Volume }
+import ./save_text { saved_text_of }
 
 pub fn swap_for(tab: BrowserTab, thing: Thing) { tab.click(css("#ware-{thing.name}")) }
 pub fn walk_to(tab: BrowserTab, place: Place) { tab.click("Walk to {place.label}") }

@@ -1,10 +1,10 @@
 // Builds small scenes by hand, for the tests of the rules.
-import ./hands { Hands, hands_of }
-import ./people { Person }
-import ./places { Place }
-import ./scene { Figure, Scene }
-import ./things { Thing }
-import ./troubles { Trouble }
+import ../rules/hands { Hands, hands_of }
+import ../rules/people { Person }
+import ../rules/places { Place }
+import ../rules/scene { Figure, Scene }
+import ../rules/things { Thing }
+import ../rules/troubles { Trouble }
 
 // A person's part in a staged scene. They stand `stops` along their round.
 pub data Part { person: Person, owns: List<Thing>, trouble: Trouble? = none, stops: Size = 0 }

@@ -2,13 +2,13 @@
 // remembers as they go, where the game looks back. Keep it apart from the code that it checks.
 import test_tabs { BrowserTab, open_tab }
 import ../rules/deal { deal }
-import ../rules/old_saves { moves_of }
 import ../rules/people { Person }
 import ../rules/places { Place }
 import ../rules/scene { Scene }
-import ../rules/tale { Move, Tale }
+import ../rules/tale { Tale }
 import ../rules/things { Thing }
 import ../rules/volumes { Volume }
+import ./games { moves_of }
 import ./playing { open_tale, swap_for, walk_to }
 
 pub data Memory { witness: Person, moment: Int, turn: Int, place: Place, owner: Person }
