@@ -1,5 +1,5 @@
 import test_tabs { css, open_tab, role }
-import ./testing/looking { Screen, open_on }
+import ./testing/looking { laptop, open_on, phone }
 import ./testing/playing { bring_back_the_hoop, open_numbered, swap_for }
 
 with test_tabs
@@ -81,7 +81,7 @@ test "a double click makes one swap, or takes one road" {
 }
 
 test "a double click on a wait or a far place is two moves, also with a hint showing" {
-  tab = open_on(each(Screen.all), "scooter")
+  tab = open_on(each(phone, laptop), "scooter")
   tab.click("Hint")
   tab.double_click(each("Wait here", css("#place-larkrise .nameplate")))
   expect tab.is_visible("Day 1, evening")

@@ -4,7 +4,7 @@ import ../rules/people { villagers }
 import ../rules/places { Place }
 import ../rules/scene { Scene }
 import ../testing/games { four_at_the_cross, replayed }
-import ../testing/looking { encloses, open_on }
+import ../testing/looking { encloses, laptop, open_on, phone }
 import ../testing/onlooker { Memory, Minds, ago, minds_after, play_through }
 import ../testing/playing {
   bring_back_the_hoop, open_numbered, open_tale, please_the_widow, swap_for, trade_up_to_the_boat,
@@ -174,7 +174,7 @@ test "people tell of their swaps in a numbered tale too" {
 }
 
 test "somebody who has seen a thing since they gave it away also says where they last saw it" {
-  tab = open_on(:laptop, "{four_at_the_cross} clock bicycle rope >green")
+  tab = open_on(laptop, "{four_at_the_cross} clock bicycle rope >green")
   ask_after(tab, :barrow)
   expect said_by(tab, :miller)
     == "I gave Marl the wheelbarrow at the Mill yesterday noon, for the kite. Marl had the wheelbarrow at the Ferry this morning."
@@ -278,7 +278,7 @@ test "on a phone, the pin's longest words can be read, and are on the map, where
   set_time_limit(120s)
   place = each(Place.all)
   (game, thing) = game_with_a_pin(place)
-  tab = open_on(:phone, game)
+  tab = open_on(phone, game)
   tab.type(css(".enquiry select"), "the {thing.label}")
   expect tab.texts(css("#pin-{place.name}")) == ["yesterday evening"]
   words = tab.bounding_box(css(".pin text"))

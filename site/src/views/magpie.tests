@@ -1,9 +1,11 @@
-import test_tabs { BoundingBox, BrowserTab, css, open_blank_tab, open_tab }
+import test_tabs { BrowserTab, css, open_tab }
 import ../rules/old_saves { sample_volumes }
 import ../rules/things { Thing }
 import ../rules/volumes { Volume }
 import ../testing/games { crowd_in_last_coach, four_at_the_cross }
-import ../testing/looking { Screen, Viewport, encloses, is_in_view, open_on, shows_whole }
+import ../testing/looking {
+  Screen, count_in_view, is_in_view, laptop, open_by_touch, open_on, phone,
+}
 import ../testing/playing { open_saved, open_tale, swap_for }
 import ../testing/save_text { saved_text }
 
@@ -123,24 +125,24 @@ fn covers_any(tab: BrowserTab, selector: Str) -> Bool {
 }
 
 test "on a phone, the first hint covers none of the ten places" {
-  tab = open_on(:phone, "")
+  tab = open_on(phone, "")
   expect hint(tab) == "Swap with Parson Quill for the scooter"
   expect tab.count(css(".destination")) == 10
-  expect is_in_view(tab, :phone, ".magpie") and not covers_any(tab, ".destination")
+  expect is_in_view(tab, phone, ".magpie") and not covers_any(tab, ".destination")
 }
 
 test "on a laptop, the hint at Market Cross covers no place, nor the hoop's pin" {
-  tab = open_on(:laptop, four_at_the_cross)
+  tab = open_on(laptop, four_at_the_cross)
   tab.click("Ask after the hoop")
   expect hint(tab) == "Swap with Tibbs for the tall clock"
   expect tab.is_visible(css("#pin-green"))
-  expect is_in_view(tab, :laptop, ".magpie") and not covers_any(tab, ".destination, .pin")
+  expect is_in_view(tab, laptop, ".magpie") and not covers_any(tab, ".destination, .pin")
 }
 
 // Every place, person and pin is on the map, wherever they go.
 test "whatever it says, the hint is in view, covers nothing, and moves neither map nor roads" {
   set_time_limit(120s)
-  screen = each(Screen.all)
+  screen = each(phone, laptop)
   (volume, game) = each(
     (Volume.six_grandchildren, Text("")),
     (Volume.coast_road, Text("scooter >market lantern cheese")),
@@ -157,7 +159,7 @@ test "whatever it says, the hint is in view, covers nothing, and moves neither m
 }
 
 test "the hint stays in view when you go down to the last card" {
-  screen = each(Screen.all)
+  screen = each(phone, laptop)
   tab = open_on(screen, four_at_the_cross)
   for button in ["Hint", "Dr Finch"] { tab.click(button) }
   expect is_in_view(tab, screen, ".magpie")
@@ -171,43 +173,47 @@ test "in a window that's too short for it and the map, the hint is still above t
   expect 0.0 <= magpie.y and magpie.y + magpie.height <= tab.bounding_box(css(".roads")).y
 }
 
-fn open_by_touch(viewport: Viewport, address: Str) -> BrowserTab {
-  tab = open_blank_tab()
-  tab.add_touch_screen()
-  tab.resize(viewport.0, viewport.1)
-  tab.visit(address)
-  tab
-}
-
 test "on a short phone, the first hint leaves the names and the roads in view" {
   set_time_limit(120s)
-  tab = open_by_touch((390, 664), "/")
+  short_phone = Screen(390, 664)
+  tab = open_by_touch(short_phone, "/")
   tab.tap("Hint")
   expect tab.has_text(css(".magpie"), "Swap with Parson Quill for the scooter.")
   for part in [".magpie", "#roll-parson", "#roll-teacher", ".roads"] {
-    expect shows_whole(tab, (390, 664), part)
+    expect is_in_view(tab, short_phone, part)
   }
 
   tab.tap(css("#roll-parson"))
-  expect shows_whole(tab, (390, 664), "#ware-ladder, #ware-scooter")
+  expect is_in_view(tab, short_phone, "#ware-ladder, #ware-scooter")
 }
 
 test "under an alert, Tale 154's first hint leaves the map and all six names in view" {
   set_time_limit(120s)
-  tab = open_by_touch((390, 800), "/?tale=154")
+  tab = open_by_touch(phone, "/?tale=154")
   tab.visit("/?tale=1000")
   tab.tap("Hint")
   expect tab.has_text(css(".magpie"), "Swap with Dr Finch for the kite.")
   expect tab.count(css(".roll button")) == 6
   for part in [".masthead", ".bad-link", ".magpie", ".map", ".roll button"] {
-    expect is_in_view(tab, :phone, part)
+    expect is_in_view(tab, phone, part)
   }
 }
 
 // Phones, tablets and laptops, and both sides of each width at which the layout changes.
-const viewports: List<Viewport> = [
-  (360, 640), (390, 664), (390, 800), (430, 932), (599, 640), (599, 800), (600, 640), (600, 800),
-  (768, 1024), (999, 640), (999, 800), (1000, 640), (1366, 768),
+const screens: List<Screen> = [
+  Screen(360, 640),
+  Screen(390, 664),
+  phone,
+  Screen(430, 932),
+  Screen(599, 640),
+  Screen(599, 800),
+  Screen(600, 640),
+  Screen(600, 800),
+  Screen(768, 1024),
+  Screen(999, 640),
+  Screen(999, 800),
+  Screen(1000, 640),
+  laptop,
 ]
 
 type Alerts = no_alert | bad_link | bad_link_and_damage | out_of_date
@@ -229,15 +235,9 @@ fn open_with_alerts(alerts: Alerts, volume: Volume, game: Str) -> BrowserTab {
 }
 
 // How many of the names show at this size, and how many of the roads.
-fn count_showing(tab: BrowserTab, viewport: Viewport) -> (Size, Size) {
-  tab.resize(viewport.0, viewport.1)
-  window = BoundingBox { x: 0.0, y: 0.0, width: F64(viewport.0), height: F64(viewport.1) }
-  covers = tab.bounding_boxes(css(".roads, .magpie"))
-  names = tab.bounding_boxes(css(".roll > *"))
-  (
-    names.count(box => encloses(window, box) and not covers.any(it => it.overlaps(box))),
-    tab.bounding_boxes(css(".roads button")).count(box => encloses(window, box)),
-  )
+fn count_names_and_roads(tab: BrowserTab, screen: Screen) -> (Size, Size) {
+  tab.resize(screen.width, screen.height)
+  (count_in_view(tab, screen, ".roll > *"), count_in_view(tab, screen, ".roads button"))
 }
 
 test "on any screen and under any alert, the hint is in view, and hides no name, road or place" {
@@ -249,12 +249,12 @@ test "on any screen and under any alert, the hint is in view, and hides no name,
     (Volume.last_coach, Text(crowd_in_last_coach)),
   )
   tab = open_with_alerts(each(Alerts.all), volume, game)
-  before = viewports.map(viewport => count_showing(tab, viewport))
+  before = screens.map(screen => count_names_and_roads(tab, screen))
   tab.click("Hint")
-  for nth, viewport in viewports {
-    (names, roads) = count_showing(tab, viewport)
+  for nth, screen in screens {
+    (names, roads) = count_names_and_roads(tab, screen)
     expect names >= before[nth].0 and roads >= before[nth].1
-    expect shows_whole(tab, viewport, ".magpie") and tab.bounding_box(css(".masthead")).y == 0.0
+    expect is_in_view(tab, screen, ".magpie") and tab.bounding_box(css(".masthead")).y == 0.0
     expect not covers_any(tab, ".map, .roll, .masthead, .bad-link, .unreadable, .out-of-date")
   }
 }

@@ -1,7 +1,7 @@
 import test_tabs { BrowserTab, TabStorageArea, css, open_tab, role }
 import ../rules/old_saves { won_game }
 import ../rules/volumes { named_volumes }
-import ../testing/looking { Screen, is_in_view, open_on }
+import ../testing/looking { is_in_view, laptop, open_on, phone }
 import ../testing/playing { open_numbered, open_tale, swap_for, wait_here }
 import ../testing/save_text { saved_text }
 
@@ -19,7 +19,7 @@ test "the open tale's title shows before and after a move, and changes with the 
 }
 
 test "the title is in view at the top of the page, with the notebook open" {
-  screen = each(Screen.all)
+  screen = each(phone, laptop)
   tab = open_numbered(9)
   tab.resize(screen.width, screen.height)
   wait_here(tab, 9)
@@ -29,7 +29,7 @@ test "the title is in view at the top of the page, with the notebook open" {
 }
 
 test "the longest title takes no more room than the shortest" {
-  screen = each(Screen.all)
+  screen = each(phone, laptop)
   longest = named_volumes.max_by(volume => volume.title().size) else panic("there are eight")
   short = open_on(screen, ">green", volume: :numbered(9)).bounding_box(css(".map"))
   tab = open_on(screen, ">green", volume: longest)
@@ -131,7 +131,7 @@ test "a save in which no tale has been begun isn't damaged" {
 }
 
 test "the words leave room for the names and the hint" {
-  screen = each(Screen.all)
+  screen = each(phone, laptop)
   tab = open_with(:unsent, "\{nonsense")
   tab.resize(screen.width, screen.height)
   tab.click("Hint")

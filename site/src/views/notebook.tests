@@ -3,7 +3,7 @@ import ../rules/old_saves { lost_game, won_game }
 import ../rules/tale { Tale }
 import ../rules/volumes { Volume }
 import ../testing/games { crowd_in_last_coach, four_at_the_cross }
-import ../testing/looking { Screen, Viewport, encloses, open_at, open_on }
+import ../testing/looking { Screen, encloses, laptop, open_on, phone }
 import ../testing/onlooker { ago, passes, play_through }
 import ../testing/playing { open_numbered, open_saved, swap_for, wait_here, walk_to }
 import ../testing/save_text { saved_text }
@@ -123,7 +123,7 @@ test "once the trouble that you saw has passed, the notebook says so, and the ma
 
 test "the notebook fits its panel, and nothing in it scrolls sideways" {
   set_time_limit(120s)
-  screen = each(Screen.all)
+  screen = each(phone, laptop)
 
   // By the end of the tour you've met everybody, so it has the longest names and things.
   game = each(" >green".repeat(9), lost_game(:numbered(9)).words().list()[..40].join(" "))
@@ -134,16 +134,16 @@ test "the notebook fits its panel, and nothing in it scrolls sideways" {
   expect panel.x <= notebook.x and notebook.x + notebook.width <= panel.x + panel.width
 }
 
-const narrow_phones: List<Viewport> = [(375, 667), (360, 640), (320, 568)]
+const narrow_phones: List<Screen> = [Screen(375, 667), Screen(360, 640), Screen(320, 568)]
 
-fn fits_sideways(tab: BrowserTab, viewport: Viewport) -> Bool {
+fn fits_sideways(tab: BrowserTab, screen: Screen) -> Bool {
   not tab.overflows_horizontally(css("html, .leaf, .notebook"))
-    and tab.bounding_boxes(css(".tools button")).all(box => box.x + box.width <= F64(viewport.0))
+    and tab.bounding_boxes(css(".tools button")).all(box => box.x + box.width <= F64(screen.width))
 }
 
 test "on a narrow phone, the notebook shows the widow's things and Dolly's, with their prices" {
   set_time_limit(120s)
-  viewport = each(narrow_phones)
+  screen = each(narrow_phones)
   (volume, game, name, row_ends) = each(
     (
       Volume.coast_road,
@@ -158,10 +158,10 @@ test "on a narrow phone, the notebook shows the widow's things and Dolly's, with
       "Passes on day 6, evening cheese 4 coins scooter 3 coins",
     ),
   )
-  tab = open_at(viewport, game, volume: volume)
+  tab = open_on(screen, game, volume: volume)
   tab.click("Notebook")
   expect tab.texts(css("tbody tr", showing: name))[0].ends_with(row_ends)
-  expect fits_sideways(tab, viewport)
+  expect fits_sideways(tab, screen)
   notebook = tab.bounding_box(css(".notebook"))
   expect tab.bounding_boxes(css(".notebook .price")).all(box => encloses(notebook, box))
 }
@@ -183,7 +183,7 @@ test "from 320 wide up, nothing in the journey or the notebook spills over or sc
     (Volume.coast_road, lost_game(:coast_road).words().list()[..40].join(" ")),
     (Volume.numbered(9), lost_game(:numbered(9)).words().list()[..40].join(" ")),
   )
-  tab = open_on(:laptop, game, volume: volume)
+  tab = open_on(laptop, game, volume: volume)
   tab.type("Ask after", "barrow")
   for parts in [journey_parts, notebook_parts] {
     if parts == notebook_parts { tab.click("Notebook") }

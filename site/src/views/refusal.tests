@@ -1,7 +1,7 @@
 import test_tabs { BrowserTab, css, open_tab }
 import ../rules/volumes { Volume }
 import ../testing/games { crowd_in_last_coach, four_at_the_cross, replayed }
-import ../testing/looking { Viewport, open_at, shows_in_panel }
+import ../testing/looking { Screen, are_both_in_panel, laptop, open_on, phone }
 import ../testing/playing { bring_back_the_hoop, swap_for }
 
 with test_tabs
@@ -27,23 +27,23 @@ fn offer(tab: BrowserTab, ware: Str, press: Press) {
 
 test "Dr Finch's answer and his goose are both in view, and being refused isn't a move" {
   set_time_limit(120s)
-  viewport: Viewport = each((1366, 768), (390, 800), (360, 640))
-  tab = open_at(viewport, four_at_the_cross)
+  screen = each(laptop, phone, Screen(360, 640))
+  tab = open_on(screen, four_at_the_cross)
   if each(false, true) { tab.click("Hint") }
   tab.click("Dr Finch")
   offer(tab, "#ware-goose", each(Press.all))
   expect tab.texts(css(".refusal")) == ["“And what good would the gold watch do me?”"]
-  expect shows_in_panel(tab, viewport, ".refusal, #ware-goose")
+  expect are_both_in_panel(tab, screen, ".refusal, #ware-goose")
   expect tab.texts(css(".date, .satchel h2")) == ["Day 2, noon", "You have the gold watch 7 coins"]
 }
 
-const viewports: List<Viewport> = [(320, 568), (390, 800), (667, 375), (1000, 640), (1366, 768)]
+const screens: List<Screen> = [Screen(320, 568), phone, Screen(667, 375), Screen(1000, 640), laptop]
 
 test "whoever refuses whatever, the answer and the thing are in view, and nothing is saved" {
   set_time_limit(240s)
-  viewport = each(viewports)
+  screen = each(screens)
   (volume, game) = each((Volume.numbered(154), ""), (Volume.last_coach, crowd_in_last_coach))
-  tab = open_at(viewport, game, volume: volume)
+  tab = open_on(screen, game, volume: volume)
 
   // Directions make each card longer, and they and a hint leave less room for it.
   if each(false, true) {
@@ -57,7 +57,7 @@ test "whoever refuses whatever, the answer and the thing are in view, and nothin
         .last_where(it => tab.count(css("#ware-{it.name}.within-reach")) == 0)
       else continue
     offer(tab, "#ware-{thing.name}", Press.all[nth % Press.all.size])
-    expect shows_in_panel(tab, viewport, ".refusal, #ware-{thing.name}")
+    expect are_both_in_panel(tab, screen, ".refusal, #ware-{thing.name}")
   }
 
   expect tab.count(css(".refusal")) == 1 and tab.stored(:unsent, "bookmarks") == before
@@ -65,23 +65,23 @@ test "whoever refuses whatever, the answer and the thing are in view, and nothin
 
 test "the same refusal comes back into view if you scroll away and ask again" {
   set_time_limit(120s)
-  viewport = each(viewports)
-  tab = open_at(viewport, four_at_the_cross)
+  screen = each(screens)
+  tab = open_on(screen, four_at_the_cross)
   tab.click("Hint")
   offer(tab, "#ware-quilt", :enter)
   tab.scroll_by(css("#ware-quilt"), 0.0, each(-2000.0, 2000.0))
   tab.press("enter")
-  expect shows_in_panel(tab, viewport, ".refusal, #ware-quilt")
+  expect are_both_in_panel(tab, screen, ".refusal, #ware-quilt")
 }
 
 // The first click scrolls the page, so the second lands on whatever has come to the same spot.
 test "a double click on the edge of a thing that just shows above the roads isn't a move" {
   set_time_limit(120s)
-  viewport: Viewport = each((390, 800), (360, 640), (768, 1024))
-  tab = open_at(viewport, four_at_the_cross)
+  screen = each(phone, Screen(360, 640), Screen(768, 1024))
+  tab = open_on(screen, four_at_the_cross)
   (goose, roads) = (tab.bounding_box(css("#ware-goose")), tab.bounding_box(css(".roads")))
   tab.scroll_by(css(".map"), 0.0, goose.y - roads.y + 4.0)
   tab.point_at(css("#ware-goose"), goose.width / 2.0, 2.0)
   tab.double_click(css("#ware-goose"))
-  expect tab.is_visible("Day 2, noon") and shows_in_panel(tab, viewport, ".refusal, #ware-goose")
+  expect tab.is_visible("Day 2, noon") and are_both_in_panel(tab, screen, ".refusal, #ware-goose")
 }

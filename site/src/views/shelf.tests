@@ -1,5 +1,5 @@
 import test_tabs { BrowserTab, css, open_tab, role }
-import ../testing/looking { Screen, encloses }
+import ../testing/looking { encloses, laptop, phone }
 import ../testing/playing { bring_back_the_hoop, open_saved, open_tale, swap_for, wait_here }
 import ../testing/save_text { saved_text_of }
 
@@ -101,7 +101,7 @@ test "beginning a numbered tale again forgets only that one, and not if it has m
 }
 
 test "a long shelf opens with its field and buttons in view, and the rules open at their top" {
-  screen = each(Screen.all)
+  screen = each(phone, laptop)
   volumes = List.filled_by(30, i => Volume.numbered(i + 1))
   tab = open_saved(saved_text_of(volumes, :numbered(30), _ => ">green"))
   tab.resize(screen.width, screen.height)

@@ -1,8 +1,8 @@
-import test_tabs { css, open_blank_tab, open_tab, wait }
+import test_tabs { css, open_tab, wait }
 import ../rules/people { Person }
 import ../rules/volumes { Volume }
 import ../testing/games { crowd_in_last_coach, four_at_the_cross }
-import ../testing/looking { Screen, is_in_view, open_on }
+import ../testing/looking { is_in_view, laptop, open_by_touch, open_on, phone }
 
 with test_tabs
 
@@ -12,14 +12,11 @@ fn face_of(person: Person) -> Text { css("#walker-{person.name} > .inked") }
 
 test "a tap on the widow's face says who she is, and a tap on Larkrise still walks" {
   set_time_limit(120s)
-  tab = open_blank_tab()
-  tab.add_touch_screen()
-  tab.resize(390, 800)
-  tab.visit("/")
+  tab = open_by_touch(phone, "/")
   tab.tap(face_of(:widow))
   expect tab.texts(css(".date")) == ["Day 1, morning"] and tab.is_disabled("Step back")
   expect tab.texts(words) == ["Widow Thorne, the lady of Larkrise. You haven't met."]
-  expect is_in_view(tab, :phone, ".recollection")
+  expect is_in_view(tab, phone, ".recollection")
   tab.tap(css("#place-larkrise .nameplate"))
   expect tab.count(words) == 0
   expect tab.texts(css(".date, .destination.here")) == ["Day 1, noon", "Market Cross"]
@@ -27,7 +24,7 @@ test "a tap on the widow's face says who she is, and a tap on Larkrise still wal
 
 test "a click on Parson Quill's face says what you remember of him" {
   set_time_limit(120s)
-  tab = open_on(:laptop, four_at_the_cross)
+  tab = open_on(laptop, four_at_the_cross)
   tab.click(face_of(:parson))
   expect tab.texts(css(".date, .destination.here")) == ["Day 2, noon", "Market Cross"]
   expect tab.texts(words) == [
@@ -38,8 +35,8 @@ test "a click on Parson Quill's face says what you remember of him" {
 test "every face and badge gives its tooltip's words, wholly in view, and none is a move" {
   set_time_limit(240s)
   (screen, volume, game) = each(
-    (Screen.phone, Volume.coast_road, four_at_the_cross),
-    (Screen.laptop, Volume.last_coach, crowd_in_last_coach),
+    (phone, Volume.coast_road, four_at_the_cross),
+    (laptop, Volume.last_coach, crowd_in_last_coach),
   )
   tab = open_on(screen, game, volume: volume)
   before = tab.stored(:unsent, "bookmarks")
@@ -58,7 +55,7 @@ test "every face and badge gives its tooltip's words, wholly in view, and none i
 
 test "the words go at a move, however it's made, or at a press elsewhere" {
   set_time_limit(120s)
-  (tab, other) = (open_on(:laptop, "scooter"), open_tab("/"))
+  (tab, other) = (open_on(laptop, "scooter"), open_tab("/"))
   for way in ["another tab", "Wait here", "Step back", "Hint", "escape", "enter"] {
     tab.click(face_of(:widow))
     expect tab.count(words) == 1
@@ -77,7 +74,7 @@ test "the words go at a move, however it's made, or at a press elsewhere" {
 
 test "the words stay for the same face and for themselves, and give way to another face's" {
   set_time_limit(120s)
-  tab = open_on(:laptop, "")
+  tab = open_on(laptop, "")
   for button in ["Hint", css("#ware-ladder")] { tab.click(button) }
   tab.double_click(face_of(:widow))
   tab.click(words)
