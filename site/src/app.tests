@@ -1,6 +1,6 @@
 import test_tabs { css, open_tab, role }
 import ./testing/looking { laptop, open_on, phone }
-import ./testing/playing { bring_back_the_hoop, open_numbered, swap_for }
+import ./testing/playing { bring_back_the_hoop, open_numbered, swap_for, what_and_when }
 
 with test_tabs
 
@@ -94,6 +94,6 @@ test "the game can be played from the keyboard" {
   tab.press_in(css("#ware-scooter"), "enter")
   expect tab.is_focused(css("#ware-hoop"))
   tab.press_in("Walk to Market Cross", "enter")
-  expect tab.texts(css(".date, .satchel h2")) == ["Day 1, noon", "You have the scooter 3 coins"]
+  expect tab.texts(what_and_when) == ["Day 1, noon", "You have the scooter 3 coins"]
   expect tab.is_focused(css(".roads"))
 }

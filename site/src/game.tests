@@ -1,17 +1,14 @@
-import json
 import test_tabs { BrowserTab, css, open_blank_tab, open_tab, role }
-import ./rules/bookmarks { Bookmarks }
 import ./rules/old_saves { lost_game, won_game }
 import ./rules/volumes { named_volumes }
 import ./testing/games { moves_of }
 import ./testing/playing {
-  bring_back_the_hoop, open_saved, open_tale, swap_for, trade_up_to_the_boat, walk_to,
+  bring_back_the_hoop, open_saved, open_tale, read_shelf, stored_bookmarks, swap_for,
+  trade_up_to_the_boat, wait_here, walk_to, what_and_when,
 }
 import ./testing/save_text { saved_text, saved_text_of }
 
 with test_tabs
-
-const what_and_when = css(".date, .satchel h2")
 
 test "a tale survives a reload" {
   tab = open_tab("/")
@@ -50,10 +47,10 @@ test "each tale keeps its own place" {
   tab.click("Next tale")
   expect tab.texts(css(".errand .need")) == ["amusing"]
   expect tab.value(css(".enquiry select")) == ""
-  for _ in 0..3 { tab.click("Wait here") }
-  tab.click("Tales")
-  expect tab.texts(css(".volume small"))[..3] == ["Won on day 4", "At day 2", "Not begun"]
-  tab.click(css("#volume-coast_road"))
+  wait_here(tab, 3)
+  expect read_shelf(tab).tales
+    == ["The Road to the Coast Won on day 4", "Six Grandchildren At day 2"]
+  open_tale(tab, :coast_road)
   expect tab.is_visible("Larkrise is yours, on day 4.")
 }
 
@@ -99,7 +96,7 @@ test "the game can be played when nothing can be saved" {
 test "beginning again forgets the tale that was asked about, though another tab has moved on" {
   (one, other) = (open_tab("/"), open_tab("/"))
   open_tale(one, :first_frost)
-  for _ in 0..3 { one.click("Wait here") }
+  wait_here(one, 3)
   open_tale(one, :coast_road)
   trade_up_to_the_boat(one)
   one.click("Tales")
@@ -107,13 +104,13 @@ test "beginning again forgets the tale that was asked about, though another tab 
   expect one.is_visible("Your moves in “The Road to the Coast” will be forgotten.")
   open_tale(other, :first_frost)
   one.click("Begin again")
-  expect shelf(other) == "Not begun, ".repeat(7) + "At day 2"
+  expect read_shelf(other).tales == ["First Frost At day 2"]
 }
 
 test "a tab that slept through a change of tale moves only in the tale that it shows" {
   (button, moves) = each(("Step back", `{"go":"green"}`), ("Wait here", waits(3)))
   tab = open_tab("/")
-  for _ in 0..2 { tab.click("Wait here") }
+  wait_here(tab, 2)
   elsewhere = `["first_frost",[` + waits(5) + "]]"
   tab.store(
     :unsent,
@@ -198,7 +195,7 @@ test "beginning again keeps a game that another tab played on while the question
 
 test "trying again asks first, and cancelling leaves the game and its closing page" {
   tab = open_tab("/")
-  wait_for_the_snow(tab)
+  wait_here(tab, 42)
   tab.click("Follow the cheese")
   tab.type("Time", "9")
   before = tab.screen()
@@ -216,17 +213,17 @@ test "trying again asks first, and cancelling leaves the game and its closing pa
 test "trying again begins the tale afresh once that's accepted" {
   tab = open_tab("/")
   open_tale(tab, :first_frost)
-  for _ in 0..3 { tab.click("Wait here") }
+  wait_here(tab, 3)
   open_tale(tab, :coast_road)
-  wait_for_the_snow(tab)
+  wait_here(tab, 42)
   for button in ["Try this tale again", "Begin again"] { tab.click(button) }
   expect tab.texts(what_and_when) == ["Day 1, morning", "You have the hoop 1 coin"]
-  expect shelf(tab) == "Not begun, ".repeat(7) + "At day 2"
+  expect read_shelf(tab).tales == ["First Frost At day 2"]
 }
 
 test "trying again keeps a game that another tab stepped back in while the question was up" {
   (one, other) = (open_tab("/"), open_tab("/"))
-  wait_for_the_snow(one)
+  wait_here(one, 42)
   one.click("Try this tale again")
   other.click("Step back")
   one.click("Begin again")
@@ -238,12 +235,12 @@ test "trying again after the snow forgets only that tale" {
   tab = open_tab("/")
   trade_up_to_the_boat(tab)
   open_tale(tab, :sea_wind)
-  for _ in 0..42 { tab.click("Wait here") }
-  expect shelf(tab) == "At day 1, Not begun, Not begun, Snowed in" + ", Not begun".repeat(4)
+  wait_here(tab, 42)
+  expect read_shelf(tab).tales == ["The Road to the Coast At day 1", "A Wind off the Sea Snowed in"]
   for button in ["Try this tale again", "Begin again"] { tab.click(button) }
   tab.reload()
   expect tab.texts(css(".prologue h2")) == ["A Wind off the Sea"]
-  expect shelf(tab) == "At day 1" + ", Not begun".repeat(7)
+  expect read_shelf(tab).tales == ["The Road to the Coast At day 1"]
 }
 
 // All that can be pressed is read off the screen, so a button that's added later is among them.
@@ -274,7 +271,7 @@ test "no single press forgets more than one move" {
   for button in buttons(tab) {
     // A tab has the same name as its panel.
     tab.click(if tab.count(role(:tab, button)) == 1 { role(:tab, button) } else { button })
-    kept = json.decode<Bookmarks>(tab.stored(:unsent, "bookmarks") else panic("the save has gone"))
+    kept = stored_bookmarks(tab)
     expect volumes.sum(it => kept.moves_in(it).size) >= 9 * moves_of(game).size - 1
     tab.store(:unsent, "bookmarks", text, is_heard: false)
     tab.reload()
@@ -282,35 +279,36 @@ test "no single press forgets more than one move" {
   }
 }
 
+const all_eight_won: List<Text> = [
+  "The Road to the Coast Won on day 4",
+  "Six Grandchildren Won on day 3",
+  "The Farewell Supper Won on day 3",
+  "A Wind off the Sea Won on day 3",
+  "The Last Coach Has Gone Won on day 4",
+  "Never Go Empty-Handed Won on day 4",
+  "The Bare Larder Won on day 3",
+  "First Frost Won on day 5",
+]
+
 test "games that were saved by the first release are still won, in the same tales" {
   tab = open_blank_tab()
   tab.store(:local, "bookmarks", saved_text(:empty_handed, volume => won_game(volume)))
   tab.visit("/")
   expect tab.texts(css(".tale-title")) == ["Never Go Empty-Handed"]
-  tab.click("Tales")
-  expect tab.texts(css(".volume")) == [
-    "The Road to the Coast Won on day 4",
-    "Six Grandchildren Won on day 3",
-    "The Farewell Supper Won on day 3",
-    "A Wind off the Sea Won on day 3",
-    "The Last Coach Has Gone Won on day 4",
-    "Never Go Empty-Handed Won on day 4",
-    "The Bare Larder Won on day 3",
-    "First Frost Won on day 5",
-  ]
+  expect read_shelf(tab).tales == all_eight_won
 }
 
 test "a change to one of the first release's games keeps them all, and lasts" {
-  (presses, first) = each(
-    (List.filled(1, "Step back"), "At day 4"),
-    (["Tales", "Begin this tale again", "Begin again"], "Not begun"),
+  (presses, first): (List<Text>, List<Text>) = each(
+    (["Step back"], ["The Road to the Coast At day 4"]),
+    (["Tales", "Begin this tale again", "Begin again"], []),
   )
   tab = open_blank_tab()
   tab.store(:local, "bookmarks", saved_text(:coast_road, volume => won_game(volume)))
   tab.visit("/")
   for button in presses { tab.click(button) }
   tab.reload()
-  expect shelf(tab) == first + [3, 3, 3, 4, 4, 3, 5].map(day => ", Won on day {day}").join("")
+  expect read_shelf(tab).tales == first + all_eight_won[1..]
 }
 
 test "the next tale leads from Tale 999 through the eight, and then to Tale 1" {
@@ -324,16 +322,4 @@ test "the next tale leads from Tale 999 through the eight, and then to Tale 1" {
   expect tab.texts(css(".prologue h2")) == ["Tale 1"]
 }
 
-fn wait_for_the_snow(tab: BrowserTab) {
-  for _ in 0..42 { tab.click("Wait here") }
-}
-
 fn waits(count: Size) -> Text { List.filled(count, `{"go":"green"}`).join(",") }
-
-// How far each of the eight tales has come.
-fn shelf(tab: BrowserTab) -> Text {
-  tab.click("Tales")
-  places = tab.texts(css(".volume small"))
-  tab.click("Close")
-  places.join(", ")
-}

@@ -1,21 +1,13 @@
-import test_tabs { BrowserTab, TabStorageArea, css, open_blank_tab, open_tab, role, wait }
+import test_tabs { TabStorageArea, css, open_blank_tab, open_tab, role, wait }
 import ./rules/old_saves { won_game }
 import ./rules/volumes { Volume }
-import ./testing/playing { open_numbered, open_saved, open_tale, wait_here }
+import ./testing/playing { ShelfWords, open_numbered, open_saved, open_tale, read_shelf, wait_here }
 import ./testing/save_text { saved_text, saved_text_of }
 
 with test_tabs
 
 const refusal = "There is no such tale. They run from 1 to 999."
 const unreadable = "Your saved games couldn't be read."
-
-fn spines(tab: BrowserTab) -> List<Text> {
-  tab.click("Tales")
-  begun = tab.texts(css(".volume")).filter(text => not text.ends_with("Not begun"))
-  open = tab.texts(css(`.volume[aria-current="true"] b`))
-  tab.click("Close")
-  open + begun
-}
 
 test "a link opens its tale in another browser, once, and a bad one is refused" {
   sender = open_numbered(17)
@@ -35,11 +27,11 @@ test "a link opens its tale in another browser, once, and a bad one is refused" 
 
   open_tale(tab, :coast_road)
   tab.reload()
-  expect tab.is_visible("Day 2, morning") and spines(tab)[0] == "The Road to the Coast"
+  expect tab.is_visible("Day 2, morning") and read_shelf(tab).open == "The Road to the Coast"
 
   tab.visit("/?tale=1000")
   expect tab.texts(role(:alert)).has(refusal)
-  expect tab.is_visible("Day 2, morning") and spines(tab)[0] == "The Road to the Coast"
+  expect tab.is_visible("Day 2, morning") and read_shelf(tab).open == "The Road to the Coast"
 }
 
 // What follows the host, in a whole address.
@@ -53,7 +45,8 @@ test "a link keeps every move, and lasts through a reload" {
   tab.visit(each("/?tale=17", "/?from=a+friend&tale=017#top"))
   for _ in 0..2 {
     expect tab.is_visible("Day 2, noon")
-    expect spines(tab) == ["Tale 17", "A Wind off the Sea At day 2", "Tale 17 At day 2"]
+    expect read_shelf(tab).open == "Tale 17"
+    expect read_shelf(tab).tales == ["A Wind off the Sea At day 2", "Tale 17 At day 2"]
     tab.reload()
   }
 }
@@ -63,7 +56,8 @@ test "a link carries over the first release's games" {
   tab.store(:local, "bookmarks", saved_text(:coast_road, volume => won_game(volume)))
   tab.visit("/?tale=17")
   tab.reload()
-  expect spines(tab)[0] == "Tale 17" and spines(tab).count(text => text.contains("Won")) == 8
+  expect read_shelf(tab).open == "Tale 17"
+    and read_shelf(tab).tales.count(text => text.contains("Won")) == 8
 }
 
 test "a bad link saves nothing, and its refusal goes at the next move or reload" {
@@ -109,11 +103,13 @@ test "a link opens its tale when nothing can be saved" {
 }
 
 test "a link holds when a killed browser's moves come back, but not against a later move" {
-  (delay, open) = each((100ms, "Tale 17"), (1m, "The Road to the Coast"))
+  (delay, open, numbered): (Duration, Str, List<Text>) =
+    each((100ms, "Tale 17", ["Tale 17 Not begun"]), (1m, "The Road to the Coast", []))
   tab = open_tab("/?tale=17")
   wait(delay)
   tab.store(:unsent, "bookmarks", saved_text_of([:coast_road], :coast_road, _ => ">green"))
-  expect spines(tab) == [open, "The Road to the Coast At day 1"]
+  expect read_shelf(tab)
+    == ShelfWords { open, tales: ["The Road to the Coast At day 1"] + numbered }
 }
 
 test "after a link, the tabs still share whichever tale is chosen" {

@@ -135,7 +135,7 @@ test "the map shows the end of a lost game that takes the place of a won one" {
 
 test "the snow ends a tale that's taken too long" {
   tab = open_tab("/")
-  for _ in 0..41 { tab.click("Wait here") }
+  wait_here(tab, 41)
   expect tab.texts(css(".almanac p")) == ["Day 14, evening", "Snow tonight"]
   tab.click("Wait here")
   expect tab.texts(css(".summary h2")) == ["The snow has come, and you have only the hoop."]

@@ -1,10 +1,10 @@
-import json
 import test_tabs { BrowserTab, css, open_tab }
-import ../rules/bookmarks { Bookmarks }
 import ../rules/old_saves { won_game }
 import ../rules/volumes { Volume }
 import ../testing/games { moves_of }
-import ../testing/playing { open_saved, open_tale, swap_for }
+import ../testing/playing {
+  ask_after, open_saved, open_tale, read_shelf, stored_bookmarks, swap_for,
+}
 import ../testing/save_text { saved_text_of }
 
 with test_tabs
@@ -31,10 +31,6 @@ fn open_after_rollback() -> BrowserTab {
   tab
 }
 
-fn begun(tab: BrowserTab) -> List<Text> {
-  tab.texts(css(".volume")).filter(text => not text.ends_with("Not begun"))
-}
-
 const all_three: List<Text> = [
   "The Road to the Coast Won on day 4",
   "First Frost At day 2",
@@ -50,17 +46,17 @@ test "games that an earlier release put aside are brought back, after a question
   expect tab.is_visible("Day 1, noon") and tab.is_visible(offer)
 
   for button in [offer, "Bring back"] { tab.click(button) }
-  expect begun(tab) == all_three and not tab.is_visible(offer)
+  expect read_shelf(tab).tales == all_three and not tab.is_visible(offer)
   tab.reload()
   expect tab.is_visible("Larkrise is yours, on day 4.")
   tab.click("Tales")
-  expect begun(tab) == all_three and not tab.is_visible(offer)
+  expect read_shelf(tab).tales == all_three and not tab.is_visible(offer)
 }
 
 test "when the open tale's game is brought back, its hint goes, and you go on asking after a thing" {
   tab = open_saved(saved_text_of([:coast_road], :coast_road, _ => ">inn"))
   tab.store(:unsent, key_of(0), saved_text_of([:coast_road], :coast_road, _ => "scooter >market"))
-  tab.type("Ask after", "the cow")
+  ask_after(tab, :cow)
   expect tab.texts(css(".hearsay")) == ["Marl had the cow at the Ferry this morning, says Dolly."]
   tab.click("Hint")
   expect tab.is_visible(css(".magpie"))
@@ -123,14 +119,14 @@ test "the games stay put aside until they're really saved" {
   for button in [offer, "Bring back"] { tab.click(button) }
   tab.reload()
   tab.click("Tales")
-  expect begun(tab) == all_three and not tab.is_visible(offer)
+  expect read_shelf(tab).tales == all_three and not tab.is_visible(offer)
 }
 
 test "games are brought back over a damaged save, which is put aside in its turn" {
   tab = open_saved("\{nonsense")
   tab.store(:unsent, "bookmarks.unread", won_and_tale_17())
   for button in ["Tales", offer, "Bring back"] { tab.click(button) }
-  expect begun(tab) == [all_three[0], all_three[2]] and not tab.is_visible(offer)
+  expect read_shelf(tab).tales == [all_three[0], all_three[2]] and not tab.is_visible(offer)
   expect tab.stored(:unsent, key_of(1)) == "\{nonsense"
 }
 
@@ -154,7 +150,7 @@ test "a tale that wasn't put aside keeps a move that's made while the question i
   for button in ["Wait here", "Tales"] { other.click(button) }
   expect other.is_visible(offer)
   tab.click("Bring back")
-  expect begun(other).size == 4 and not other.is_visible(offer)
+  expect read_shelf(other).tales.size == 4 and not other.is_visible(offer)
   expect tab.texts(css(".tale-title")) == ["A Wind off the Sea"]
 }
 
@@ -208,10 +204,6 @@ fn all_stored(tab: BrowserTab) -> List<(Text, Text?)> {
   tab.stored_keys(:unsent).map(key => (key, tab.stored(:unsent, key)))
 }
 
-fn saved(tab: BrowserTab) -> Bookmarks {
-  json.decode<Bookmarks>(tab.stored(:unsent, "bookmarks") else panic("the save has gone"))
-}
-
 test "whatever was put aside comes back whole, and the question names just the tales that lose moves" (
   present: Save,
   put_aside: Saves,
@@ -231,9 +223,9 @@ test "whatever was put aside comes back whole, and the question names just the t
   asked = tab.texts(question)[0]
   tab.click("Bring back")
   expect not tab.is_visible(offer)
-    and saved(tab).open == drawn_volumes[present.open % drawn_volumes.size]
+    and stored_bookmarks(tab).open == drawn_volumes[present.open % drawn_volumes.size]
   for volume in drawn_volumes {
-    (had, has) = (moves_of(present.game_in(volume)), saved(tab).moves_in(volume))
+    (had, has) = (moves_of(present.game_in(volume)), stored_bookmarks(tab).moves_in(volume))
     waiting = readable.map(save => moves_of(save.game_in(volume))).filter(it => not it.is_empty())
     expect if waiting.is_empty() { has == had } else { waiting.has(has) }
     is_any_lost = (waiting + [had]).any(moves => not has.starts_with(moves))

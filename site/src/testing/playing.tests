@@ -1,17 +1,27 @@
-// Plays the first tale through the page, for the tests of its later stages.
-import test_tabs { BrowserTab, css, open_tab }
+// The steps that tests take on the page, and what they read back from it.
+import json
+import test_tabs { BrowserTab, TabStorageArea, css, open_tab }
+import ../rules/bookmarks { Bookmarks }
 import ../rules/places { Place }
 import ../rules/things { Thing }
-import ../rules/volumes { Number, Volume }
+import ../rules/volumes { Number, Volume, named_volumes }
 import ./save_text { saved_text_of }
+
+pub const what_and_when = css(".date, .satchel h2")
 
 pub fn swap_for(tab: BrowserTab, thing: Thing) { tab.click(css("#ware-{thing.name}")) }
 pub fn walk_to(tab: BrowserTab, place: Place) { tab.click("Walk to {place.label}") }
 
-// Loads the page with this text as its saved games.
-pub fn open_saved(text: Str) -> BrowserTab {
+pub fn wait_here(tab: BrowserTab, times: Size) {
+  for _ in 0..times { tab.click("Wait here") }
+}
+
+pub fn ask_after(tab: BrowserTab, thing: Thing) { tab.type("Ask after", "the {thing.label}") }
+
+// Loads the page with this text as its saved games. The first release saved in :local.
+pub fn open_saved(text: Str, area: TabStorageArea = :unsent) -> BrowserTab {
   tab = open_tab("/")
-  tab.store(:unsent, "bookmarks", text, is_heard: false)
+  tab.store(area, "bookmarks", text, is_heard: false)
   tab.reload()
   tab
 }
@@ -19,10 +29,6 @@ pub fn open_saved(text: Str) -> BrowserTab {
 // Loads the page with this tale open, and no moves saved.
 pub fn open_numbered(number: Number) -> BrowserTab {
   open_saved(saved_text_of([], :numbered(number), _ => ""))
-}
-
-pub fn wait_here(tab: BrowserTab, times: Size) {
-  for _ in 0..times { tab.click("Wait here") }
 }
 
 pub fn open_tale(tab: BrowserTab, volume: Volume) {
@@ -35,7 +41,29 @@ pub fn open_tale(tab: BrowserTab, volume: Volume) {
   }
 }
 
-// Ends at Market Cross, on the evening of day 1.
+// `open` is the open tale's title. `tales` has what each spine says, as in "Tale 17 At day 2", but
+// leaves out the named tales that say "Not begun".
+pub data ShelfWords { open: Text, tales: List<Text> }
+
+// Leaves the shelf open or closed, as it found it.
+pub fn read_shelf(tab: BrowserTab) -> ShelfWords {
+  was_closed = tab.count(css(".shelf")) == 0
+  if was_closed { tab.click("Tales") }
+  spines = tab.texts(css(".volume"))
+  [open] = tab.texts(css(`.volume[aria-current="true"] b`)) else panic("just one tale is open")
+  if was_closed { tab.click("Close") }
+
+  // The eight come first.
+  for nth, volume in named_volumes { expect spines[nth].starts_with(volume.title()) }
+  begun = spines[..8].filter(spine => not spine.ends_with("Not begun"))
+  ShelfWords { open, tales: begun + spines[8..] }
+}
+
+pub fn stored_bookmarks(tab: BrowserTab) -> Bookmarks {
+  json.decode<Bookmarks>(tab.stored(:unsent, "bookmarks") else panic("the save has gone"))
+}
+
+// This and the two below play the first tale. It ends at Market Cross, on the evening of day 1.
 pub fn trade_up_to_the_boat(tab: BrowserTab) {
   swap_for(tab, :scooter)
   walk_to(tab, :market)

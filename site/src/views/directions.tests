@@ -7,8 +7,8 @@ import ../testing/games { four_at_the_cross, replayed }
 import ../testing/looking { encloses, laptop, open_on, phone }
 import ../testing/onlooker { Memory, Minds, ago, minds_after, play_through }
 import ../testing/playing {
-  bring_back_the_hoop, open_numbered, open_tale, please_the_widow, swap_for, trade_up_to_the_boat,
-  wait_here, walk_to,
+  ask_after, bring_back_the_hoop, open_numbered, open_tale, please_the_widow, swap_for,
+  trade_up_to_the_boat, wait_here, walk_to,
 }
 
 with test_tabs
@@ -36,7 +36,7 @@ test "each person says where they themselves last saw a thing" {
 
 test "a thing that's here is pointed out" {
   tab = open_tab("/")
-  tab.type(css(".enquiry select"), "the hoop")
+  ask_after(tab, :hoop)
   expect tab.texts(css("#villager-parson .directions")) == ["“Why, you have the hoop yourself.”"]
   swap_for(tab, :scooter)
   expect tab.texts(css(".directions"))
@@ -47,14 +47,14 @@ test "a thing that's here is pointed out" {
 
 test "there's no pin for a thing that you've had no word of" {
   tab = open_tab("/")
-  tab.type(css(".enquiry select"), "the gold watch")
+  ask_after(tab, :watch)
   expect tab.texts(css(".hearsay")) == ["You've had no word of the gold watch."]
   expect tab.count(css(".pin")) == 0
 }
 
 test "having no word of a thing doesn't mean that nobody you've met has seen it" {
   tab = open_tab("/")
-  tab.type(css(".enquiry select"), "the cow")
+  ask_after(tab, :cow)
   hearsay_at_first = tab.texts(css(".hearsay"))
   tab.click("Notebook")
   expect tab.count(css("tbody tr", showing: "Hetty")) == 1
@@ -83,10 +83,6 @@ test "solving the widow's trouble makes her want the hoop" {
   expect tab.texts(css(".errand .chip")) == ["hoop"]
   swap_for(tab, :house)
   expect tab.texts(css(".refusal")) == ["“And what good would the gold watch do me?”"]
-}
-
-fn ask_after(tab: BrowserTab, thing: Thing) {
-  tab.type(css(".enquiry select"), "the {thing.label}")
 }
 
 fn said_by(tab: BrowserTab, speaker: Person) -> Text {
@@ -279,7 +275,7 @@ test "on a phone, the pin's longest words can be read, and are on the map, where
   place = each(Place.all)
   (game, thing) = game_with_a_pin(place)
   tab = open_on(phone, game)
-  tab.type(css(".enquiry select"), "the {thing.label}")
+  ask_after(tab, thing)
   expect tab.texts(css("#pin-{place.name}")) == ["yesterday evening"]
   words = tab.bounding_box(css(".pin text"))
   expect encloses(tab.bounding_box(css(".map")), words)

@@ -6,7 +6,7 @@ import ../testing/games { crowd_in_last_coach, four_at_the_cross }
 import ../testing/looking {
   Screen, count_in_view, is_in_view, laptop, open_by_touch, open_on, phone,
 }
-import ../testing/playing { open_saved, open_tale, swap_for }
+import ../testing/playing { open_saved, open_tale, swap_for, wait_here }
 import ../testing/save_text { saved_text }
 
 with test_tabs
@@ -56,7 +56,7 @@ test "the magpie says to wait, when the next move is to stay where you are" {
 
 test "the magpie says so when it finds no way" {
   tab = open_tab("/")
-  for _ in 0..41 { tab.click("Wait here") }
+  wait_here(tab, 41)
   expect hint(tab) == "I can't see a way to the house from here. You might step back a little"
 }
 

@@ -2,12 +2,12 @@ import test_tabs { BrowserTab, TabStorageArea, css, open_tab, role }
 import ../rules/old_saves { won_game }
 import ../rules/volumes { named_volumes }
 import ../testing/looking { is_in_view, laptop, open_on, phone }
-import ../testing/playing { open_numbered, open_tale, swap_for, wait_here }
+import ../testing/playing {
+  open_numbered, open_saved, open_tale, swap_for, wait_here, what_and_when,
+}
 import ../testing/save_text { saved_text }
 
 with test_tabs
-
-const what_and_when = css(".date, .satchel h2")
 
 test "the open tale's title shows before and after a move, and changes with the tale" {
   tab = open_tab("/")
@@ -64,13 +64,6 @@ test "a damaged save is announced until the next move, and kept aside" {
 // The first release saved in :local.
 const areas: List<TabStorageArea> = [:unsent, :local]
 
-fn open_with(area: TabStorageArea, text: Str) -> BrowserTab {
-  tab = open_tab("/")
-  tab.store(area, "bookmarks", text, is_heard: false)
-  tab.reload()
-  tab
-}
-
 const short_save =
   `{"open":"coast_road","moves":[["coast_road",[{"swap_for":"scooter"},{"go":"inn"}]]]}`
 
@@ -88,14 +81,14 @@ test "whichever letter of a save is lost, either the game is still there or the 
 
 test "games whose moves can be read are kept, though the open tale's name can't be found" {
   text = saved_text(:first_frost, volume => won_game(volume)).replace("open", "opne")
-  tab = open_with(each(areas), text)
+  tab = open_saved(text, area: each(areas))
   expect tab.is_visible("Larkrise is yours, on day 4.") and not says_unreadable(tab)
 }
 
 test "the words stay until a change is really saved, and the damaged text is never lost" {
   set_time_limit(120s)
   (area, damaged) = (each(areas), each("", "\{nonsense", `{"moves":null}`, `{"mvoes":[]}`))
-  (tab, other) = (open_with(area, damaged), open_tab("/"))
+  (tab, other) = (open_saved(damaged, area: area), open_tab("/"))
   for button in ["Hint", css("#ware-ladder"), "Notebook", "Tales", "Close"] { tab.click(button) }
   expect says_unreadable(tab) and says_unreadable(other)
 
@@ -116,7 +109,7 @@ test "the words stay until a change is really saved, and the damaged text is nev
 }
 
 test "a damaged save is announced even if the first release's games stand in for it" {
-  tab = open_with(:local, short_save)
+  tab = open_saved(short_save, area: :local)
   expect not says_unreadable(tab)
   tab.store(:unsent, "bookmarks", "\{nonsense", is_heard: false)
   tab.reload()
@@ -132,7 +125,7 @@ test "a save in which no tale has been begun isn't damaged" {
 
 test "the words leave room for the names and the hint" {
   screen = each(phone, laptop)
-  tab = open_with(:unsent, "\{nonsense")
+  tab = open_saved("\{nonsense")
   tab.resize(screen.width, screen.height)
   tab.click("Hint")
   for part in [".unreadable", ".map", ".roll button", ".magpie", ".roads"] {

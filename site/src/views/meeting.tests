@@ -5,7 +5,9 @@ import ../rules/scene { Scene }
 import ../rules/tale { Tale }
 import ../rules/things { Thing }
 import ../testing/onlooker { ago, passes, play_through }
-import ../testing/playing { open_numbered, please_the_widow, swap_for, wait_here, walk_to }
+import ../testing/playing {
+  open_numbered, please_the_widow, swap_for, wait_here, walk_to, what_and_when,
+}
 
 with test_tabs
 
@@ -66,7 +68,7 @@ test "people tell of their last swap, and of the trouble that came of it" {
 
 test "somebody who's making do won't take another makeshift" {
   tab = open_tab("/")
-  for _ in 0..4 { tab.click("Wait here") }
+  wait_here(tab, 4)
 
   // The kite and the hoop would each do as something long, but only at a pinch.
   expect tab.texts(css("#villager-miller .appraisal")) == ["Needs long Is making do with the kite."]
@@ -210,7 +212,7 @@ test "in every tale, from the first day to the last, the page shows the people w
     _ = play_through(volume, game, (tab, tale) => {
       now = tale.now()
       here = Person.all[1..].filter(person => now.place_of(person) == now.place_of(:you))
-      expect tab.texts(css(".date, .satchel h2")) == [
+      expect tab.texts(what_and_when) == [
         "Day {now.turn / 3 - 1}, {["morning", "noon", "evening"][now.turn % 3]}",
         "You have the {priced(now.your_thing())}",
       ]

@@ -5,7 +5,7 @@ import ../rules/volumes { Volume }
 import ../testing/games { crowd_in_last_coach, four_at_the_cross }
 import ../testing/looking { Screen, encloses, laptop, open_on, phone }
 import ../testing/onlooker { ago, passes, play_through }
-import ../testing/playing { open_numbered, open_saved, swap_for, wait_here, walk_to }
+import ../testing/playing { ask_after, open_numbered, open_saved, swap_for, wait_here, walk_to }
 import ../testing/save_text { saved_text }
 
 with test_tabs
@@ -184,7 +184,7 @@ test "from 320 wide up, nothing in the journey or the notebook spills over or sc
     (Volume.numbered(9), lost_game(:numbered(9)).words().list()[..40].join(" ")),
   )
   tab = open_on(laptop, game, volume: volume)
-  tab.type("Ask after", "barrow")
+  ask_after(tab, :barrow)
   for parts in [journey_parts, notebook_parts] {
     if parts == notebook_parts { tab.click("Notebook") }
     for width in [320, 340, 360, 375, 390, 599, 600, 999, 1000] {

@@ -2,7 +2,7 @@ import test_tabs { BrowserTab, css, open_tab }
 import ../rules/volumes { Volume }
 import ../testing/games { crowd_in_last_coach, four_at_the_cross, replayed }
 import ../testing/looking { Screen, are_both_in_panel, laptop, open_on, phone }
-import ../testing/playing { bring_back_the_hoop, swap_for }
+import ../testing/playing { ask_after, bring_back_the_hoop, swap_for, what_and_when }
 
 with test_tabs
 
@@ -12,7 +12,7 @@ test "the widow won't give anything but the house for the hoop" {
   swap_for(tab, :boat)
   expect tab.texts(css("#villager-widow .refusal"))
     == ["“I need the rowing boat where I'm going. It's the house that I can spare.”"]
-  expect tab.texts(css(".date, .satchel h2")) == ["Day 4, morning", "You have the hoop 1 coin"]
+  expect tab.texts(what_and_when) == ["Day 4, morning", "You have the hoop 1 coin"]
 }
 
 type Press = click | enter | double_click
@@ -34,7 +34,7 @@ test "Dr Finch's answer and his goose are both in view, and being refused isn't 
   offer(tab, "#ware-goose", each(Press.all))
   expect tab.texts(css(".refusal")) == ["“And what good would the gold watch do me?”"]
   expect are_both_in_panel(tab, screen, ".refusal, #ware-goose")
-  expect tab.texts(css(".date, .satchel h2")) == ["Day 2, noon", "You have the gold watch 7 coins"]
+  expect tab.texts(what_and_when) == ["Day 2, noon", "You have the gold watch 7 coins"]
 }
 
 const screens: List<Screen> = [Screen(320, 568), phone, Screen(667, 375), Screen(1000, 640), laptop]
@@ -47,7 +47,7 @@ test "whoever refuses whatever, the answer and the thing are in view, and nothin
 
   // Directions make each card longer, and they and a hint leave less room for it.
   if each(false, true) {
-    tab.type("Ask after", "hoop")
+    ask_after(tab, :hoop)
     tab.click("Hint")
   }
 

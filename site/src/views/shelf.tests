@@ -1,19 +1,13 @@
-import test_tabs { BrowserTab, css, open_tab, role }
+import test_tabs { css, open_tab, role }
 import ../testing/looking { encloses, laptop, phone }
-import ../testing/playing { bring_back_the_hoop, open_saved, open_tale, swap_for, wait_here }
+import ../testing/playing {
+  bring_back_the_hoop, open_saved, open_tale, read_shelf, swap_for, wait_here,
+}
 import ../testing/save_text { saved_text_of }
 
 with test_tabs
 
 const refusal = "There is no such tale. They run from 1 to 999."
-
-// What the shelf has under the eight.
-fn numbered(tab: BrowserTab) -> List<Text> {
-  tab.click("Tales")
-  spines = tab.texts(css(".volume"))
-  tab.click("Close")
-  spines[8..]
-}
 
 test "Tale 251 is won as The Road to the Coast is, and keeps a place of its own" {
   tab = open_tab("/")
@@ -22,10 +16,7 @@ test "Tale 251 is won as The Road to the Coast is, and keeps a place of its own"
   swap_for(tab, :house)
   expect tab.texts(css("#summary")) == ["Larkrise is yours, on day 4."]
   tab.reload()
-  tab.click("Tales")
-  expect tab.texts(css("#volume-coast_road, #volume-251"))
-    == ["The Road to the Coast Not begun", "Tale 251 Won on day 4"]
-  tab.click("Close")
+  expect read_shelf(tab).tales == ["Tale 251 Won on day 4"]
   tab.click("Next tale")
   expect tab.texts(css(".prologue h2")) == ["Tale 252"]
 }
@@ -47,7 +38,7 @@ test "anything but 1 to 999 is refused, and changes nothing" {
 
 test "a new tale is the lowest with no moves, and those that have moves or are open are listed" {
   tab = open_tab("/")
-  expect numbered(tab).is_empty()
+  expect read_shelf(tab).tales.is_empty()
   open_tale(tab, :numbered(17))
   for title in ["Tale 1", "Tale 2"] {
     wait_here(tab, 1)
@@ -55,16 +46,16 @@ test "a new tale is the lowest with no moves, and those that have moves or are o
     expect tab.texts(css(".prologue h2")) == [title]
   }
 
-  expect numbered(tab) == ["Tale 1 At day 1", "Tale 2 Not begun", "Tale 17 At day 1"]
+  expect read_shelf(tab).tales == ["Tale 1 At day 1", "Tale 2 Not begun", "Tale 17 At day 1"]
   open_tale(tab, :first_frost)
-  expect numbered(tab) == ["Tale 1 At day 1", "Tale 17 At day 1"]
+  expect read_shelf(tab).tales == ["Tale 1 At day 1", "Tale 17 At day 1"]
 
   // A tale whose last move is taken back is new again.
   for button in ["Tales", css("#volume-1"), "Step back", "Tales", css("#volume-17")] {
     tab.click(button)
   }
 
-  expect numbered(tab) == ["Tale 17 At day 1"]
+  expect read_shelf(tab).tales == ["Tale 17 At day 1"]
   for button in ["Tales", "A new tale"] { tab.click(button) }
   expect tab.texts(css(".prologue h2")) == ["Tale 1"]
 }
