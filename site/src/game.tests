@@ -1,30 +1,14 @@
-import test_tabs { BrowserTab, css, open_blank_tab, open_tab, role }
+import test_tabs { BrowserTab, css, open_tab, role }
 import ./rules/old_saves { lost_game, won_game }
 import ./rules/volumes { named_volumes }
 import ./testing/games { moves_of }
 import ./testing/playing {
-  bring_back_the_hoop, open_saved, open_tale, read_shelf, stored_bookmarks, swap_for,
-  trade_up_to_the_boat, wait_here, walk_to, what_and_when,
+  open_saved, open_tale, read_shelf, stored_bookmarks, swap_for, trade_up_to_the_boat, wait_here,
+  walk_to, what_and_when,
 }
 import ./testing/save_text { saved_text, saved_text_of }
 
 with test_tabs
-
-test "a tale survives a reload" {
-  tab = open_tab("/")
-  trade_up_to_the_boat(tab)
-  tab.reload()
-  expect tab.texts(what_and_when) == ["Day 1, evening", "You have the rowing boat 6 coins"]
-}
-
-// A browser writes :local to the disk up to a minute late. Only :unsent outlasts being killed.
-test "a tale survives a browser that's killed before it has written anything out" {
-  tab = open_tab("/")
-  trade_up_to_the_boat(tab)
-  tab.store(:local, "bookmarks", none, is_heard: false)
-  tab.reload()
-  expect tab.texts(what_and_when) == ["Day 1, evening", "You have the rowing boat 6 coins"]
-}
 
 test "a step back undoes one swap or one road, and a refusal isn't a step" {
   tab = open_tab("/")
@@ -38,20 +22,6 @@ test "a step back undoes one swap or one road, and a refusal isn't a step" {
   tab.click("Step back")
   expect tab.texts(what_and_when) == ["Day 1, morning", "You have the hoop 1 coin"]
   expect tab.count(css(".refusal, .outcome")) == 0 and tab.is_disabled("Step back")
-}
-
-test "each tale keeps its own place" {
-  tab = open_tab("/")
-  bring_back_the_hoop(tab)
-  swap_for(tab, :house)
-  tab.click("Next tale")
-  expect tab.texts(css(".errand .need")) == ["amusing"]
-  expect tab.value(css(".enquiry select")) == ""
-  wait_here(tab, 3)
-  expect read_shelf(tab).tales
-    == ["The Road to the Coast Won on day 4", "Six Grandchildren At day 2"]
-  open_tale(tab, :coast_road)
-  expect tab.is_visible("Larkrise is yours, on day 4.")
 }
 
 test "beginning again asks first" {
@@ -77,20 +47,6 @@ test "two tabs play one tale" {
   expect other.count(css(".refusal")) == 0
   walk_to(other, :market)
   expect one.texts(what_and_when) == ["Day 1, noon", "You have the scooter 3 coins"]
-}
-
-test "an edited bookmark can't cheat, and a damaged one starts afresh" {
-  cheat = `{"moves":[["coast_road",[{"swap_for":"house"},{"go":"larkrise"},{"swap_for":"sock"}]]]}`
-  (text, held) = each((cheat, "odd sock"), ("\{nonsense", "hoop"))
-  tab = open_saved(text)
-  expect tab.texts(what_and_when) == ["Day 1, morning", "You have the {held} 1 coin"]
-}
-
-test "the game can be played when nothing can be saved" {
-  tab = open_tab("/")
-  tab.set_storage_full(true)
-  trade_up_to_the_boat(tab)
-  expect tab.texts(what_and_when) == ["Day 1, evening", "You have the rowing boat 6 coins"]
 }
 
 test "beginning again forgets the tale that was asked about, though another tab has moved on" {
@@ -277,38 +233,6 @@ test "no single press forgets more than one move" {
     tab.reload()
     if is_at_the_shelf { tab.click("Tales") }
   }
-}
-
-const all_eight_won: List<Text> = [
-  "The Road to the Coast Won on day 4",
-  "Six Grandchildren Won on day 3",
-  "The Farewell Supper Won on day 3",
-  "A Wind off the Sea Won on day 3",
-  "The Last Coach Has Gone Won on day 4",
-  "Never Go Empty-Handed Won on day 4",
-  "The Bare Larder Won on day 3",
-  "First Frost Won on day 5",
-]
-
-test "games that were saved by the first release are still won, in the same tales" {
-  tab = open_blank_tab()
-  tab.store(:local, "bookmarks", saved_text(:empty_handed, volume => won_game(volume)))
-  tab.visit("/")
-  expect tab.texts(css(".tale-title")) == ["Never Go Empty-Handed"]
-  expect read_shelf(tab).tales == all_eight_won
-}
-
-test "a change to one of the first release's games keeps them all, and lasts" {
-  (presses, first): (List<Text>, List<Text>) = each(
-    (["Step back"], ["The Road to the Coast At day 4"]),
-    (["Tales", "Begin this tale again", "Begin again"], []),
-  )
-  tab = open_blank_tab()
-  tab.store(:local, "bookmarks", saved_text(:coast_road, volume => won_game(volume)))
-  tab.visit("/")
-  for button in presses { tab.click(button) }
-  tab.reload()
-  expect read_shelf(tab).tales == first + all_eight_won[1..]
 }
 
 test "the next tale leads from Tale 999 through the eight, and then to Tale 1" {

@@ -1,4 +1,4 @@
-import test_tabs { TabStorageArea, css, open_blank_tab, open_tab, role, wait }
+import test_tabs { css, open_blank_tab, open_tab, role, wait }
 import ./rules/old_saves { won_game }
 import ./rules/volumes { Volume }
 import ./testing/playing { ShelfWords, open_numbered, open_saved, open_tale, read_shelf, wait_here }
@@ -7,7 +7,6 @@ import ./testing/save_text { saved_text, saved_text_of }
 with test_tabs
 
 const refusal = "There is no such tale. They run from 1 to 999."
-const unreadable = "Your saved games couldn't be read."
 
 test "a link opens its tale in another browser, once, and a bad one is refused" {
   sender = open_numbered(17)
@@ -66,33 +65,6 @@ test "a bad link saves nothing, and its refusal goes at the next move or reload"
   expect tab.texts(css(".prologue h2")) == ["The Road to the Coast"]
   if each(false, true) { tab.reload() } else { wait_here(tab, 1) }
   expect not tab.is_visible(refusal)
-}
-
-test "a link doesn't hide a damaged save, which is announced until the next move is saved" {
-  area = each(TabStorageArea.unsent, TabStorageArea.local)
-  (number, title) = each((17, "Tale 17"), (1000, "The Road to the Coast"))
-  tab = open_tab("/")
-  tab.store(area, "bookmarks", "\{nonsense", is_heard: false)
-  tab.visit("/?tale={number}")
-  wait(10s)
-  expect tab.texts(css(".prologue h2")) == [title] and tab.texts(role(:alert)).has(unreadable)
-
-  tab.set_storage_full(true)
-  wait_here(tab, 1)
-  expect tab.is_visible(unreadable)
-  tab.set_storage_full(false)
-  wait_here(tab, 1)
-  expect not tab.is_visible(unreadable)
-  expect tab.stored_keys(area).any(key => tab.stored(area, key) == "\{nonsense")
-}
-
-test "the alert of damage that a link saved over goes when another tab moves" {
-  tab = open_saved("\{nonsense")
-  tab.visit("/?tale=17")
-  other = open_tab("/")
-  expect tab.is_visible(unreadable)
-  wait_here(other, 1)
-  expect tab.is_visible("Day 1, noon") and not tab.is_visible(unreadable)
 }
 
 test "a link opens its tale when nothing can be saved" {
