@@ -4,7 +4,7 @@ import ../rules/old_saves { lost_game, won_game }
 import ../rules/people { Person }
 import ../rules/places { Place }
 import ../rules/scene { Scene }
-import ../rules/volumes { Volume }
+import ../rules/volumes { Volume, named_volumes }
 import ../testing/games { replayed }
 import ../testing/playing { bring_back_the_hoop, open_saved, swap_for, wait_here }
 import ../testing/save_text { saved_text }
@@ -234,4 +234,15 @@ test "the closing page follows all 27 things, whether the tale was won or lost" 
   // You set out on turn 6.
   scenes = replayed(volume, game).scenes.filter(scene => scene.turn >= 6)
   for thing in Thing.all { check_travels(tab, scenes, thing) }
+}
+
+test "the next tale leads from Tale 999 through the eight, and then to Tale 1" {
+  tab = open_saved(saved_text(:numbered(999), volume => won_game(volume)))
+  for volume in named_volumes {
+    tab.click("Next tale")
+    expect tab.texts(css(".tale-title")) == [volume.title()]
+  }
+
+  tab.click("Next tale")
+  expect tab.texts(css(".prologue h2")) == ["Tale 1"]
 }

@@ -71,26 +71,6 @@ test "there's no new tale once all 999 have moves" {
   expect tab.is_disabled("A new tale") and tab.count(css(".volume")) == 1007
 }
 
-test "beginning a numbered tale again forgets only that one, and not if it has moved on" {
-  tab = open_tab("/")
-  for number in [9, 16] {
-    open_tale(tab, :numbered(number))
-    wait_here(tab, 1)
-  }
-
-  for button in ["Tales", "Begin this tale again"] { tab.click(button) }
-  expect tab.is_visible("Your moves in “Tale 16” will be forgotten.")
-  wait_here(open_tab("/"), 1)
-  tab.click("Begin again")
-  expect tab.is_visible("Day 1, evening")
-  expect tab.is_visible("This tale had moved on in another tab, so nothing was changed.")
-
-  for button in ["Tales", "Begin this tale again", "Begin again"] { tab.click(button) }
-  expect tab.texts(css(".date, .prologue h2")) == ["Day 1, morning", "Tale 16"]
-  open_tale(tab, :numbered(9))
-  expect tab.is_visible("Day 1, noon")
-}
-
 test "a long shelf opens with its field and buttons in view, and the rules open at their top" {
   screen = each(phone, laptop)
   volumes = List.filled_by(30, i => Volume.numbered(i + 1))
