@@ -2,9 +2,10 @@
 import test_tabs { BrowserTab, css, open_tab, role }
 import ./rules/old_saves { lost_game, won_game }
 import ./rules/volumes { Volume, named_volumes }
-import ./testing/games { moves_of }
+import ./testing/games { crowd_in_last_coach, moves_of }
+import ./testing/looking { laptop, open_on }
 import ./testing/playing {
-  bring_back_the_hoop, open_saved, stored_bookmarks, swap_for, what_and_when,
+  ask_after, bring_back_the_hoop, open_saved, stored_bookmarks, swap_for, what_and_when,
 }
 import ./testing/save_text { saved_text_of }
 
@@ -26,6 +27,34 @@ test "the journey and the closing page both fit a phone" {
   bring_back_the_hoop(tab)
   swap_for(tab, :house)
   expect tab.is_visible("Next tale") and not tab.overflows_horizontally(css("html"))
+}
+
+// Each part that has words to show, which mustn't spill out of it.
+const journey_parts =
+  ".masthead, .tools button, .errand, .uses, .roll, .villager, .ware, .roads button"
+
+const notebook_parts = ".leaf, .notebook, .notebook :is(td, th), .had, .unmet li"
+
+test "from 320 wide up, nothing in the journey or the notebook spills over or scrolls sideways" {
+  set_time_limit(240s)
+
+  // The crowd has the wheelbarrow, which is the longest word, and by the end of the tour you've met
+  // everybody.
+  (volume, game) = each(
+    (Volume.coast_road, Text("")),
+    (Volume.last_coach, Text(crowd_in_last_coach)),
+    (Volume.coast_road, lost_game(:coast_road).words().list()[..40].join(" ")),
+    (Volume.numbered(9), lost_game(:numbered(9)).words().list()[..40].join(" ")),
+  )
+  tab = open_on(laptop, game, volume: volume)
+  ask_after(tab, :barrow)
+  for parts in [journey_parts, notebook_parts] {
+    if parts == notebook_parts { tab.click("Notebook") }
+    for width in [320, 340, 360, 375, 390, 599, 600, 999, 1000] {
+      tab.resize(width, 640)
+      expect not tab.overflows_horizontally(css("html, {parts}"))
+    }
+  }
 }
 
 test "the game can be played from the keyboard" {

@@ -1,4 +1,8 @@
+import ../testing/games { wander }
 import ../testing/staging { Part, stage }
+import ./deal { deal }
+import ./travels { handovers }
+import ./volumes { named_volumes }
 
 // The miller is about to reach the Green, where the teacher has something for his trouble.
 fn two_who_suit_each_other(you_are: Place) -> Tale {
@@ -43,4 +47,23 @@ test "the snow falls after fourteen days" {
   tale.play_prologue()
   for _ in 0..42 { expect tale.play(:go(:green)) }
   expect tale.ending() == :snowed_in
+}
+
+test "whatever you do, people keep to the roads and no villager gets the house" (
+  choices: [u8; 80],
+) {
+  tale = wander(deal(each(named_volumes)), choices)
+  for i in 1..tale.scenes.size {
+    (before, after) = (tale.scenes[i - 1], tale.scenes[i])
+    expect Person.all.all(person => before.place_of(person).can_reach(after.place_of(person)))
+    expect after.owner_of(:house) is :widow | :you
+  }
+}
+
+test "no villager gets the same thing from a neighbour twice" {
+  var tale = deal(each(named_volumes))
+  while tale.play(:go(:green)) {}
+  received = handovers(tale.scenes).map(it => (it.to, it.thing))
+  expect received.size >= 10
+  expect Set.of(received).size == received.size
 }

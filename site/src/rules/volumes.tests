@@ -1,9 +1,6 @@
-import ../testing/games { wander }
 import ./deal { deal }
-import ./people { Person }
 import ./route { find_route, leads_to_house }
 import ./things { Thing }
-import ./travels { handovers }
 
 test "there's a swap up to make on the first morning" {
   scene = deal(each(named_volumes)).now()
@@ -28,25 +25,6 @@ test "each of the 999 numbered tales can be won by following the hints" {
     tale = deal(:numbered(number))
     expect find_route(tale.now()) is some(route) and leads_to_house(tale, route)
   }
-}
-
-test "whatever you do, people keep to the roads and no villager gets the house" (
-  choices: [u8; 80],
-) {
-  tale = wander(deal(each(named_volumes)), choices)
-  for i in 1..tale.scenes.size {
-    (before, after) = (tale.scenes[i - 1], tale.scenes[i])
-    expect Person.all.all(person => before.place_of(person).can_reach(after.place_of(person)))
-    expect after.owner_of(:house) is :widow | :you
-  }
-}
-
-test "no villager gets the same thing from a neighbour twice" {
-  var tale = deal(each(named_volumes))
-  while tale.play(:go(:green)) {}
-  received = handovers(tale.scenes).map(it => (it.to, it.thing))
-  expect received.size >= 10
-  expect Set.of(received).size == received.size
 }
 
 test "the next tale leads through the eight, and then on by number, and back to the first" {

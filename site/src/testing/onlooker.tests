@@ -98,3 +98,42 @@ pub fn passes(turn: Int) -> Text {
   if turn > 47 { return "Lasts until the snow" }
   "Passes on day {turn / 3 - 1}, {["morning", "noon", "evening"][turn % 3]}"
 }
+
+// The moment at which you were last with them.
+fn last_met(scenes: [Scene], person: Person) -> Int? {
+  var met: Int? = none
+  for moment, scene in scenes {
+    if scene.place_of(person) == scene.place_of(:you) { met = moment }
+  }
+
+  met
+}
+
+// Somebody's row in the notebook, and the end of their tooltip on the map.
+pub data Recalled { row: Text, tooltip: Text }
+
+// Returns none if you've never met.
+pub fn recall(tale: Tale, person: Person) -> Recalled? {
+  met = try last_met(tale.scenes, person)
+  (then, now) = (tale.scenes[met], tale.now())
+  (things, when) = (then.things_of(person), ago(then.turn, now.turn))
+  has_swapped = tale.scenes[met..].any(scene => things.any(it => scene.owner_of(it) != person))
+
+  // A trouble that passes is replaced by another, or by itself with a later end.
+  has_passed =
+    then.passing_of(person) is not none and now.passing_of(person) != then.passing_of(person)
+  until = then.passing_of(person).map(turn => " {passes(turn)}") else ""
+  (cell, remark) = match then.trouble_of(person)?.need {
+    _ if has_swapped => (Text("has swapped since"), Text(", but has swapped since"))
+    _ if has_passed => ("trouble has passed", ", and a trouble that has passed")
+    none => ("was content", "")
+    some(:keepsake) => ("her hoop", ", and needs the hoop")
+    some(need) => ("{need.name}{until}", ", and needs something {need.name}")
+  }
+
+  had = things.map(it => "{it.label} {Int(it.price).with_noun("coin", "coins")}").join(" ")
+  Recalled {
+    row: "{person.called} is {now.place_of(person).within} met {when} {cell} {had}",
+    tooltip: "Had the {things[0].label} and the {things[1].label} {when}{remark}.",
+  }
+}

@@ -7,8 +7,8 @@ import ../testing/games { four_at_the_cross, replayed }
 import ../testing/looking { encloses, laptop, open_on, phone }
 import ../testing/onlooker { Memory, Minds, ago, minds_after, play_through }
 import ../testing/playing {
-  ask_after, bring_back_the_hoop, open_numbered, open_tale, please_the_widow, swap_for,
-  trade_up_to_the_boat, wait_here, walk_to,
+  ask_after, bring_back_the_hoop, open_numbered, open_tale, please_the_widow, swap_for, wait_here,
+  walk_to,
 }
 
 with test_tabs
@@ -62,27 +62,6 @@ test "having no word of a thing doesn't mean that nobody you've met has seen it"
   expect tab.texts(css("#villager-smith .directions"))
     == ["“Marl had the cow at the Forge yesterday noon.”"]
   expect hearsay_at_first == ["You've had no word of the cow."]
-}
-
-test "the errand lists what would do, and each can be asked after" {
-  tab = open_tab("/")
-  expect tab.texts(css(".errand .chip")) == ["bicycle", "rowing boat", "pony"]
-  tab.click("Ask after the rowing boat")
-  expect tab.value(css(".enquiry select")) == "boat"
-  expect tab.texts(css(".hearsay"))
-    == ["Tibbs had the rowing boat at Market Cross yesterday noon, says Dolly."]
-  trade_up_to_the_boat(tab)
-  expect tab.texts(css(".wanted")) == ["Take your rowing boat to Larkrise."]
-}
-
-test "solving the widow's trouble makes her want the hoop" {
-  tab = open_tab("/")
-  please_the_widow(tab)
-  expect tab.texts(css(".outcome"))
-    == ["Widow Thorne tried the rowing boat round the duck pond, and began to pack. But now…"]
-  expect tab.texts(css(".errand .chip")) == ["hoop"]
-  swap_for(tab, :house)
-  expect tab.texts(css(".refusal")) == ["“And what good would the gold watch do me?”"]
 }
 
 fn said_by(tab: BrowserTab, speaker: Person) -> Text {

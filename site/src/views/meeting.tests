@@ -32,17 +32,6 @@ test "if nobody is here, the panel says what to do" {
     == ["There's nobody here but the crows. Take a road, or wait for somebody to come by."]
 }
 
-test "an offer that's too low is refused, and costs nothing" {
-  tab = open_tab("/")
-  tab.click(css("#ware-ladder"))
-  expect tab.texts(css("#villager-parson .refusal"))
-    == ["“It would help, but my ladder is worth more than that.”"]
-  expect tab.texts(css(".satchel h2")) == ["You have the hoop 1 coin"]
-  expect tab.is_visible("Day 1, morning")
-  tab.click(css("#ware-scooter"))
-  expect tab.count(css(".refusal")) == 0
-}
-
 test "a swap solves a trouble, and a second click doesn't swap back" {
   tab = open_tab("/")
   tab.click(css("#ware-scooter"))

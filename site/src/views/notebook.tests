@@ -1,11 +1,10 @@
 import test_tabs { BrowserTab, css, open_tab, role }
 import ../rules/old_saves { lost_game, won_game }
-import ../rules/tale { Tale }
 import ../rules/volumes { Volume }
-import ../testing/games { crowd_in_last_coach, four_at_the_cross }
+import ../testing/games { four_at_the_cross }
 import ../testing/looking { Screen, encloses, laptop, open_on, phone }
-import ../testing/onlooker { ago, passes, play_through }
-import ../testing/playing { ask_after, open_numbered, open_saved, swap_for, wait_here, walk_to }
+import ../testing/onlooker { play_through, recall }
+import ../testing/playing { open_numbered, open_saved, swap_for, wait_here, walk_to }
 import ../testing/save_text { saved_text }
 
 with test_tabs
@@ -68,53 +67,22 @@ test "the keyboard can find somebody that you haven't met" {
   expect tab.texts(css(".leaf"))[0].contains("Marl is at the Mill")
 }
 
-test "the map marks who would take your thing, and who has just swapped" {
-  tab = open_tab("/")
-  expect tab.count(css("#walker-parson .needs-round.met")) == 1
-  swap_for(tab, :scooter)
-  expect tab.count(css("#walker-parson .bubble")) == 0
-  expect tab.count(css("#walker-teacher .needs-long:not(.met)")) == 1
-  expect tab.count(css(".bargaining")) == 0
-
-  walk_to(tab, :market)
-  expect tab.count(css(".bargaining")) == 4
-  for name in ["miller", "rower", "parson", "presser"] {
-    expect tab.count(css("#walker-{name} .bargaining")) == 1
-  }
-
-  expect tab.attribute(css("#walker-teacher"), "data-tip")
-    == "Miss Pym, the schoolmistress. Had the odd sock and the bucket this morning, and needs something long."
-  expect tab.attribute(css("#walker-rower"), "data-tip") == "Marl, the ferrywoman. You haven't met."
-}
-
-test "people stand on the map where they are" {
-  tab = open_tab("/")
-  swap_for(tab, :scooter)
-  walk_to(tab, :market)
-
-  // Dolly is alone at the Inn, which is at 640, 585. You're the first of five at Market Cross.
-  expect tab.attribute(css("#walker-landlady"), "style") == "translate: 640px 632px;"
-  expect tab.attribute(css("#walker-you"), "style") == "translate: 644px 362px;"
-}
-
 fn noted_need(tab: BrowserTab, person: Person) -> List<Text> {
   row = tab.texts(css("tbody .who b")).find(Text(person.called)) else return []
   tab.texts(css("tbody tr:nth-of-type({row + 1}) > :nth-child(2)"))
 }
 
-test "once the trouble that you saw has passed, the notebook says so, and the map gives no need" {
+test "once the trouble that you saw has passed, the notebook says so" {
   tab = open_numbered(9)
   wait_here(tab, 8)
   tab.click("Notebook")
   expect noted_need(tab, :parson) == ["amusing Passes on day 4, morning"]
   expect noted_need(tab, :presser) == ["heavy Passes on day 4, morning"]
-  expect tab.count(css(":is(#walker-parson, #walker-presser) .bubble")) == 2
 
   wait_here(tab, 1)
   tab.click("Notebook")
   expect noted_need(tab, :parson) == ["trouble has passed"]
     and noted_need(tab, :presser) == ["trouble has passed"]
-  expect tab.count(css(":is(#walker-parson, #walker-presser) :is(.bubble, .bargaining)")) == 0
   expect tab.texts(css("tbody tr", showing: "Parson Quill"))[0]
     .ends_with("trouble has passed gold watch 7 coins tin whistle 1 coin")
   expect noted_need(tab, :miller) == ["hollow Passes on day 5, noon"]
@@ -166,94 +134,18 @@ test "on a narrow phone, the notebook shows the widow's things and Dolly's, with
   expect tab.bounding_boxes(css(".notebook .price")).all(box => encloses(notebook, box))
 }
 
-// Each part that has words to show, which mustn't spill out of it.
-const journey_parts =
-  ".masthead, .tools button, .errand, .uses, .roll, .villager, .ware, .roads button"
-
-const notebook_parts = ".leaf, .notebook, .notebook :is(td, th), .had, .unmet li"
-
-test "from 320 wide up, nothing in the journey or the notebook spills over or scrolls sideways" {
-  set_time_limit(240s)
-
-  // The crowd has the wheelbarrow, which is the longest word, and by the end of the tour you've met
-  // everybody.
-  (volume, game) = each(
-    (Volume.coast_road, Text("")),
-    (Volume.last_coach, Text(crowd_in_last_coach)),
-    (Volume.coast_road, lost_game(:coast_road).words().list()[..40].join(" ")),
-    (Volume.numbered(9), lost_game(:numbered(9)).words().list()[..40].join(" ")),
-  )
-  tab = open_on(laptop, game, volume: volume)
-  ask_after(tab, :barrow)
-  for parts in [journey_parts, notebook_parts] {
-    if parts == notebook_parts { tab.click("Notebook") }
-    for width in [320, 340, 360, 375, 390, 599, 600, 999, 1000] {
-      tab.resize(width, 640)
-      expect not tab.overflows_horizontally(css("html, {parts}"))
-    }
-  }
-}
-
-// The moment at which you were last with them.
-fn last_met(scenes: [Scene], person: Person) -> Int? {
-  var met: Int? = none
-  for moment, scene in scenes {
-    if scene.place_of(person) == scene.place_of(:you) { met = moment }
-  }
-
-  met
-}
-
-// Their row in the notebook, and their tooltip on the map.
-fn entry(tale: Tale, person: Person) -> (Text, Text)? {
-  met = try last_met(tale.scenes, person)
-  (then, now) = (tale.scenes[met], tale.now())
-  (things, when) = (then.things_of(person), ago(then.turn, now.turn))
-  has_swapped = tale.scenes[met..].any(scene => things.any(it => scene.owner_of(it) != person))
-
-  // A trouble that passes is replaced by another, or by itself with a later end.
-  has_passed =
-    then.passing_of(person) is not none and now.passing_of(person) != then.passing_of(person)
-  until = then.passing_of(person).map(turn => " {passes(turn)}") else ""
-  (cell, remark) = match then.trouble_of(person)?.need {
-    _ if has_swapped => (Text("has swapped since"), Text(", but has swapped since"))
-    _ if has_passed => ("trouble has passed", ", and a trouble that has passed")
-    none => ("was content", "")
-    some(:keepsake) => ("her hoop", ", and needs the hoop")
-    some(need) => ("{need.name}{until}", ", and needs something {need.name}")
-  }
-
-  had = things.map(it => "{it.label} {Int(it.price).with_noun("coin", "coins")}").join(" ")
-  some(
-    (
-      "{person.called} is {now.place_of(person).within} met {when} {cell} {had}",
-      "Had the {things[0].label} and the {things[1].label} {when}{remark}.",
-    )
-  )
-}
-
-test "all through a long tale, the notebook and the map recall your last meeting with each person" {
+test "all through a long tale, the notebook recalls your last meeting with each person" {
   set_time_limit(120s)
   volume = each(Volume.coast_road, Volume.first_frost, Volume.numbered(9), Volume.numbered(999))
   for game in [Text(won_game(volume)), lost_game(volume)] {
     _ = play_through(volume, game, (tab, tale) => {
       tab.click("Notebook")
       expect tab.texts(css("tbody tr")).sorted()
-        == villagers.filter_map(person => entry(tale, person).map(it => it.0)).sorted()
+        == villagers.filter_map(person => recall(tale, person).map(it => it.row)).sorted()
       expect tab.texts(css(".unmet b"))
-        == villagers.filter(person => entry(tale, person) is none).map(it => Text(it.called))
+        == villagers.filter(person => recall(tale, person) is none).map(it => Text(it.called))
       notebook = tab.texts(css(".leaf"))[0]
       for person in villagers {
-        recalled = entry(tale, person).map(it => it.1) else "You haven't met."
-        expect tab.attribute(css("#walker-{person.name}"), "data-tip")
-          == "{person.called}, the {person.calling}. {recalled}"
-
-        // A badge is there just when a need is recalled, and it's the need that they have now.
-        badge = "#walker-{person.name} .bubble"
-        expect tab.count(css(badge)) == if recalled.contains(", and needs ") { 1 } else { 0 }
-        need = tale.now().need_of(person)?.name else "nothing"
-        expect tab.count(css("{badge}:not(.needs-{need})")) == 0
-
         // Whoever a mouse can find on the map, met or not, a keyboard can find in the notebook.
         expect notebook.contains("{person.called} is {tale.now().place_of(person).within}")
       }

@@ -6,6 +6,17 @@ import ../testing/playing { ask_after, bring_back_the_hoop, swap_for, what_and_w
 
 with test_tabs
 
+test "an offer that's too low is refused, and costs nothing" {
+  tab = open_tab("/")
+  tab.click(css("#ware-ladder"))
+  expect tab.texts(css("#villager-parson .refusal"))
+    == ["“It would help, but my ladder is worth more than that.”"]
+  expect tab.texts(css(".satchel h2")) == ["You have the hoop 1 coin"]
+  expect tab.is_visible("Day 1, morning")
+  tab.click(css("#ware-scooter"))
+  expect tab.count(css(".refusal")) == 0
+}
+
 test "the widow won't give anything but the house for the hoop" {
   tab = open_tab("/")
   bring_back_the_hoop(tab)

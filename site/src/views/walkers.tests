@@ -1,10 +1,70 @@
 import test_tabs { css, open_tab, wait }
-import ../rules/people { Person }
+import ../rules/old_saves { lost_game, won_game }
+import ../rules/people { Person, villagers }
 import ../rules/volumes { Volume }
 import ../testing/games { crowd_in_last_coach, four_at_the_cross }
 import ../testing/looking { is_in_view, laptop, open_by_touch, open_on, phone }
+import ../testing/onlooker { play_through, recall }
+import ../testing/playing { open_numbered, swap_for, wait_here, walk_to }
 
 with test_tabs
+
+test "people stand on the map where they are" {
+  tab = open_tab("/")
+  swap_for(tab, :scooter)
+  walk_to(tab, :market)
+
+  // Dolly is alone at the Inn, which is at 640, 585. You're the first of five at Market Cross.
+  expect tab.attribute(css("#walker-landlady"), "style") == "translate: 640px 632px;"
+  expect tab.attribute(css("#walker-you"), "style") == "translate: 644px 362px;"
+}
+
+test "the map marks who would take your thing, and who has just swapped" {
+  tab = open_tab("/")
+  expect tab.count(css("#walker-parson .needs-round.met")) == 1
+  swap_for(tab, :scooter)
+  expect tab.count(css("#walker-parson .bubble")) == 0
+  expect tab.count(css("#walker-teacher .needs-long:not(.met)")) == 1
+  expect tab.count(css(".bargaining")) == 0
+
+  walk_to(tab, :market)
+  expect tab.count(css(".bargaining")) == 4
+  for name in ["miller", "rower", "parson", "presser"] {
+    expect tab.count(css("#walker-{name} .bargaining")) == 1
+  }
+
+  expect tab.attribute(css("#walker-teacher"), "data-tip")
+    == "Miss Pym, the schoolmistress. Had the odd sock and the bucket this morning, and needs something long."
+  expect tab.attribute(css("#walker-rower"), "data-tip") == "Marl, the ferrywoman. You haven't met."
+}
+
+test "once the trouble that you saw has passed, the map gives no need, and marks no swap" {
+  tab = open_numbered(9)
+  wait_here(tab, 8)
+  expect tab.count(css(":is(#walker-parson, #walker-presser) .bubble")) == 2
+  wait_here(tab, 1)
+  expect tab.count(css(":is(#walker-parson, #walker-presser) :is(.bubble, .bargaining)")) == 0
+}
+
+test "all through a long tale, the map's tooltips and badges recall your last meetings" {
+  set_time_limit(120s)
+  volume = each(Volume.coast_road, Volume.first_frost, Volume.numbered(9), Volume.numbered(999))
+  for game in [Text(won_game(volume)), lost_game(volume)] {
+    _ = play_through(volume, game, (tab, tale) => {
+      for person in villagers {
+        recalled = recall(tale, person).map(it => it.tooltip) else "You haven't met."
+        expect tab.attribute(css("#walker-{person.name}"), "data-tip")
+          == "{person.called}, the {person.calling}. {recalled}"
+
+        // A badge is there just when a need is recalled, and it's the need that they have now.
+        badge = "#walker-{person.name} .bubble"
+        expect tab.count(css(badge)) == if recalled.contains(", and needs ") { 1 } else { 0 }
+        need = tale.now().need_of(person)?.name else "nothing"
+        expect tab.count(css("{badge}:not(.needs-{need})")) == 0
+      }
+    })
+  }
+}
 
 const words = css(".recollection")
 
