@@ -41,7 +41,7 @@ test "trying again asks first, and cancelling leaves the game and its closing pa
   expect tab.is_visible("Day 14, evening")
 }
 
-test "trying again begins the tale afresh once that's accepted" {
+test "trying again after the snow begins the tale afresh, on a yes" {
   tab = open_tab("/")
   open_tale(tab, :first_frost)
   wait_here(tab, 3)

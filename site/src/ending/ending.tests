@@ -70,7 +70,7 @@ test "the hoop is followed through every hand, and down every road" {
     == "490 355, 185 325, 490 355, 640 585, 385 585, 490 355, 725 315, 865 150"
 }
 
-test "any other thing can be followed, even one that was never swapped" {
+test "the closing page can follow any thing, even one that was never swapped" {
   tab = win()
   expect tab.count(css(".token")) == 27
   tab.click("Follow the cheese")
@@ -112,7 +112,7 @@ test "the key that starts the replay pauses it" {
   expect tab.texts(css(".date")) == ["Day 1, noon"]
 }
 
-test "each button of the map and the picker keeps the focus, however long its work takes" {
+test "each button of the closing page's map and picker keeps the focus, however long its work takes" {
   set_time_limit(120s)
   tab = open_saved(saved_text(:coast_road, volume => won_game(volume)))
   (part, buttons) = each((".thread-map", 1), (".picker", 27))
@@ -126,7 +126,7 @@ test "each button of the map and the picker keeps the focus, however long its wo
   }
 }
 
-test "the map shows the end of a lost game that takes the place of a won one" {
+test "the closing page shows the end of a lost game that takes the place of a won one" {
   tab = win()
   tab.store(:unsent, "bookmarks", saved_text(:coast_road, lost_game))
   expect tab.texts(css("#summary, .date"))

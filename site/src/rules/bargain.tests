@@ -1,9 +1,9 @@
-test "just the thing is worth two coins more than its price, and no more" {
+test "a thing that's best for a need is worth two coins more than its price, and no more" {
   expect judge(:round, :hoop, :kite, :anvil) == :accepts
   expect judge(:round, :hoop, :lantern, :anvil) == :too_dear
 }
 
-test "a makeshift is worth one coin more" {
+test "a makeshift is worth one coin more than its price" {
   expect judge(:amusing, :hoop, :candle, :anvil) == :accepts
   expect judge(:amusing, :hoop, :goose, :anvil) == :too_dear
 }

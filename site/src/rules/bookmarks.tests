@@ -10,7 +10,9 @@ type Pick = Int where 0 <= it < 11
 type Step = play(choice: u8) | play_anything(Move) | step_back | begin_again | turn_to | reload
 type Steps = List<(Pick, Step)> where it.size <= 40
 
-test "each tale is just as it would be if it were kept whole, and played alone" (steps: Steps) {
+test "each saved tale is just as it would be if it were kept whole, and played alone" (
+  steps: Steps,
+) {
   var bookmarks = Bookmarks()
 
   // For each tale, this has the tale as it stood at the start and after every move.

@@ -4,11 +4,14 @@ import ./people { villagers }
 import ./tale { Tale }
 import ./volumes { Number, named_volumes }
 
-test "a note that names a need is never out of date" (choices: [u8; 40]) {
+test "in a named tale, a note that names a need is never out of date" (choices: [u8; 40]) {
   check_notes(wander(deal(each(named_volumes)), choices))
 }
 
-test "nor is it where troubles pass" (number: Number, choices: [u8; 80]) {
+test "in a numbered tale, where troubles pass, a note that names a need is never out of date" (
+  number: Number,
+  choices: [u8; 80],
+) {
   check_notes(wander(deal(:numbered(number)), choices))
 }
 

@@ -2,13 +2,13 @@ import ./deal { deal }
 import ./route { find_route, leads_to_house }
 import ./things { Thing }
 
-test "there's a swap up to make on the first morning" {
+test "each named tale has a swap up to make on its first morning" {
   scene = deal(each(named_volumes)).now()
   expect scene.your_thing() == :hoop
   expect Thing.all.any(thing => thing.price > 1 and scene.can_swap(0, scene.hands.holding(thing)))
 }
 
-test "each tale can be won, and the hoop travels on the way" {
+test "each named tale can be won, and the hoop travels on the way" {
   var tale = deal(each(named_volumes))
   route = find_route(tale.now()) else panic("there's no route")
   for move in route { expect tale.play(move) }
@@ -46,7 +46,7 @@ test "each number reads as its tale, whatever spaces and zeros come with it" {
   }
 }
 
-test "nothing else reads as a tale" {
+test "only plain digits from 1 to 999 read as a tale" {
   text = each(
     "",
     " ",

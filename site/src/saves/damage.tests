@@ -56,7 +56,7 @@ test "games whose moves can be read are kept, though the open tale's name can't 
   expect tab.is_visible("Larkrise is yours, on day 4.") and not says_unreadable(tab)
 }
 
-test "the words stay until a change is really saved, and the damaged text is never lost" {
+test "the damage alert stays until a change is really saved, and the damaged text is never lost" {
   set_time_limit(120s)
   (area, damaged) = (each(areas), each("", "\{nonsense", `{"moves":null}`, `{"mvoes":[]}`))
   (tab, other) = (open_saved(damaged, area: area), open_tab("/"))
@@ -94,7 +94,7 @@ test "a save in which no tale has been begun isn't damaged" {
   expect tab.texts(css(".prologue h2")) == ["First Frost"] and not says_unreadable(tab)
 }
 
-test "the words leave room for the names and the hint" {
+test "the damage alert leaves room for the names and the hint" {
   screen = each(phone, laptop)
   tab = open_saved("\{nonsense")
   tab.resize(screen.width, screen.height)
@@ -129,7 +129,7 @@ test "a link doesn't hide a damaged save, which is announced until the next move
   expect tab.stored_keys(area).any(key => tab.stored(area, key) == "\{nonsense")
 }
 
-test "the alert of damage that a link saved over goes when another tab moves" {
+test "the damage alert that outlasted a link goes when another tab moves" {
   tab = open_saved("\{nonsense")
   tab.visit("/?tale=17")
   other = open_tab("/")

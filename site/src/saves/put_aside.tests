@@ -66,7 +66,7 @@ test "when the open tale's game is brought back, its hint goes, and you go on as
   expect tab.texts(css(".hearsay")) == ["Marl had the cow at the Forge yesterday noon, says Hetty."]
 }
 
-test "there's no button for nothing, or for text that can't be read, which is kept" {
+test "the shelf doesn't offer to bring back nothing, or text that can't be read, which is kept" {
   tab = open_tab("/")
   tab.click("Tales")
   expect not tab.is_visible(offer)
@@ -81,7 +81,7 @@ test "there's no button for nothing, or for text that can't be read, which is ke
   expect not tab.is_visible(offer) and tab.stored(:unsent, "bookmarks.unread") == damaged
 }
 
-test "the question names every tale that loses moves, or says that none does" {
+test "the question about put-aside games names every tale that loses moves, or says that none does" {
   (present, second, words) = each(
     ("", "", "None of your present moves will be forgotten."),
     (">green", "", "None of your present moves will be forgotten."),
@@ -107,7 +107,7 @@ test "the question names every tale that loses moves, or says that none does" {
   expect tab.is_visible(words)
 }
 
-test "the games stay put aside until they're really saved" {
+test "games that are brought back stay put aside until they're really saved" {
   tab = open_after_rollback()
   tab.set_storage_full(true)
   for _ in 0..2 {
@@ -130,7 +130,7 @@ test "games are brought back over a damaged save, which is put aside in its turn
   expect tab.stored(:unsent, key_of(1)) == "\{nonsense"
 }
 
-test "a tale that another tab begins while the question is up isn't forgotten" {
+test "bringing games back doesn't forget a tale that another tab begins while the question is up" {
   (tab, other) = (open_after_rollback(), open_tab("/"))
   tab.click(offer)
   open_tale(other, :numbered(17))
@@ -163,7 +163,7 @@ test "text that's put aside while the question is up is left for another questio
   expect tab.stored(:unsent, key) == newer and tab.is_visible(offer)
 }
 
-test "the keyboard keeps its place on the shelf when the button goes" {
+test "the keyboard keeps its place on the shelf once games have been brought back" {
   tab = open_after_rollback()
   for button in [offer, "Bring back"] { tab.press_in(button, "enter") }
   expect tab.is_focused(css("#volume-coast_road"))

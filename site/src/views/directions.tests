@@ -34,7 +34,7 @@ test "each person says where they themselves last saw a thing" {
   expect tab.attribute(css(".pin"), "transform") == "translate(414 345)"
 }
 
-test "a thing that's here is pointed out" {
+test "if you ask after a thing that's here, people point it out" {
   tab = open_tab("/")
   ask_after(tab, :hoop)
   expect tab.texts(css("#villager-parson .directions")) == ["“Why, you have the hoop yourself.”"]

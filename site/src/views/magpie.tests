@@ -107,7 +107,7 @@ test "a hint and a refusal stay behind when you leave a game, however you leave 
   expect hint(tab) == fresh_hint
 }
 
-test "a route is dropped if the game moved on while its tab slept" {
+test "the hint's route is dropped if the game moved on while its tab slept" {
   set_time_limit(120s)
   tab = open_tab("/")
   expect hint(tab) == "Swap with Parson Quill for the scooter"

@@ -50,7 +50,7 @@ test "Dr Finch's answer and his goose are both in view, and being refused isn't 
 
 const screens: List<Screen> = [Screen(320, 568), phone, Screen(667, 375), Screen(1000, 640), laptop]
 
-test "whoever refuses whatever, the answer and the thing are in view, and nothing is saved" {
+test "every refusal and the thing that was asked for are in view, and nothing is saved" {
   set_time_limit(240s)
   screen = each(screens)
   (volume, game) = each((Volume.numbered(154), ""), (Volume.last_coach, crowd_in_last_coach))

@@ -48,12 +48,12 @@ fn check_every_name(screen: Screen, volume: Volume, game: Str) {
   }
 }
 
-test "on every first morning, each name is in view, and leads to that person's things" {
+test "on every named first morning, each name is in view, and leads to that person's things" {
   set_time_limit(120s)
   check_every_name(each(phone, laptop), each(named_volumes), "")
 }
 
-test "so it is on the most crowded first morning of the numbered tales" {
+test "on the most crowded numbered first morning, each name is in view, and leads to their things" {
   set_time_limit(120s)
   expect replayed(:numbered(154), "").now().company().size == 6
   check_every_name(each(phone, laptop), :numbered(154), "")

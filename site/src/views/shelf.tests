@@ -21,7 +21,7 @@ test "Tale 251 is won as The Road to the Coast is, and keeps a place of its own"
   expect tab.texts(css(".prologue h2")) == ["Tale 252"]
 }
 
-test "anything but 1 to 999 is refused, and changes nothing" {
+test "the shelf refuses any tale number but 1 to 999, and nothing changes" {
   tab = open_tab("/")
   tab.click("Tales")
   is_by_key = each(false, true)

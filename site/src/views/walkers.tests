@@ -113,7 +113,7 @@ test "every face and badge gives its tooltip's words, wholly in view, and none i
   }
 }
 
-test "the words go at a move, however it's made, or at a press elsewhere" {
+test "a pressed face's words go at a move, however it's made, or at a press elsewhere" {
   set_time_limit(120s)
   (tab, other) = (open_on(laptop, "scooter"), open_tab("/"))
   for way in ["another tab", "Wait here", "Step back", "Hint", "escape", "enter"] {
@@ -132,7 +132,7 @@ test "the words go at a move, however it's made, or at a press elsewhere" {
   expect tab.has_text(css(".how-to-play"), "Tap or click a face, or its badge")
 }
 
-test "the words stay for the same face and for themselves, and give way to another face's" {
+test "a face's words stay if they or that face are pressed, and give way to another face's" {
   set_time_limit(120s)
   tab = open_on(laptop, "")
   for button in ["Hint", css("#ware-ladder")] { tab.click(button) }
