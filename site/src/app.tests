@@ -5,11 +5,27 @@ import ./rules/volumes { Volume, named_volumes }
 import ./testing/games { crowd_in_last_coach, moves_of }
 import ./testing/looking { laptop, open_on }
 import ./testing/playing {
-  ask_after, bring_back_the_hoop, open_saved, stored_bookmarks, swap_for, what_and_when,
+  ask_after, bring_back_the_hoop, open_saved, stored_bookmarks, swap_for, walk_to, what_and_when,
 }
 import ./testing/save_text { saved_text_of }
 
 with test_tabs
+
+test "the first few moves go as README.md says" {
+  tab = open_tab("/")
+  expect tab.texts(css(".tale-title, .destination.here")) == ["The Road to the Coast", "The Green"]
+  expect tab.has_text(css("#villager-parson"), "the archangel has no halo")
+  swap_for(tab, :scooter)
+  expect tab.is_visible("Parson Quill balanced the hoop over the archangel's head.")
+  walk_to(tab, :market)
+  expect tab.is_visible("Day 1, noon")
+  swap_for(tab, :lantern)
+  expect tab.is_visible("Wren overtook the ram on the scooter.")
+  ask_after(tab, :cow)
+  expect tab.is_visible("Marl had the cow at the Forge yesterday noon, says Hetty.")
+  tab.click("Hint")
+  expect tab.texts(css(".magpie")) == ["The magpie says, “Swap with Tibbs for the cheese.”"]
+}
 
 test "nothing that's clicked at random breaks the page" {
   set_time_limit(120s)
