@@ -28,10 +28,6 @@
   /* A row of names is 36px with its gap, and holds three or more, so each adds nearly a third. */
   --first-row-of-names: 36px;
   --each-name: 11px;
-
-  /* These include the alert's margin. */
-  --one-line-alert: 41px;
-  --two-line-alert: 64px;
 }
 
 @media (width < 600px) {
@@ -46,12 +42,13 @@
   }
 }
 
-/* A damaged save's alert can show together with either of the others. */
-.book:has(.unreadable) .spread { --damage-alert-height: var(--one-line-alert) }
-.book:has(.bad-link) .spread { --other-alert-height: var(--one-line-alert) }
-.book:has(.out-of-date) .spread { --other-alert-height: var(--two-line-alert) }
-
 @media (width < 1000px) {
+  /* With its margin, an alert is 41px on one line, and 64px on two. A damaged save's can show
+     together with either of the others. */
+  .book:has(.unreadable) { --damage-alert-height: 41px }
+  .book:has(.bad-link) { --other-alert-height: 41px }
+  .book:has(.out-of-date) { --other-alert-height: 64px }
+
   .spread {
     --clear-of-roads: calc(var(--two-rows-of-roads) + 2px);
     --clear-of-hint: 104px; /* The hint at its tallest, and about a row of names to spare. */
